@@ -16,6 +16,12 @@ pub const max_side = 0xffff
 pub type Side = Int where 1 <= it <= max_side
 pub data Frame { side: Side, pixels: [F16] } where pixels.size == side * side
 
+pub fn Frame.pixel_at(self, x: Int, y: Int) -> F16 {
+  require 0 <= x < @side, 0 <= y < @side
+
+  @pixels[y * @side + x]
+}
+
 pub table Problem | message: LogLine {
   bad_magic       | "doesn't start with GSC1"
   no_pixels       | "has a side of 0"

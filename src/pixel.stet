@@ -13,6 +13,9 @@ pub type Ordinal = Int where -max_ordinal <= it <= max_ordinal
 // Whether the pixel is neither a NaN nor an infinity, whose exponent bits are all ones.
 pub fn is_finite(pixel: F16) -> Bool { (pixel.bits() & magnitude_mask) < infinity_bits }
 
+// Whether the pixel is +infinity, which is what a reading of 65,520 or more is saved as.
+pub fn is_overflow(pixel: F16) -> Bool { pixel.bits() == infinity_bits }
+
 // The result is an Ordinal if the pixel is finite. It's an i16 so that loops use narrow lanes.
 pub fn ordinal(pixel: F16) -> i16 {
   magnitude = i16(pixel.bits() & magnitude_mask)

@@ -1,5 +1,6 @@
 // Makes cutouts for the other tests.
 import half { F16 }
+import ./frames { Frame }
 
 pub data Cutout { side: Int, pixels: List<F16> }
 
@@ -11,6 +12,8 @@ pub fn Cutout.with_pixel(take self, x: Int, y: Int, value: F64) -> Cutout {
   @pixels[y * @side + x] = F16.from_f64(value)
   self
 }
+
+pub fn Cutout.frame(self) -> Frame { Frame { side: @side, pixels: @pixels } }
 
 // Returns the cutout as the camera software would save it.
 pub fn Cutout.saved(self) -> List<u8> {

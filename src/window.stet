@@ -1,0 +1,103 @@
+// Square windows on a cutout, and the light that they hold.
+//
+// A window can sit between pixels, and then takes the covered part of each pixel on its rim. So it
+// can center on a star exactly, and doesn't pull the centroid toward the middle of a pixel.
+import ./frames { Frame, Side, max_side }
+import ./pixel { is_finite, is_overflow }
+
+// Positions are in thousandths of a pixel, as they're printed. The first pixel's center is at 0.
+pub const pixel_width = 1000
+const half_pixel = pixel_width / 2
+
+pub type Position = Int where -half_pixel <= it <= max_side * pixel_width
+pub data Point { x: Position, y: Position }
+
+pub const min_size = 3
+pub type WindowSize = Int where min_size <= it <= max_side
+pub data Window { center: Point, size: WindowSize }
+
+// The flux is the sum over a window of each pixel less the background.
+pub data Light { centroid: Point, flux: F64 }
+
+// A window's extent along one axis.
+data Span { center: Position, size: WindowSize }
+
+fn Window.across(self) -> Span { Span { center: @center.x, size: @size } }
+fn Window.down(self) -> Span { Span { center: @center.y, size: @size } }
+
+fn Span.low(self) -> Int { @center - @size * half_pixel }
+fn Span.high(self) -> Int { @center + @size * half_pixel }
+
+fn Span.fits(self, side: Side) -> Bool {
+  -half_pixel <= @low() and @high() <= side * pixel_width - half_pixel
+}
+
+// Returns the range of the cutout's columns or rows that the span covers any part of.
+fn Span.pixels(self, side: Side) -> (Size, Size) {
+  first = max(@low() + half_pixel, 0) / pixel_width
+  end = (@high() + half_pixel).ceil_div(pixel_width)
+  (first, min(end, side))
+}
+
+// Returns the share of a column or row that the span covers, and how far the middle of that part
+// is from the span's center, in thousandths of a pixel.
+fn Span.cover(self, index: Int) -> (F64, F64) {
+  require 0 <= index <= max_side
+
+  low = max(@low(), index * pixel_width - half_pixel)
+  high = min(@high(), index * pixel_width + half_pixel)
+  (F64(high - low) / F64(pixel_width), F64(low + high - 2 * @center) / 2.0)
+}
+
+// Returns the position that's `offset` from the center, to the nearest thousandth of a pixel.
+fn Span.position_at(self, offset: F64) -> Position {
+  position = (F64(@center) + offset).round().to_int(@low(), @high())
+    else panic("a mean with no negative weights is inside its window")
+  Position.of(position) else panic("a window is only measured inside its cutout")
+}
+
+// A window that touches the cutout's edge still fits.
+pub fn Window.fits(self, side: Side) -> Bool { @across().fits(side) and @down().fits(side) }
+
+// Whether the window covers any part of a pixel that's +infinity. It may cross the cutout's edge.
+pub fn Window.touches_overflow(self, frame: Frame) -> Bool {
+  (left, right) = @across().pixels(frame.side)
+  (top, bottom) = @down().pixels(frame.side)
+  for y in top..bottom {
+    for x in left..right {
+      if is_overflow(frame.pixel_at(x, y)) { return true }
+    }
+  }
+
+  false
+}
+
+// Returns none if no pixel in the window is above the background. Those below it take away from the
+// flux, so that noise cancels, but have no weight in the centroid, which they could push anywhere.
+pub fn Window.light(self, frame: Frame, background: F64) -> Light? {
+  require @fits(frame.side)
+
+  (left, right) = @across().pixels(frame.side)
+  (top, bottom) = @down().pixels(frame.side)
+  var flux = 0.0, weight = 0.0, moment_x = 0.0, moment_y = 0.0
+  for y in top..bottom {
+    (height, offset_y) = @down().cover(y)
+    for x in left..right {
+      (width, offset_x) = @across().cover(x)
+      pixel = frame.pixel_at(x, y)
+      if not is_finite(pixel) { continue }
+      excess = (F64(pixel.to_f32()) - background) * width * height
+      flux += excess
+      if excess > 0.0 {
+        weight += excess
+        moment_x += excess * offset_x
+        moment_y += excess * offset_y
+      }
+    }
+  }
+
+  if weight == 0.0 { return none }
+  x = @across().position_at(moment_x / weight)
+  y = @down().position_at(moment_y / weight)
+  Light { centroid: Point { x, y }, flux }
+}
