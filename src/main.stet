@@ -4,24 +4,31 @@ must only panic explicitly
 import cli
 import io
 import printf
+import ./centroid { Settings }
 import ./frames
-import ./pixel
+import ./report
+import ./window { WindowSize }
+
+type Level = F32 where it.is_finite() and it > 0.0, "must be a finite number above 0"
 
 // Finds the guide star in each frame of half-float cutouts.
 data Options {
+  saturation: Level,            // a star with a pixel at or above this level is saturated
+  window: WindowSize,           // the side of the starting window, in pixels
   files: List<cli.FileOrDash>,  // files of cutouts, or standard input if there are none
 }
 
-Options is cli.Cli { files as "FILE" }
+Options is cli.Cli {
+  saturation as "-s --saturation LEVEL", window as "-w --window SIZE", files as "FILE"
+}
 
 const exit_ok = 0
 const exit_bad_file = 1
 
 // Prints a line for each frame, ending in `suffix`, and returns an exit code.
-fn report_file(path: Path?, name: Str, suffix: Str) -> u8 {
+fn report_file(path: Path?, name: Str, suffix: Str, settings: Settings) -> u8 {
   frames.each_frame(io.reader_or_stdin(path), (number, frame) => {
-    excluded = frame.pixels.count(each => not pixel.is_finite(each))
-    Console.print("frame={number} excluded={excluded}{suffix}")
+    Console.print(report.line(number, centroid.measure(frame, settings)) + suffix)
   }) catch e {
     return match e {
       frames.Damaged(damage) => io.report(exit_bad_file, "centroider: {name}: {damage}")
@@ -34,14 +41,15 @@ fn report_file(path: Path?, name: Str, suffix: Str) -> u8 {
 
 fn main() -> u8 {
   options = cli.read<Options>("centroider") catch e { return cli.report(e) }
-  if options.files.is_empty() { return report_file(none, "-", "") }
+  settings = Settings { saturation: options.saturation, start_size: options.window }
+  if options.files.is_empty() { return report_file(none, "-", "", settings) }
 
   // One bad file doesn't cost the rest of the night.
   var exit_code: u8 = exit_ok
   for file in options.files {
     name = file.text()
     suffix = if options.files.size > 1 { " file={printf.replace_control_chars(name)}" } else { "" }
-    exit_code = max(exit_code, report_file(file.path(), name, suffix))
+    exit_code = max(exit_code, report_file(file.path(), name, suffix, settings))
   }
 
   exit_code

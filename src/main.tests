@@ -1,29 +1,64 @@
 // These tests run the real main on a simulated machine.
 import server/scenarios { CommandResult, run_command, write_file }
-import ./samples { flat }
+import ./samples { Sky, flat }
 
 fn with_tool(scene: fn()) { scenarios.run(main, autostart: false, scene) }
 
+fn centroider(files: Str, input: [u8] = []) -> CommandResult {
+  run_command("--saturation 4000 --window 5 {files}", input: input)
+}
+
 fn two_frames() -> List<u8> { flat(2, 1.0).saved() + flat(3, F64.nan()).saved() }
 
-const first_line = "frame=1 excluded=0"
-const second_line = "frame=2 excluded=9"
+const first_line = "frame=1 status=faint x=- y=- flux=- window=- excluded=0"
+const second_line = "frame=2 status=blank x=- y=- flux=- window=- excluded=9"
+
+test "good, saturated and clipped stars" with scenarios {
+  good = flat(9, 10.0).with_pixel(3, 4, 310.0).with_pixel(4, 4, 110.0).with_pixel(8, 8, F64.nan())
+  input = good.saved() + good.with_pixel(3, 4, 4000.0).saved() + Sky { x: 1.0 }.cutout().saved()
+  with_tool(() => {
+    expect centroider("", input: input) == CommandResult {
+      stdout: "frame=1 status=ok x=3.250 y=4.000 flux=400 window=4 excluded=1\n"
+        + "frame=2 status=saturated x=- y=- flux=- window=- excluded=1\n"
+        + "frame=3 status=clipped x=- y=- flux=- window=- excluded=0\n",
+    }
+  })
+}
+
+test "a missing or impossible setting is refused" with scenarios {
+  with_tool(() => {
+    for (arguments, option) in [
+      ("-w 5", "--saturation"),
+      ("-w 5 -s 0", "--saturation"),
+      ("-w 5 -s -1", "--saturation"),
+      ("-w 5 -s nan", "--saturation"),
+      ("-w 5 -s 1e39", "--saturation"),
+      ("-s 9", "--window"),
+      ("-s 9 -w 2", "--window"),
+      ("-s 9 -w 65536", "--window"),
+    ] {
+      outcome = run_command(arguments, input: two_frames())
+      expect outcome.exit_code == 2 and outcome.stdout == ""
+      expect outcome.stderr.lines()[0].contains(option)
+    }
+  })
+}
 
 test "each frame gets a line, from a file or standard input" with scenarios {
   with_tool(() => {
     write_file("night", two_frames())
     expected = CommandResult { stdout: "{first_line}\n{second_line}\n" }
-    expect run_command("night") == expected
-    expect run_command("", input: two_frames()) == expected
-    expect run_command("-", input: two_frames()) == expected
-    expect run_command("", input: "") == CommandResult {}
+    expect centroider("night") == expected
+    expect centroider("", input: two_frames()) == expected
+    expect centroider("-", input: two_frames()) == expected
+    expect centroider("", input: "") == CommandResult {}
   })
 }
 
 test "input that's cut short inside a frame is reported after the whole frames" with scenarios {
   with_tool(() => {
     for size in 15..two_frames().size {
-      expect run_command("", input: two_frames()[..size]) == CommandResult {
+      expect centroider("", input: two_frames()[..size]) == CommandResult {
         exit_code: 1,
         stdout: "{first_line}\n",
         stderr: "centroider: -: frame 2, at byte 14, is cut short\n",
@@ -40,7 +75,7 @@ test "a bad header is reported" with scenarios {
       (flat(0, 1.0).saved(), "has a side of 0"),
       (concat(["GSC1", [0xff, 0xff, 0, 0]]), "is cut short"),
     ] {
-      expect run_command("", input: input)
+      expect centroider("", input: input)
         == CommandResult { exit_code: 1, stderr: "centroider: -: frame 1, at byte 0, {message}\n" }
     }
   })
@@ -50,7 +85,7 @@ test "several files are named, and a bad one doesn't stop the rest" with scenari
   with_tool(() => {
     write_file("a", two_frames()[..20])
     write_file("b\nc", two_frames())
-    expect run_command("a missing 'b\nc'") == CommandResult {
+    expect centroider("a missing 'b\nc'") == CommandResult {
       exit_code: 1,
       stdout: "{first_line} file=a\n{first_line} file=b\u{fffd}c\n{second_line} file=b\u{fffd}c\n",
       stderr: "centroider: a: frame 2, at byte 14, is cut short\n"

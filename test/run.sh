@@ -4,15 +4,24 @@ set -eu
 
 # One frame of one pixel, which is a NaN.
 printf 'GSC1\001\000\000\176' > blank.gsc
-test "$("$PROGRAM" blank.gsc)" = 'frame=1 excluded=1'
+test "$("$PROGRAM" -s 4000 -w 3 blank.gsc)" = 'frame=1 status=blank x=- y=- flux=- window=- excluded=1'
 
 # A header that promises 8 GB is refused, from a file or a pipe.
 printf 'GSC1\377\377\000\000' > short.gsc
 code=0
-"$PROGRAM" short.gsc 2> err || code=$?
+"$PROGRAM" -s 4000 -w 3 short.gsc 2> err || code=$?
 test "$code" = 1
 grep -q 'is cut short' err
 code=0
-cat short.gsc | "$PROGRAM" 2> err || code=$?
+cat short.gsc | "$PROGRAM" -s 4000 -w 3 2> err || code=$?
 test "$code" = 1
 grep -q 'is cut short' err
+
+# A frame's line comes out while the camera's pipe is still open.
+mkfifo camera guider
+"$PROGRAM" -s 4000 -w 3 < camera > guider &
+exec 3> camera 4< guider
+cat blank.gsc >&3
+timeout 20 head -n 1 <&4 | grep -q '^frame=1 status=blank'
+exec 3>&-
+wait $!
