@@ -3,10 +3,13 @@
 // Nothing is sorted or copied. A pixel of a given rank is found by bisecting the range of ordinals,
 // which takes at most 16 passes that only count, and those run in vectors.
 import half { F16 }
-import ./pixel { Ordinal, is_finite, max_ordinal, ordinal, value_at }
+import ./pixel { Ordinal, is_finite, max_ordinal, ordinal, sign_bit, value_at }
 
 // In normal noise, this share of the pixels is more than one standard deviation below the median.
 const percent_below_one_sigma = 16
+
+// Pixels are counted in blocks whose count fits in a vector's 16-bit lanes.
+const block_size = 1 << 15
 
 // What a frame's finite pixels span.
 pub data Census { finite: Size, dimmest: Ordinal, brightest: Ordinal }
@@ -31,30 +34,50 @@ pub fn estimate(pixels: [F16], census: Census) -> Background {
 
   // The noise is read from the dim side, which the star's own light doesn't reach.
   rank = census.finite * percent_below_one_sigma / 100
-  one_sigma_below = select(pixels, rank, census.dimmest, lower)
+  one_sigma_below = select(pixels, census, rank, census.dimmest, lower)
   Background { median, noise: median - value_at(one_sigma_below) }
 }
 
 // Returns the two middle finite pixels, which are the same one if their number is odd.
 fn middle_pair(pixels: [F16], census: Census) -> (Ordinal, Ordinal) {
-  lower = select(pixels, (census.finite - 1) / 2, census.dimmest, census.brightest)
+  lower = select(pixels, census, (census.finite - 1) / 2, census.dimmest, census.brightest)
   upper_rank = census.finite / 2
-  if count_up_to(pixels, lower) > upper_rank { return (lower, lower) }
-  (lower, select(pixels, upper_rank, lower, census.brightest))
+  if count_up_to(pixels, census, lower) > upper_rank { return (lower, lower) }
+  (lower, select(pixels, census, upper_rank, lower, census.brightest))
 }
 
 // Returns the finite pixel that would be at index `rank` if they were sorted. It has to be between
 // `lowest` and `highest`.
-fn select(pixels: [F16], rank: Int, lowest: Ordinal, highest: Ordinal) -> Ordinal {
+fn select(pixels: [F16], census: Census, rank: Int, lowest: Ordinal, highest: Ordinal) -> Ordinal {
   var low = lowest, high = highest
   while low < high {
     middle = low + (high - low) / 2
-    if count_up_to(pixels, middle) > rank { high = middle } else { low = middle + 1 }
+    if count_up_to(pixels, census, middle) > rank { high = middle } else { low = middle + 1 }
   }
 
   low
 }
 
-simd fn count_up_to(pixels: [F16], limit: Ordinal) -> Size {
-  pixels.count(each => is_finite(each) & (ordinal(each) <= i16(limit)))
+// Counts the finite pixels at or below `limit`. Those on one side of zero are a range of bit
+// patterns, which is much quicker to test for than an ordinal is to work out.
+fn count_up_to(pixels: [F16], census: Census, limit: Ordinal) -> Int {
+  if limit < 0 {
+    return count_patterns(pixels, u16(sign_bit - limit), sign_bit + max_ordinal)
+  }
+
+  census.finite - count_patterns(pixels, u16(limit + 1), max_ordinal)
+}
+
+simd fn count_patterns(pixels: [F16], first: u16, last: u16) -> Int {
+  require first <= last + 1, last < 0xffff
+
+  span = last + 1 - first
+  var total = 0
+  for block in pixels.chunks(block_size) {
+    var found = u16(0)
+    for each in block { found += u16(each.bits() -% first < span) }
+    total += found
+  }
+
+  total
 }

@@ -35,7 +35,12 @@ fn judge(frame: Frame, census: Census, settings: Settings) -> Verdict {
   sky = background.estimate(frame.pixels, census)
   if is_faint(value_at(census.brightest) - sky.median, sky.noise) { return :faint }
   peak = find_peak(frame, census.brightest)
-  settle(frame, sky, Window { center: peak, size: settings.start_size })
+  settle(
+    frame,
+    sky,
+    Window { center: peak, size: settings.start_size },
+    census.finite < frame.pixels.size,
+  )
 }
 
 simd fn reaches(pixels: [F16], level: F32) -> Bool {
@@ -45,17 +50,25 @@ simd fn reaches(pixels: [F16], level: F32) -> Bool {
 fn is_faint(signal: F64, noise: F64) -> Bool { signal <= min_signal_to_noise * noise }
 
 // Of pixels that tie, this takes the first.
-simd fn find_peak(frame: Frame, brightest: Ordinal) -> Point {
-  index = frame.pixels.find_where(each => ordinal(each) == i16(brightest))
+fn find_peak(frame: Frame, brightest: Ordinal) -> Point {
+  index = find_ordinal(frame.pixels, i16(brightest))
     else panic("the census took its brightest pixel from this frame")
   Point { x: index % frame.side * pixel_width, y: index / frame.side * pixel_width }
 }
 
+simd fn find_ordinal(pixels: [F16], wanted: i16) -> Size? {
+  for index in 0..pixels.size {
+    if ordinal(pixels[index]) == wanted { return index }
+  }
+
+  none
+}
+
 // Centers the window on its centroid and shrinks it, until the centroid stays where it is.
-fn settle(frame: Frame, sky: Background, start: Window) -> Verdict {
+fn settle(frame: Frame, sky: Background, start: Window, has_excluded: Bool) -> Verdict {
   var current = start
   for _ in 0..max_passes {
-    if current.touches_overflow(frame) { return :saturated }
+    if has_excluded and current.touches_overflow(frame) { return :saturated }
     if not current.fits(frame.side) { return :clipped(current) }
     light = current.light(frame, sky.median) else return :faint
     if has_settled(light.centroid, current.center) {

@@ -1,7 +1,7 @@
 // Classifies and orders half-float pixels by their bit patterns.
 import half { F16 }
 
-const sign_bit = 0x8000
+pub const sign_bit = 0x8000
 const magnitude_mask = 0x7fff
 const infinity_bits = 0x7c00
 pub const max_ordinal = infinity_bits - 1

@@ -2,8 +2,9 @@
 //
 // A window can sit between pixels, and then takes the covered part of each pixel on its rim. So it
 // can center on a star exactly, and doesn't pull the centroid toward the middle of a pixel.
+import half { F16 }
 import ./frames { Frame, Side, max_side }
-import ./pixel { is_finite, is_overflow }
+import ./pixel { is_overflow }
 
 // Positions are in thousandths of a pixel, as they're printed. The first pixel's center is at 0.
 pub const pixel_width = 1000
@@ -11,6 +12,8 @@ const half_pixel = pixel_width / 2
 
 pub type Position = Int where -half_pixel <= it <= max_side * pixel_width
 pub data Point { x: Position, y: Position }
+
+const lanes = 16
 
 pub const min_size = 3
 pub type WindowSize = Int where min_size <= it <= max_side
@@ -74,25 +77,34 @@ pub fn Window.touches_overflow(self, frame: Frame) -> Bool {
 
 // Returns none if no pixel in the window is above the background. Those below it take away from the
 // flux, so that noise cancels, but have no weight in the centroid, which they could push anywhere.
-pub fn Window.light(self, frame: Frame, background: F64) -> Light? {
+pub simd fn Window.light(self, frame: Frame, background: F64) -> Light? {
   require @fits(frame.side)
 
   (left, right) = @across().pixels(frame.side)
   (top, bottom) = @down().pixels(frame.side)
   var flux = 0.0, weight = 0.0, moment_x = 0.0, moment_y = 0.0
-  for y in top..bottom {
-    (height, offset_y) = @down().cover(y)
-    for x in left..right {
-      (width, offset_x) = @across().cover(x)
-      pixel = frame.pixel_at(x, y)
-      if not is_finite(pixel) { continue }
-      excess = (F64(pixel.to_f32()) - background) * width * height
-      flux += excess
-      if excess > 0.0 {
-        weight += excess
-        moment_x += excess * offset_x
-        moment_y += excess * offset_y
+  for first in left..right by lanes {
+    // Each lane adds up one column. Those past the window's right side are never read back.
+    var fluxes = [0.0; lanes], weights = [0.0; lanes], moments = [0.0; lanes]
+    for y in top..bottom {
+      (height, offset_y) = @down().cover(y)
+      row = load_lanes(frame.pixels, y * frame.side + first)
+      for lane in 0..lanes {
+        value = F64(row[lane].to_f32())
+        excess = if value.is_finite() { (value - background) * height } else { 0.0 }
+        above = if excess > 0.0 { excess } else { 0.0 }
+        fluxes[lane] += excess
+        weights[lane] += above
+        moments[lane] += above * offset_y
       }
+    }
+
+    for lane in 0..min(lanes, right - first) {
+      (width, offset_x) = @across().cover(first + lane)
+      flux += fluxes[lane] * width
+      weight += weights[lane] * width
+      moment_x += weights[lane] * width * offset_x
+      moment_y += moments[lane] * width
     }
   }
 
@@ -100,4 +112,18 @@ pub fn Window.light(self, frame: Frame, background: F64) -> Light? {
   x = @across().position_at(moment_x / weight)
   y = @down().position_at(moment_y / weight)
   Light { centroid: Point { x, y }, flux }
+}
+
+// Returns the pixels from `start` on, with zeros for any past the end.
+inline fn load_lanes(pixels: [F16], start: Int) -> [F16; lanes] {
+  require 0 <= start <= pixels.size
+
+  var row = [F16.from_bits(0); lanes]
+  if start + lanes <= pixels.size {
+    row.copy_from(pixels[start..start + lanes])
+  } else {
+    row[..pixels.size - start].copy_from(pixels[start..])
+  }
+
+  row
 }

@@ -1,4 +1,5 @@
-import ./samples { flat }
+import random
+import ./samples { Cutout, flat }
 
 fn at(x: Int, y: Int, size: Int) -> Window { Window { center: Point { x, y }, size } }
 fn lit(x: Int, y: Int, flux: F64) -> Light { Light { centroid: Point { x, y }, flux } }
@@ -43,4 +44,50 @@ test "a sliver of an overflowed pixel is noticed, even by a window that doesn't 
   for (x, is_touched) in [(1000, false), (1001, true), (4999, true), (5000, false)] {
     expect at(x, 0, 3).touches_overflow(cutout.frame()) == is_touched
   }
+}
+
+// The slow and obvious version, which goes over every pixel of the cutout. It returns x and y in
+// pixels, and the flux.
+fn plain_light(cutout: Cutout, window: Window, background: F64) -> (F64, F64, F64)? {
+  x = F64(window.center.x) / 1000.0
+  y = F64(window.center.y) / 1000.0
+  reach = F64(window.size) / 2.0
+  var flux = 0.0, weight = 0.0, moment_x = 0.0, moment_y = 0.0
+  for index, pixel in cutout.pixels {
+    (column, row) = (F64(index % cutout.side), F64(index / cutout.side))
+    (left, right) = (max(column - 0.5, x - reach), min(column + 0.5, x + reach))
+    (top, bottom) = (max(row - 0.5, y - reach), min(row + 0.5, y + reach))
+    if right - left < 1e-9 or bottom - top < 1e-9 or not pixel.to_f32().is_finite() { continue }
+    excess = (F64(pixel.to_f32()) - background) * (right - left) * (bottom - top)
+    flux += excess
+    weight += max(excess, 0.0)
+    moment_x += max(excess, 0.0) * (left + right) / 2.0
+    moment_y += max(excess, 0.0) * (top + bottom) / 2.0
+  }
+
+  if weight == 0.0 { none } else { (moment_x / weight, moment_y / weight, flux) }
+}
+
+// Sides up to 40 take from one to three strips of lanes, and small ones run past the last pixel.
+test "any window on any bit patterns gives what the plain version gives" (seed: u32) {
+  var rng = random.new(seed)
+  side = 3 + rng.below(38)
+  size = 3 + rng.below(side - 2)
+  first_center = (size - 1) * 500
+  room = (side - size) * 1000 + 1
+  window = at(first_center + rng.below(room), first_center + rng.below(room), size)
+  pixels = List.filled_by(side * side, _ => F16.from_bits(u16(rng.below(0x10000))))
+  cutout = Cutout { side, pixels }
+  background = 1000.0 * rng.normal()
+
+  found = window.light(cutout.frame(), background)
+  (x, y, flux) = plain_light(cutout, window, background) else {
+    expect found is none
+    return
+  }
+
+  expect found is some(light)
+    and F64(light.centroid.x).is_near(x * 1000.0, 0.501)
+    and F64(light.centroid.y).is_near(y * 1000.0, 0.501)
+    and light.flux.is_near(flux, 1e-6)
 }
