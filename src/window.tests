@@ -78,7 +78,7 @@ test "any window on any bit patterns gives what the plain version gives" (seed: 
   window = at(first_center + rng.below(room), first_center + rng.below(room), size)
   pixels = List.filled_by(side * side, _ => F16.from_bits(u16(rng.below(0x10000))))
   cutout = Cutout { side, pixels }
-  background = 1000.0 * rng.normal()
+  background = [0.0, 1000.0, 100_000.0][rng.below(3)] * rng.normal()
 
   found = window.light(cutout.frame(), background)
   (x, y, flux) = plain_light(cutout, window, background) else {
@@ -89,5 +89,5 @@ test "any window on any bit patterns gives what the plain version gives" (seed: 
   expect found is some(light)
     and F64(light.centroid.x).is_near(x * 1000.0, 0.501)
     and F64(light.centroid.y).is_near(y * 1000.0, 0.501)
-    and light.flux.is_near(flux, 1e-6)
+    and light.flux.is_near(flux, max(1e-6, 1e-12 * flux.abs()))
 }
