@@ -16,8 +16,28 @@ pub data Census { finite: Size, dimmest: Ordinal, brightest: Ordinal }
 
 pub data Background { median: F64, noise: F64 }
 
+pub spec fn finite_count(pixels: [F16]) -> Int { pixels.count(each => is_finite(each)) }
+
+spec fn finite_up_to(pixels: [F16], limit: Int) -> Int {
+  pixels.count(each => is_finite(each) and ordinal(each) <= limit)
+}
+
+// Whether sorting the finite pixels would put `found` at index `rank`.
+spec fn has_rank(pixels: [F16], found: Int, rank: Int) -> Bool {
+  finite_up_to(pixels, found - 1) <= rank < finite_up_to(pixels, found)
+}
+
+pub spec fn describes(census: Census, pixels: [F16]) -> Bool {
+  census.finite == finite_count(pixels) and census.finite > 0 and every each in pixels {
+    if is_finite(each) { census.dimmest <= ordinal(each) <= census.brightest }
+  }
+}
+
 // Returns none if no pixel is finite.
 pub simd fn take_census(pixels: [F16]) -> Census? {
+  claim (result is none) == (finite_count(pixels) == 0)
+  claim if result is some(census) { describes(census, pixels) }
+
   var finite = 0, dimmest = i16(max_ordinal), brightest = i16(-max_ordinal)
   for each in pixels {
     finite += Int(is_finite(each))
@@ -29,6 +49,17 @@ pub simd fn take_census(pixels: [F16]) -> Census? {
 }
 
 pub fn estimate(pixels: [F16], census: Census) -> Background {
+  proved require describes(census, pixels)
+
+  // The median is the mean of the two middle pixels, among the finite ones alone.
+  claim any lower: Ordinal {
+    any upper: Ordinal {
+      has_rank(pixels, lower, (finite_count(pixels) - 1) / 2)
+        and has_rank(pixels, upper, finite_count(pixels) / 2)
+        and identical(result.median, (value_at(lower) + value_at(upper)) / 2.0)
+    }
+  }
+
   (lower, upper) = middle_pair(pixels, census)
   median = (value_at(lower) + value_at(upper)) / 2.0
 
@@ -40,17 +71,28 @@ pub fn estimate(pixels: [F16], census: Census) -> Background {
 
 // Returns the two middle finite pixels, which are the same one if their number is odd.
 fn middle_pair(pixels: [F16], census: Census) -> (Ordinal, Ordinal) {
+  proved require describes(census, pixels)
+
+  claim has_rank(pixels, result.0, (census.finite - 1) / 2)
+  claim has_rank(pixels, result.1, census.finite / 2)
+
   lower = select(pixels, census, (census.finite - 1) / 2, census.dimmest, census.brightest)
   upper_rank = census.finite / 2
   if count_up_to(pixels, census, lower) > upper_rank { return (lower, lower) }
   (lower, select(pixels, census, upper_rank, lower, census.brightest))
 }
 
-// Returns the finite pixel that would be at index `rank` if they were sorted. It has to be between
-// `lowest` and `highest`.
+// Returns the finite pixel that would be at index `rank` if they were sorted.
 fn select(pixels: [F16], census: Census, rank: Int, lowest: Ordinal, highest: Ordinal) -> Ordinal {
+  proved require census.finite == finite_count(pixels)
+  proved require finite_up_to(pixels, lowest - 1) <= rank < finite_up_to(pixels, highest)
+
+  claim has_rank(pixels, result, rank)
+
   var low = lowest, high = highest
   while low < high {
+    invariant finite_up_to(pixels, low - 1) <= rank < finite_up_to(pixels, high)
+
     middle = low + (high - low) / 2
     if count_up_to(pixels, census, middle) > rank { high = middle } else { low = middle + 1 }
   }
@@ -61,6 +103,10 @@ fn select(pixels: [F16], census: Census, rank: Int, lowest: Ordinal, highest: Or
 // Counts the finite pixels at or below `limit`. Those on one side of zero are a range of bit
 // patterns, which is much quicker to test for than an ordinal is to work out.
 fn count_up_to(pixels: [F16], census: Census, limit: Ordinal) -> Int {
+  proved require census.finite == finite_count(pixels)
+
+  claim result == finite_up_to(pixels, limit)
+
   if limit < 0 {
     return count_patterns(pixels, u16(sign_bit - limit), sign_bit + max_ordinal)
   }
@@ -70,6 +116,8 @@ fn count_up_to(pixels: [F16], census: Census, limit: Ordinal) -> Int {
 
 simd fn count_patterns(pixels: [F16], first: u16, last: u16) -> Int {
   require first <= last + 1, last < 0xffff
+
+  claim result == pixels.count(each => first <= each.bits() <= last)
 
   span = last + 1 - first
   var total = 0

@@ -31,6 +31,8 @@ pub fn measure(frame: Frame, settings: Settings) -> Measurement {
 }
 
 fn judge(frame: Frame, census: Census, settings: Settings) -> Verdict {
+  proved require background.describes(census, frame.pixels)
+
   if reaches(frame.pixels, settings.saturation) { return :saturated }
   sky = background.estimate(frame.pixels, census)
   if is_faint(value_at(census.brightest) - sky.median, sky.noise) { return :faint }
