@@ -28,9 +28,12 @@ spec fn has_rank(pixels: [F16], found: Int, rank: Int) -> Bool {
 }
 
 pub spec fn describes(census: Census, pixels: [F16]) -> Bool {
-  census.finite == finite_count(pixels) and census.finite > 0 and every each in pixels {
-    if is_finite(each) { census.dimmest <= ordinal(each) <= census.brightest }
-  }
+  census.finite == finite_count(pixels)
+    and census.finite > 0
+    and pixels.any(each => is_finite(each) and ordinal(each) == census.brightest)
+    and every each in pixels {
+      if is_finite(each) { census.dimmest <= ordinal(each) <= census.brightest }
+    }
 }
 
 // Returns none if no pixel is finite.
@@ -39,7 +42,16 @@ pub simd fn take_census(pixels: [F16]) -> Census? {
   claim if result is some(census) { describes(census, pixels) }
 
   var finite = 0, dimmest = i16(max_ordinal), brightest = i16(-max_ordinal)
-  for each in pixels {
+  for at, each in pixels {
+    invariant finite == finite_count(pixels[..at])
+    invariant if finite == 0 {
+      brightest == -max_ordinal
+    } else {
+      any seen in 0..at {
+        is_finite(pixels[seen]) and ordinal(pixels[seen]) == brightest
+      }
+    }
+
     finite += Int(is_finite(each))
     dimmest = min(dimmest, if is_finite(each) { ordinal(each) } else { max_ordinal })
     brightest = max(brightest, if is_finite(each) { ordinal(each) } else { -max_ordinal })

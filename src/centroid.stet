@@ -20,29 +20,83 @@ pub type Verdict = ok(Light, Window) | saturated | clipped(Window) | faint | uns
 // `excluded` counts the frame's NaN and infinite pixels.
 pub data Measurement { verdict: Verdict, excluded: Size }
 
+// These restate the geometry for the claims, so that they share no slip with the code. Lengths are
+// in thousandths of a pixel, and the cutout's edges are half a pixel beyond its outer centers.
+spec fn is_inside_window(point: Point, area: Window) -> Bool {
+  2 * (point.x - area.center.x).abs() < 1000 * area.size
+    and 2 * (point.y - area.center.y).abs() < 1000 * area.size
+}
+
+spec fn is_inside_cutout(x: Int, y: Int, size: Int, side: Int) -> Bool {
+  min(x, y) - 500 * size >= -500 and max(x, y) + 500 * size <= 1000 * (side - 1) + 500
+}
+
+spec fn is_window_inside(area: Window, side: Int) -> Bool {
+  is_inside_cutout(area.center.x, area.center.y, area.size, side)
+}
+
+spec fn has_room_at(index: Int, size: Int, side: Int) -> Bool {
+  side > 0 and is_inside_cutout(1000 * (index % side), 1000 * (index / side), size, side)
+}
+
+// Whether `index` is the first of the brightest finite pixels.
+spec fn is_peak(pixels: [F16], index: Int) -> Bool {
+  0 <= index < pixels.size and is_finite(pixels[index]) and every at, other in pixels {
+    if is_finite(other) { ordinal(other) + Int(at < index) <= ordinal(pixels[index]) }
+  }
+}
+
+spec fn has_saturated_pixel(pixels: [F16], level: F32) -> Bool {
+  any each in pixels { is_finite(each) and each.to_f32() >= level }
+}
+
+spec fn has_overflowed_pixel(pixels: [F16]) -> Bool {
+  any each in pixels { each.bits() == 0x7c00 }
+}
+
 pub fn measure(frame: Frame, settings: Settings) -> Measurement {
   claim never allocates
   claim never frees
+  claim terminates
+
+  // A centroid is inside its final window, which is inside the cutout.
+  claim if result.verdict is :ok(light, last) {
+    is_inside_window(light.centroid, last) and is_window_inside(last, frame.side)
+  }
+
+  // A pixel at or above the level makes a star saturated, and nothing else does but +infinity.
+  claim if has_saturated_pixel(frame.pixels, settings.saturation) { result.verdict is :saturated }
+  claim if result.verdict is :saturated {
+    has_saturated_pixel(frame.pixels, settings.saturation) or has_overflowed_pixel(frame.pixels)
+  }
+
+  // A star with no room for its starting window is clipped, unless it's saturated or no star at
+  // all.
+  claim every index in 0..frame.pixels.size {
+    if is_peak(frame.pixels, index) and not has_room_at(index, settings.start_size, frame.side) {
+      result.verdict is :clipped(_) | :saturated | :faint
+    }
+  }
+
+  claim if result.verdict is :clipped(last) { not is_window_inside(last, frame.side) }
+
+  claim result.excluded == frame.pixels.count(each => not is_finite(each))
+  claim (result.verdict is :blank) == (result.excluded == frame.pixels.size)
 
   census = background.take_census(frame.pixels)
     else return Measurement { verdict: :blank, excluded: frame.pixels.size }
-  verdict = judge(frame, census, settings)
-  Measurement { verdict, excluded: frame.pixels.size - census.finite }
-}
+  excluded = frame.pixels.size - census.finite
+  if reaches(frame.pixels, settings.saturation) {
+    return Measurement { verdict: :saturated, excluded }
+  }
 
-fn judge(frame: Frame, census: Census, settings: Settings) -> Verdict {
-  proved require background.describes(census, frame.pixels)
-
-  if reaches(frame.pixels, settings.saturation) { return :saturated }
   sky = background.estimate(frame.pixels, census)
-  if is_faint(value_at(census.brightest) - sky.median, sky.noise) { return :faint }
-  peak = find_peak(frame, census.brightest)
-  settle(
-    frame,
-    sky,
-    Window { center: peak, size: settings.start_size },
-    census.finite < frame.pixels.size,
-  )
+  if is_faint(value_at(census.brightest) - sky.median, sky.noise) {
+    return Measurement { verdict: :faint, excluded }
+  }
+
+  start = Window { center: find_peak(frame, census), size: settings.start_size }
+  Measurement { verdict: settle(frame, sky, start, has_excluded: excluded > 0), excluded }
 }
 
 simd fn reaches(pixels: [F16], level: F32) -> Bool {
@@ -52,9 +106,21 @@ simd fn reaches(pixels: [F16], level: F32) -> Bool {
 fn is_faint(signal: F64, noise: F64) -> Bool { signal <= min_signal_to_noise * noise }
 
 // Of pixels that tie, this takes the first.
-fn find_peak(frame: Frame, brightest: Ordinal) -> Point {
-  index = find_ordinal(frame.pixels, i16(brightest))
+fn find_peak(frame: Frame, census: Census) -> Point {
+  proved require background.describes(census, frame.pixels)
+
+  claim every at in 0..frame.pixels.size {
+    if is_peak(frame.pixels, at) {
+      result.x == 1000 * (at % frame.side) and result.y == 1000 * (at / frame.side)
+    }
+  }
+
+  index = find_ordinal(frame.pixels, i16(census.brightest))
     else panic("the census took its brightest pixel from this frame")
+  prove every at in 0..frame.pixels.size {
+    if is_peak(frame.pixels, at) { at == index }
+  }
+
   Point { x: index % frame.side * pixel_width, y: index / frame.side * pixel_width }
 }
 
@@ -68,8 +134,20 @@ simd fn find_ordinal(pixels: [F16], wanted: i16) -> Size? {
 
 // Centers the window on its centroid and shrinks it, until the centroid stays where it is.
 fn settle(frame: Frame, sky: Background, start: Window, has_excluded: Bool) -> Verdict {
+  claim if not is_window_inside(start, frame.side) { result is :clipped(_) | :saturated }
+  claim match result {
+    :ok(light, last) =>
+      is_inside_window(light.centroid, last) and is_window_inside(last, frame.side)
+    :clipped(last) => not is_window_inside(last, frame.side)
+    :saturated => has_overflowed_pixel(frame.pixels)
+    :faint | :unsettled => true
+    :blank => false
+  }
+
   var current = start
-  for _ in 0..max_passes {
+  for pass in 0..max_passes {
+    invariant if pass == 0 { current == start } else { is_window_inside(start, frame.side) }
+
     if has_excluded and current.touches_overflow(frame) { return :saturated }
     if not current.fits(frame.side) { return :clipped(current) }
     light = current.light(frame, sky.median) else return :faint

@@ -64,6 +64,8 @@ pub fn Window.fits(self, side: Side) -> Bool { @across().fits(side) and @down().
 
 // Whether the window covers any part of a pixel that's +infinity. It may cross the cutout's edge.
 pub fn Window.touches_overflow(self, frame: Frame) -> Bool {
+  claim if result { frame.pixels.any(each => is_overflow(each)) }
+
   (left, right) = @across().pixels(frame.side)
   (top, bottom) = @down().pixels(frame.side)
   for y in top..bottom {
