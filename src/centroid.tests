@@ -1,4 +1,5 @@
 import math { tau }
+import random
 import ./samples { Cutout, Sky, flat }
 
 fn measured(cutout: Cutout, saturation: F32 = 60_000.0, start_size: Int = 15) -> Measurement {
@@ -114,4 +115,32 @@ test "a window that's still drifting after its last pass is unsettled" {
 test "a frame with no finite pixel is blank" {
   expect measured(flat(4, each(F64.nan(), F64.infinity())))
     == Measurement { verdict: :blank, excluded: 16 }
+}
+
+// The claims leave out the search's own panics and +infinity, and compare pixels by their bits.
+test "a star among garbage keeps the rules" (seed: u32) {
+  var rng = random.new(seed)
+  side = 8 + rng.below(25)
+  (x, y) = (F64(side) * rng.float(), F64(side) * rng.float())
+  var cutout = Sky { side, x, y, noise: 20.0 * rng.float(), seed }.cutout()
+  for _ in 0..rng.below(6) {
+    garbage = [0x7c00, 0xfc00, 0x7e00, 0xffff, 0xfbff, rng.below(0x10000)][rng.below(6)]
+    cutout.pixels[rng.below(side * side)] = F16.from_bits(u16(garbage))
+  }
+
+  level = F32(900 + rng.below(1000))
+  found = measured(cutout, level, 3 + rng.below(6))
+  values = cutout.pixels.map(pixel => pixel.to_f32())
+  expect found.excluded == values.count(value => not value.is_finite())
+  if values.any(value => value.is_finite() and value >= level) {
+    expect found.verdict is :saturated
+  }
+
+  :ok(light, last) = found.verdict else return
+  expect light.flux > 0.0 and light.flux.is_finite()
+  for index, value in values {
+    across = (1000 * (index % side) - last.center.x).abs()
+    down = (1000 * (index / side) - last.center.y).abs()
+    if max(across, down) < 500 * (last.size + 1) { expect value < level or value.is_nan() }
+  }
 }
