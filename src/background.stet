@@ -103,6 +103,7 @@ fn select(pixels: [F16], census: Census, rank: Int, lowest: Ordinal, highest: Or
 
   var low = lowest, high = highest
   while low < high {
+    // The wanted pixel is always from `low` to `high`.
     invariant finite_up_to(pixels, low - 1) <= rank < finite_up_to(pixels, high)
 
     middle = low + (high - low) / 2

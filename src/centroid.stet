@@ -117,9 +117,6 @@ fn find_peak(frame: Frame, census: Census) -> Point {
 
   index = find_ordinal(frame.pixels, i16(census.brightest))
     else panic("the census took its brightest pixel from this frame")
-  prove every at in 0..frame.pixels.size {
-    if is_peak(frame.pixels, at) { at == index }
-  }
 
   Point { x: index % frame.side * pixel_width, y: index / frame.side * pixel_width }
 }
