@@ -12,3 +12,13 @@
 4. NaN and infinite pixels are counted, and never reach the background median.
 5. Every frame gets one line, in order, and a damaged file is never passed off as a whole one.
 6. Measuring a frame always ends, and never touches the heap.
+
+## Other rules
+- A frame gets the first status that applies: `blank`, `saturated` by a finite pixel, `faint` by its peak, and then at each pass `saturated` by +infinity, `clipped`, and `faint` by its flux.
+- The saturation level applies to the whole cutout, before the background is subtracted. It has to be finite and above 0.
+- If pixels tie for brightest, the window starts on the first, row by row.
+- A window may touch the cutout's edge. It never shrinks below 3 pixels, and it counts the covered part of each pixel on its rim.
+- A pixel below the background lowers the flux, but has no weight in the centroid.
+- A NaN or −infinity in the window adds no light, and the star can still be `ok`, though one in its core shifts the centroid. A guider that minds can skip lines whose `excluded` isn't 0.
+- The noise is the median less the 16th percentile. Where those are equal, as when the camera clips the sky to 0, any peak above the background counts as a star.
+- A damaged file's frames are printed up to the damage, which is reported with its frame and byte. The rest of that file is skipped, and later files are still read. An empty file has no frames, and isn't an error.
