@@ -62,8 +62,24 @@ fn Span.position_at(self, offset: F64) -> Position {
 // A window that touches the cutout's edge still fits.
 pub fn Window.fits(self, side: Side) -> Bool { @across().fits(side) and @down().fits(side) }
 
+// A window covers part of a pixel if their centers are nearer than half the sum of their sides.
+// This restates the geometry for the claims, so that they share no slip with the code.
+spec fn covers(area: Window, x: Int, y: Int) -> Bool {
+  (1000 * x - area.center.x).abs() < 500 * (area.size + 1)
+    and (1000 * y - area.center.y).abs() < 500 * (area.size + 1)
+}
+
+pub spec fn covers_infinity(area: Window, frame: Frame) -> Bool {
+  any y in 0..frame.side {
+    any x in 0..frame.side {
+      covers(area, x, y) and frame.pixels[y * frame.side + x].bits() == 0x7c00
+    }
+  }
+}
+
 // Whether the window covers any part of a pixel that's +infinity. It may cross the cutout's edge.
 pub fn Window.touches_overflow(self, frame: Frame) -> Bool {
+  claim result == covers_infinity(self, frame)
   claim if result { frame.pixels.any(each => is_overflow(each)) }
 
   (left, right) = @across().pixels(frame.side)
