@@ -27,6 +27,43 @@ spec fn has_rank(pixels: [F16], found: Int, rank: Int) -> Bool {
   finite_up_to(pixels, found - 1) <= rank < finite_up_to(pixels, found)
 }
 
+// The value that sorting the finite pixels would put at index `rank`, or NaN if there are too few.
+pub spec fn ranked(pixels: [F16], rank: Int) -> F64 {
+  found = range_list(-max_ordinal, max_ordinal + 1)
+      .first_where(each => has_rank(pixels, each, rank))
+    else return F64.nan()
+  value_at(found)
+}
+
+proof fn ranks_are_unique(pixels: [F16], found: Ordinal, rank: Int) {
+  require has_rank(pixels, found, rank)
+
+  claim identical(ranked(pixels, rank), value_at(found))
+
+  prove every other: Ordinal {
+    if has_rank(pixels, other, rank) { other == found }
+  } by {
+    counts_rise(pixels, other, found - 1)
+    counts_rise(pixels, found, other - 1)
+  }
+
+  prove range_list(-max_ordinal, max_ordinal + 1)[found + max_ordinal] == found
+}
+
+proof fn counts_rise(pixels: [F16], low: Int, high: Int) {
+  claim if low <= high { finite_up_to(pixels, low) <= finite_up_to(pixels, high) }
+}
+
+// The mean of the two middle pixels, among the finite ones alone.
+pub spec fn median_of(pixels: [F16]) -> F64 {
+  (ranked(pixels, (finite_count(pixels) - 1) / 2) + ranked(pixels, finite_count(pixels) / 2)) / 2.0
+}
+
+// The median less the 16th percentile.
+pub spec fn noise_of(pixels: [F16]) -> F64 {
+  median_of(pixels) - ranked(pixels, finite_count(pixels) * 16 / 100)
+}
+
 pub spec fn describes(census: Census, pixels: [F16]) -> Bool {
   census.finite == finite_count(pixels)
     and census.finite > 0
@@ -63,14 +100,8 @@ pub simd fn take_census(pixels: [F16]) -> Census? {
 pub fn estimate(pixels: [F16], census: Census) -> Background {
   proved require describes(census, pixels)
 
-  // The median is the mean of the two middle pixels, among the finite ones alone.
-  claim any lower: Ordinal {
-    any upper: Ordinal {
-      has_rank(pixels, lower, (finite_count(pixels) - 1) / 2)
-        and has_rank(pixels, upper, finite_count(pixels) / 2)
-        and identical(result.median, (value_at(lower) + value_at(upper)) / 2.0)
-    }
-  }
+  claim identical(result.median, median_of(pixels))
+  claim identical(result.noise, noise_of(pixels))
 
   (lower, upper) = middle_pair(pixels, census)
   median = (value_at(lower) + value_at(upper)) / 2.0
@@ -78,6 +109,9 @@ pub fn estimate(pixels: [F16], census: Census) -> Background {
   // The noise is read from the dim side, which the star's own light doesn't reach.
   rank = census.finite * percent_below_one_sigma / 100
   one_sigma_below = select(pixels, census, rank, census.dimmest, lower)
+  proof ranks_are_unique(pixels, lower, (census.finite - 1) / 2)
+  proof ranks_are_unique(pixels, upper, census.finite / 2)
+  proof ranks_are_unique(pixels, one_sigma_below, rank)
   Background { median, noise: median - value_at(one_sigma_below) }
 }
 
