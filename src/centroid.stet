@@ -3,6 +3,10 @@ import half { F16 }
 import ./background { Background, Census }
 import ./frames { Frame }
 import ./pixel { Ordinal, is_finite, ordinal, value_at }
+import ./rules {
+  has_overflowed_pixel, has_room_at, has_saturated_pixel, is_inside_window, is_peak,
+  is_window_inside,
+}
 import ./window { Light, Point, Window, WindowSize, min_size, pixel_width }
 
 // The centroid has settled when it's this near its window's center, in thousandths of a pixel.
@@ -20,44 +24,13 @@ pub type Verdict = ok(Light, Window) | saturated | clipped(Window) | faint | uns
 // `excluded` counts the frame's NaN and infinite pixels.
 pub data Measurement { verdict: Verdict, excluded: Size }
 
-// These restate the geometry for the claims, so that they share no slip with the code. Lengths are
-// in thousandths of a pixel, and the cutout's edges are half a pixel beyond its outer centers.
-spec fn is_inside_window(point: Point, area: Window) -> Bool {
-  2 * (point.x - area.center.x).abs() < 1000 * area.size
-    and 2 * (point.y - area.center.y).abs() < 1000 * area.size
-}
-
-spec fn is_inside_cutout(x: Int, y: Int, size: Int, side: Int) -> Bool {
-  min(x, y) - 500 * size >= -500 and max(x, y) + 500 * size <= 1000 * (side - 1) + 500
-}
-
-spec fn is_window_inside(area: Window, side: Int) -> Bool {
-  is_inside_cutout(area.center.x, area.center.y, area.size, side)
-}
-
-spec fn has_room_at(index: Int, size: Int, side: Int) -> Bool {
-  side > 0 and is_inside_cutout(1000 * (index % side), 1000 * (index / side), size, side)
-}
-
-// Whether `index` is the first of the brightest finite pixels.
-spec fn is_peak(pixels: [F16], index: Int) -> Bool {
-  0 <= index < pixels.size and is_finite(pixels[index]) and every at, other in pixels {
-    if is_finite(other) { ordinal(other) + Int(at < index) <= ordinal(pixels[index]) }
-  }
-}
-
-spec fn has_saturated_pixel(pixels: [F16], level: F32) -> Bool {
-  any each in pixels { is_finite(each) and each.to_f32() >= level }
-}
-
-spec fn has_overflowed_pixel(pixels: [F16]) -> Bool {
-  any each in pixels { each.bits() == 0x7c00 }
-}
-
 pub fn measure(frame: Frame, settings: Settings) -> Measurement {
   claim never allocates
   claim never frees
   claim terminates
+
+  // The verdict is the one that the rules give. The claims below hold whatever those say.
+  claim identical(result.verdict, rules.verdict_for(frame, settings))
 
   // A centroid is inside its final window, which is inside the cutout.
   claim if result.verdict is :ok(light, last) {
@@ -131,6 +104,11 @@ simd fn find_ordinal(pixels: [F16], wanted: i16) -> Size? {
 
 // Centers the window on its centroid and shrinks it, until the centroid stays where it is.
 fn settle(frame: Frame, sky: Background, start: Window, has_excluded: Bool) -> Verdict {
+  proved require identical(sky.median, background.median_of(frame.pixels))
+  proved require identical(sky.noise, background.noise_of(frame.pixels))
+  proved require if has_overflowed_pixel(frame.pixels) { has_excluded }
+
+  claim identical(result, rules.verdict_from(frame, start, start.size, max_passes))
   claim if not is_window_inside(start, frame.side) { result is :clipped(_) | :saturated }
   claim match result {
     :ok(light, last) =>
@@ -144,6 +122,10 @@ fn settle(frame: Frame, sky: Background, start: Window, has_excluded: Bool) -> V
   var current = start
   for pass in 0..max_passes {
     invariant if pass == 0 { current == start } else { is_window_inside(start, frame.side) }
+    invariant identical(
+      rules.verdict_from(frame, current, start.size, max_passes - pass),
+      rules.verdict_from(frame, start, start.size, max_passes),
+    )
 
     if has_excluded and current.touches_overflow(frame) { return :saturated }
     if not current.fits(frame.side) { return :clipped(current) }

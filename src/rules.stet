@@ -1,0 +1,88 @@
+// The rules for measuring a frame, as README.md and NOTES.md give them, for centroid's claims.
+//
+// These restate the geometry and the limits, so that they share no slip with the code. Don't
+// replace a number here by the code's constant. Lengths are in thousandths of a pixel.
+import half { F16 }
+import ./background { median_of, noise_of }
+import ./centroid { Settings, Verdict }
+import ./frames { Frame }
+import ./pixel { is_finite, ordinal, value_at }
+import ./window { Point, Window, WindowSize, covers_infinity }
+
+// The first verdict that applies to a frame.
+pub spec fn verdict_for(frame: Frame, settings: Settings) -> Verdict {
+  peak = peak_of(frame.pixels) else return :blank
+  if has_saturated_pixel(frame.pixels, settings.saturation) { return :saturated }
+  if is_dim(frame.pixels, peak) { return :faint }
+
+  center = Point { x: 1000 * (peak % frame.side), y: 1000 * (peak / frame.side) }
+  verdict_from(frame, Window { center, size: settings.start_size }, settings.start_size, 100)
+}
+
+// The first verdict that applies to the window `area`, or else to those that follow it.
+pub spec fn verdict_from(
+  frame: Frame,
+  area: Window,
+  start_size: WindowSize,
+  passes_left: Int,
+) -> Verdict {
+  if passes_left <= 0 { return :unsettled }
+  if covers_infinity(area, frame) { return :saturated }
+  if not is_window_inside(area, frame.side) { return :clipped(area) }
+  light = area.light(frame, median_of(frame.pixels)) else return :faint
+  if is_centered(area, light.centroid) {
+    if light.flux <= 5.0 * (noise_of(frame.pixels) * F64(area.size)) { return :faint }
+    return :ok(light, area)
+  }
+
+  size = max(7 * area.size / 8, max((start_size + 1) / 2, 3))
+  verdict_from(frame, Window { center: light.centroid, size }, start_size, passes_left - 1)
+}
+
+pub spec fn is_centered(area: Window, point: Point) -> Bool {
+  (point.x - area.center.x).abs() <= 5 and (point.y - area.center.y).abs() <= 5
+}
+
+// Whether the pixel at `index` is above the background by no more than five times the noise.
+pub spec fn is_dim(pixels: [F16], index: Int) -> Bool {
+  pixels.get(index) is some(peak)
+    and is_finite(peak)
+    and value_at(ordinal(peak)) - median_of(pixels) <= 5.0 * noise_of(pixels)
+}
+
+pub spec fn peak_of(pixels: [F16]) -> Int? {
+  range_list(0, pixels.size).first_where(index => is_peak(pixels, index))
+}
+
+pub spec fn is_inside_window(point: Point, area: Window) -> Bool {
+  2 * (point.x - area.center.x).abs() < 1000 * area.size
+    and 2 * (point.y - area.center.y).abs() < 1000 * area.size
+}
+
+// The cutout's edges are half a pixel beyond its outer centers.
+spec fn is_inside_cutout(x: Int, y: Int, size: Int, side: Int) -> Bool {
+  min(x, y) - 500 * size >= -500 and max(x, y) + 500 * size <= 1000 * (side - 1) + 500
+}
+
+pub spec fn is_window_inside(area: Window, side: Int) -> Bool {
+  is_inside_cutout(area.center.x, area.center.y, area.size, side)
+}
+
+pub spec fn has_room_at(index: Int, size: Int, side: Int) -> Bool {
+  side > 0 and is_inside_cutout(1000 * (index % side), 1000 * (index / side), size, side)
+}
+
+// Whether `index` is the first of the brightest finite pixels.
+pub spec fn is_peak(pixels: [F16], index: Int) -> Bool {
+  0 <= index < pixels.size and is_finite(pixels[index]) and every at, other in pixels {
+    if is_finite(other) { ordinal(other) + Int(at < index) <= ordinal(pixels[index]) }
+  }
+}
+
+pub spec fn has_saturated_pixel(pixels: [F16], level: F32) -> Bool {
+  any each in pixels { is_finite(each) and each.to_f32() >= level }
+}
+
+pub spec fn has_overflowed_pixel(pixels: [F16]) -> Bool {
+  any each in pixels { each.bits() == 0x7c00 }
+}
