@@ -1,13 +1,13 @@
 // Measures one frame: finds the star's centroid, or the reason that it can't be trusted.
 import half { F16 }
-import ./background { Background, Census }
+import ./background { Background, Census, median_of, noise_of }
 import ./frames { Frame }
 import ./pixel { Ordinal, is_finite, ordinal, value_at }
 import ./rules {
-  has_overflowed_pixel, has_room_at, has_saturated_pixel, is_inside_window, is_peak,
-  is_window_inside,
+  has_overflowed_pixel, has_room_at, has_saturated_pixel, is_centered, is_dim, is_inside_window,
+  is_peak, is_window_inside,
 }
-import ./window { Light, Point, Window, WindowSize, min_size, pixel_width }
+import ./window { Light, Point, Window, WindowSize, covers_infinity, min_size, pixel_width }
 
 // The centroid has settled when it's this near its window's center, in thousandths of a pixel.
 const settled_distance = 5
@@ -37,17 +37,35 @@ pub fn measure(frame: Frame, settings: Settings) -> Measurement {
     is_inside_window(light.centroid, last) and is_window_inside(last, frame.side)
   }
 
+  // A guider is only given the light of that window, above the true median, once it has settled.
+  claim if result.verdict is :ok(light, last) {
+    identical(last.light(frame, median_of(frame.pixels)), some(light))
+      and is_centered(last, light.centroid)
+      and settings.start_size <= 2 * last.size
+      and last.size <= settings.start_size
+  }
+
+  // No light is taken from a window that's cut off or burnt out, at any pass, so no centroid is
+  // found by way of one.
+  claim before Window.light(area, measured, level) {
+    identical(measured, frame)
+      and is_window_inside(area, frame.side)
+      and not covers_infinity(area, frame)
+      and identical(level, median_of(frame.pixels))
+  }
+
   // A pixel at or above the level makes a star saturated, and nothing else does but +infinity.
   claim if has_saturated_pixel(frame.pixels, settings.saturation) { result.verdict is :saturated }
   claim if result.verdict is :saturated {
     has_saturated_pixel(frame.pixels, settings.saturation) or has_overflowed_pixel(frame.pixels)
   }
 
-  // A star with no room for its starting window is clipped, unless it's saturated or no star at
-  // all.
+  // A star with no room for its starting window is clipped, unless it's saturated or its peak is
+  // lost in the noise.
   claim every index in 0..frame.pixels.size {
     if is_peak(frame.pixels, index) and not has_room_at(index, settings.start_size, frame.side) {
-      result.verdict is :clipped(_) | :saturated | :faint
+      result.verdict is :clipped(_) | :saturated
+        or (result.verdict is :faint and is_dim(frame.pixels, index))
     }
   }
 
@@ -104,15 +122,19 @@ simd fn find_ordinal(pixels: [F16], wanted: i16) -> Size? {
 
 // Centers the window on its centroid and shrinks it, until the centroid stays where it is.
 fn settle(frame: Frame, sky: Background, start: Window, has_excluded: Bool) -> Verdict {
-  proved require identical(sky.median, background.median_of(frame.pixels))
-  proved require identical(sky.noise, background.noise_of(frame.pixels))
+  proved require identical(sky.median, median_of(frame.pixels))
+  proved require identical(sky.noise, noise_of(frame.pixels))
   proved require if has_overflowed_pixel(frame.pixels) { has_excluded }
 
   claim identical(result, rules.verdict_from(frame, start, start.size, max_passes))
   claim if not is_window_inside(start, frame.side) { result is :clipped(_) | :saturated }
   claim match result {
-    :ok(light, last) =>
-      is_inside_window(light.centroid, last) and is_window_inside(last, frame.side)
+    :ok(light, last) => is_inside_window(light.centroid, last)
+      and is_window_inside(last, frame.side)
+      and identical(last.light(frame, sky.median), some(light))
+      and is_centered(last, light.centroid)
+      and start.size <= 2 * last.size
+      and last.size <= start.size
     :clipped(last) => not is_window_inside(last, frame.side)
     :saturated => has_overflowed_pixel(frame.pixels)
     :faint | :unsettled => true
@@ -122,6 +144,7 @@ fn settle(frame: Frame, sky: Background, start: Window, has_excluded: Bool) -> V
   var current = start
   for pass in 0..max_passes {
     invariant if pass == 0 { current == start } else { is_window_inside(start, frame.side) }
+    invariant start.size <= 2 * current.size and current.size <= start.size
     invariant identical(
       rules.verdict_from(frame, current, start.size, max_passes - pass),
       rules.verdict_from(frame, start, start.size, max_passes),
