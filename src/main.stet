@@ -27,6 +27,10 @@ const exit_bad_file = 1
 
 // Prints a line for each frame, ending in `suffix`, and returns an exit code.
 fn report_file(path: Path?, name: Str, suffix: Str, settings: Settings) -> u8 {
+  // Each frame gets one line, and the exit code is only 0 if the whole file was read.
+  claim Console.print.calls.size == frames.hand_over.calls.size
+  claim (result == 0) == (frames.each_frame returned _)
+
   frames.each_frame(io.reader_or_stdin(path), (number, frame) => {
     Console.print(report.line(number, centroid.measure(frame, settings)) + suffix)
   }) catch e {
