@@ -117,7 +117,7 @@ test "a frame with no finite pixel is blank" {
     == Measurement { verdict: :blank, excluded: 16 }
 }
 
-// The claims leave out the search's own panics and +infinity, and compare pixels by their bits.
+// The claims leave out the search's own panics, and compare pixels by their bits.
 test "a star among garbage keeps the rules" (seed: u32) {
   var rng = random.new(seed)
   side = 8 + rng.below(25)
@@ -143,4 +143,115 @@ test "a star among garbage keeps the rules" (seed: u32) {
     down = (1000 * (index / side) - last.center.y).abs()
     if max(across, down) < 500 * (last.size + 1) { expect value < level or value.is_nan() }
   }
+}
+
+// The tests below try each limit in README.md from both sides, and each order in NOTES.md.
+
+// A background of 100 with a noise of exactly 10, whose dim pixels are all in the last 8 rows.
+fn sky_with_noise_of_10() -> Cutout {
+  var cutout = flat(32, 100.0)
+  for index in 24 * 32..32 * 32 { cutout.pixels[index] = F16.from_f64(90.0) }
+  cutout
+}
+
+fn window_at(x: Int, y: Int, size: Int) -> Window { Window { center: Point { x, y }, size } }
+
+test "the flux is what's above the median, however noisy the sky is" {
+  expect measured(sky_with_noise_of_10().with_pixel(10, 10, 1100.0)).verdict == :ok(
+    Light { centroid: Point { x: 10_000, y: 10_000 }, flux: 1000.0 },
+    window_at(10_000, 10_000, 15),
+  )
+}
+
+test "a peak has to be more than five times the noise" {
+  var star = sky_with_noise_of_10()
+  for (x, y) in [(9, 10), (11, 10), (10, 9), (10, 11)] { star = star.with_pixel(x, y, 140.0) }
+  expect measured(star.with_pixel(10, 10, 150.0), start_size: 3).verdict is :faint
+  expect measured(star.with_pixel(10, 10, 150.125), start_size: 3).verdict is :ok(_, _)
+}
+
+test "a flux has to be more than five times the noise of its window" {
+  size = each(3, 8, 15)
+  limit = 100.0 + 5.0 * 10.0 * F64(size)
+  sky = sky_with_noise_of_10()
+  expect measured(sky.with_pixel(10, 10, limit), start_size: size).verdict is :faint
+  expect measured(sky.with_pixel(10, 10, limit + 0.5), start_size: size).verdict is :ok(_, _)
+}
+
+test "a centroid has settled when it moves by 0.005 pixels or less" {
+  (x, y) = each((3, 4), (5, 4), (4, 3), (4, 5))
+  near = flat(9, 0.0).with_pixel(4, 4, 995.0).with_pixel(x, y, 5.0)
+  far = flat(9, 0.0).with_pixel(4, 4, 994.0).with_pixel(x, y, 6.0)
+  expect measured(near, start_size: 5).verdict is :ok(_, last) and last == window_at(4000, 4000, 5)
+  expect measured(far, start_size: 5).verdict is :ok(_, last) and last.size == 4
+}
+
+test "of two pixels that tie for brightest, the first is measured" {
+  cutout = flat(16, 0.0).with_pixel(12, 4, 50.0).with_pixel(3, 11, 50.0)
+  expect measured(cutout, start_size: 3).verdict is :ok(light, _)
+    and light.centroid == Point { x: 12_000, y: 4000 }
+}
+
+test "a star is saturated if only a later window touches +infinity" {
+  // The first window ends at x = 5.5, and the second at 5.875.
+  star = flat(9, 0.0).with_pixel(4, 4, 100.0).with_pixel(5, 4, 60.0)
+  expect measured(star.with_pixel(6, 4, F64.infinity()), start_size: 3).verdict is :saturated
+  expect measured(star.with_pixel(2, 4, F64.infinity()), start_size: 3).verdict is :ok(_, _)
+}
+
+test "+infinity comes before clipped, at the first pass or a later one" {
+  at_edge = flat(9, 0.0).with_pixel(0, 4, 100.0)
+  drawn_over = flat(9, 0.0).with_pixel(1, 4, 100.0).with_pixel(0, 5, 60.0)
+  for (star, x, y) in [(at_edge, 1, 4), (drawn_over, 1, 6)] {
+    expect measured(star, start_size: 3).verdict is :clipped(_)
+    expect measured(star.with_pixel(x, y, F64.infinity()), start_size: 3).verdict is :saturated
+  }
+}
+
+test "a finite pixel at the level comes before a faint peak, and +infinity after it" {
+  dim = sky_with_noise_of_10().with_pixel(10, 10, 150.0)
+  expect measured(dim, 150.0).verdict is :saturated
+  expect measured(dim.with_pixel(11, 10, F64.infinity())).verdict is :faint
+}
+
+test "a star at the edge is only faint if its peak is" {
+  sky = sky_with_noise_of_10()
+  expect measured(sky.with_pixel(0, 10, 150.0)).verdict is :faint
+  expect measured(sky.with_pixel(0, 10, 150.125)).verdict is :clipped(_)
+}
+
+// A window creeps along this trail to its bright end, in more passes the flatter it is.
+fn trail(slope: F64) -> Cutout {
+  var cutout = flat(32, 0.0).with_pixel(5, 14, 100.0 + slope * 13.0)
+  for x in 0..13 {
+    for y in 15..=17 { cutout = cutout.with_pixel(x, y, 100.0 + slope * F64(x)) }
+  }
+
+  cutout
+}
+
+test "a star may settle at its 100th pass, but not at its 101st" {
+  expect measured(trail(33.0), start_size: 3).verdict is :ok(_, last)
+    and last == window_at(11_083, 16_000, 3)
+  expect measured(trail(32.0), start_size: 3).verdict is :unsettled
+}
+
+test "a window that shrinks away from all its light is faint" {
+  // Patches in two corners draw the window off the peak, to the empty sky between them.
+  var cutout = flat(129, 0.0).with_pixel(64, 64, 100.0)
+  for x in 94..=96 {
+    for rise in 29..=32 {
+      cutout = cutout.with_pixel(x, 64 - rise, 99.0).with_pixel(x, 64 + rise, 99.0)
+    }
+  }
+
+  expect measured(cutout, start_size: 65).verdict is :faint
+}
+
+// NOTES.md asks the owner about this one.
+test "a burnt-out star is passed over if a neighbor has the brightest finite pixel" {
+  burnt = flat(16, 0.0).with_pixel(4, 4, F64.infinity()).with_pixel(5, 4, 30_000.0)
+  expect measured(burnt, start_size: 3).verdict is :saturated
+  expect measured(burnt.with_pixel(11, 11, 40_000.0), start_size: 3).verdict is :ok(light, _)
+    and light.centroid == Point { x: 11_000, y: 11_000 }
 }
