@@ -1,5 +1,6 @@
 // These tests run the real main on a simulated machine.
-import server/scenarios { CommandResult, run_command, write_file }
+import random
+import server/scenarios { CommandResult, becomes_true, run_command, start_command, write_file }
 import ./samples { Sky, flat }
 
 fn with_tool(scene: fn()) { scenarios.run(main, autostart: false, scene) }
@@ -90,6 +91,59 @@ test "several files are named, and a bad one doesn't stop the rest" with scenari
       stdout: "{first_line} file=a\n{first_line} file=b\u{fffd}c\n{second_line} file=b\u{fffd}c\n",
       stderr: "centroider: a: frame 2, at byte 14, is cut short\n"
         + "centroider: \"missing\": no such file or folder\n",
+    }
+  })
+}
+
+test "a bad file gives exit code 1 wherever it is among good ones" with scenarios {
+  with_tool(() => {
+    write_file("good", two_frames())
+    write_file("cut", two_frames()[..20])
+    expect centroider("good good").exit_code == 0
+    for files in ["cut good", "good cut", "missing good", "good missing"] {
+      expect centroider(files).exit_code == 1
+    }
+  })
+}
+
+test "the level is used as it was given" with scenarios {
+  star = flat(9, 0.0).with_pixel(4, 4, 4000.0).saved()
+  with_tool(() => {
+    expect run_command("-s 4000 -w 3", input: star).stdout.contains("status=saturated")
+    expect run_command("-s 4000.001 -w 3", input: star).stdout.contains("status=ok")
+  })
+}
+
+// Sides go up and down, so a frame often follows a larger one in the reader's buffer.
+test "each line is its own frame's measurement, with the options given" (seed: u32) with scenarios {
+  var rng = random.new(seed), night = List<u8>(), expected = ""
+  settings = Settings { saturation: F32(1000 + rng.below(500)), start_size: 3 + rng.below(12) }
+  for number in 1..=6 {
+    side = 1 + rng.below(32)
+    (x, y) = (F64(side) * (0.3 + 0.4 * rng.float()), F64(side) * (0.3 + 0.4 * rng.float()))
+    cutout = Sky { side, x, y, noise: 5.0, seed }.cutout()
+    night.append(cutout.saved())
+    expected.add("{report.line(number, centroid.measure(cutout.frame(), settings))}\n")
+  }
+
+  with_tool(() => {
+    expect run_command("-s {settings.saturation} -w {settings.start_size}", input: night)
+      == CommandResult { stdout: expected }
+  })
+}
+
+test "a frame is answered as it arrives, wherever the pipe splits the input" with scenarios {
+  with_tool(() => {
+    for split in 1..two_frames().size {
+      tool = start_command("-s 4000 -w 5")
+      tool.type_bytes(two_frames()[..split])
+      expect tool.wait_for_exit(1s) is none
+      expect tool.stdout() == if split < 14 { "" } else { "{first_line}\n" }
+
+      tool.type_bytes(two_frames()[split..])
+      expect becomes_true(1s, () => tool.stdout() == "{first_line}\n{second_line}\n")
+      tool.close_input()
+      expect tool.wait_for_exit(1s) == 0
     }
   })
 }

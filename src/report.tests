@@ -29,3 +29,10 @@ test "a flagged star's line has the reason and no centroid" {
       == "frame=1 status={word} x=- y=- flux=- window=- excluded=4"
   }
 }
+
+// The claims about a centroid stop at its position, so printing mustn't move it.
+test "a position is printed exactly" (position: Position) {
+  sign = if position < 0 { "-" } else { "" }
+  expect in_pixels(position)
+    == "{sign}{position.abs() / 1000}.{(position.abs() % 1000).zero_pad(3)}"
+}
