@@ -68,6 +68,19 @@ fn plain_light(cutout: Cutout, window: Window, background: F64) -> (F64, F64, F6
   if weight == 0.0 { none } else { (moment_x / weight, moment_y / weight, flux) }
 }
 
+fn expect_plain_light(cutout: Cutout, window: Window, background: F64) {
+  found = window.light(cutout.frame(), background)
+  (x, y, flux) = plain_light(cutout, window, background) else {
+    expect found is none
+    return
+  }
+
+  expect found is some(light)
+    and F64(light.centroid.x).is_near(x * 1000.0, 0.501)
+    and F64(light.centroid.y).is_near(y * 1000.0, 0.501)
+    and light.flux.is_near(flux, max(1e-6, 1e-12 * flux.abs()))
+}
+
 // Sides up to 40 take from one to three strips of lanes, and small ones run past the last pixel.
 test "any window on any bit patterns gives what the plain version gives" (seed: u32) {
   var rng = random.new(seed)
@@ -79,15 +92,18 @@ test "any window on any bit patterns gives what the plain version gives" (seed: 
   pixels = List.filled_by(side * side, _ => F16.from_bits(u16(rng.below(0x10000))))
   cutout = Cutout { side, pixels }
   background = [0.0, 1000.0, 100_000.0][rng.below(3)] * rng.normal()
+  expect_plain_light(cutout, window, background)
+}
 
-  found = window.light(cutout.frame(), background)
-  (x, y, flux) = plain_light(cutout, window, background) else {
-    expect found is none
-    return
-  }
+test "a wide window gives what the plain version gives" {
+  var rng = random.new(1)
+  pixels = List.filled_by(300 * 300, _ => F16.from_f64(500.0 + 20.0 * rng.normal()))
+  expect_plain_light(Cutout { side: 300, pixels }, at(151_234, 147_891, each(64, 129, 290)), 500.0)
+}
 
-  expect found is some(light)
-    and F64(light.centroid.x).is_near(x * 1000.0, 0.501)
-    and F64(light.centroid.y).is_near(y * 1000.0, 0.501)
-    and light.flux.is_near(flux, max(1e-6, 1e-12 * flux.abs()))
+// Some cameras scale their pixels to between 0 and 1.
+test "the dimmest light that a half float can hold has the same centroid" {
+  unit = 2.0.powi(each(-24, -10, 0, 14))
+  cutout = flat(5, 0.0).with_pixel(2, 1, 3.0 * unit).with_pixel(3, 2, unit)
+  expect at(2000, 2000, 3).light(cutout.frame(), 0.0) == lit(2250, 1250, 4.0 * unit)
 }
