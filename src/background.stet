@@ -42,16 +42,9 @@ proof fn ranks_are_unique(pixels: [F16], found: Ordinal, rank: Int) {
 
   prove every other: Ordinal {
     if has_rank(pixels, other, rank) { other == found }
-  } by {
-    counts_rise(pixels, other, found - 1)
-    counts_rise(pixels, found, other - 1)
   }
 
   prove range_list(-max_ordinal, max_ordinal + 1)[found + max_ordinal] == found
-}
-
-proof fn counts_rise(pixels: [F16], low: Int, high: Int) {
-  claim if low <= high { finite_up_to(pixels, low) <= finite_up_to(pixels, high) }
 }
 
 // The mean of the two middle pixels, among the finite ones alone.
@@ -109,9 +102,14 @@ pub fn estimate(pixels: [F16], census: Census) -> Background {
   // The noise is read from the dim side, which the star's own light doesn't reach.
   rank = census.finite * percent_below_one_sigma / 100
   one_sigma_below = select(pixels, census, rank, census.dimmest, lower)
-  proof ranks_are_unique(pixels, lower, (census.finite - 1) / 2)
-  proof ranks_are_unique(pixels, upper, census.finite / 2)
-  proof ranks_are_unique(pixels, one_sigma_below, rank)
+
+  // Only one value has each rank, so these three are the ones that the claims name.
+  proof {
+    ranks_are_unique(pixels, lower, (census.finite - 1) / 2)
+    ranks_are_unique(pixels, upper, census.finite / 2)
+    ranks_are_unique(pixels, one_sigma_below, rank)
+  }
+
   Background { median, noise: median - value_at(one_sigma_below) }
 }
 

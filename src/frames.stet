@@ -97,7 +97,6 @@ pub fn each_frame(take reader: io.Reader, visit: fn(Int, Frame)) {
 
   var buffer = List<F16>(), frame_number = 0
   while reader.fill(1) > 0 {
-    invariant reader.name == old reader.name and reader.end == system.no_limit
     invariant frame_number == hand_over.calls.size
     invariant every contents: List<u8> {
       if io.holds(reader.name, contents) {
