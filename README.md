@@ -26,7 +26,7 @@ With no file, or `-`, it reads standard input, and answers each frame as it arri
 |-|-|
 | `x`, `y` | The centroid's column and row. The center of the cutout's first pixel is at 0, 0. |
 | `flux` | The sum over the final window, less the background |
-| `window` | The final window's side. It's centered within 0.005 pixels of the centroid. |
+| `window` | The final window's side. It's centered within 0.005 pixels of the centroid, in x and in y. |
 | `excluded` | How many of the cutout's pixels are NaN or infinite |
 
 | Status | Meaning |
@@ -53,15 +53,22 @@ A file is any number of frames, end to end, so files can be joined with `cat`. N
 
 ## What's proved
 These hold for the measurement of any frame, with any settings:
-- A centroid lies inside its final window, and that window lies inside the cutout.
-- A frame with a finite pixel at or above the level is saturated, and so has no centroid. No other frame is, unless it has a pixel of +infinity.
-- A star whose starting window would cross the edge is clipped, unless it's saturated or faint. No window that crosses the edge is ever measured, and a star is only clipped for a window that does.
-- The background is the median of the finite pixels alone, and the count of the others is exact.
+- A centroid lies inside its final window, and that window lies inside the cutout. The window is centered on it to 0.005 pixels in x and in y, and is from half to all of its starting size.
+- A frame with a finite pixel at or above the level is saturated, and so has no centroid. Any other frame is saturated just when its search reaches a window that touches +infinity, at any pass.
+- A star whose search reaches a window that crosses the edge, at any pass, is clipped, unless that window touches +infinity. No other star is. One with no room for its starting window can only be faint if its peak is.
+- No light is ever taken from a window that crosses the edge or touches +infinity.
+- What's subtracted at every pass is the median of the finite pixels alone, and the count of the others is exact. The noise is that median less their 16th percentile.
+- Each frame gets the first status that applies, in the order that NOTES.md gives, and by the limits above: five times the noise, 0.005 pixels, 100 passes and an eighth of the window at each. So a star that passes them all is `ok`. src/rules.stet states this in full.
 - Measuring a frame always ends, and neither it nor decoding the pixels allocates or frees memory. Reading files and printing lines do.
 
-## What's only tested, or checked as it runs
-- The proofs tell which pixels are finite, and which is brighter, by their bit patterns. That this agrees with their values is tested on all 65,536 patterns.
-- That a good star is `ok`, and how accurate its centroid and flux are, is tested on synthetic stars and against a plain version. A noiseless star of 1.9 to 4.7 pixels at half maximum is found to 0.01 pixels with a window of 15. No real camera's frames were tried.
-- The noise estimate, `faint`, `unsettled`, a star that drifts over the edge being `clipped`, and one with +infinity in its window being `saturated` are tested.
-- Reading files, reporting damage and wording each line are tested.
-- Each pass checks that its centroid is inside its window, and each frame that its peak is found. A failure there would be a bug, and would stop the program.
+These hold for any file or pipe, if nothing changes the file while it's read:
+- Frames are read in order and numbered from 1. Each is whole, has the file's own side and pixels, and gets one line.
+- A file only counts as read if its frames account for every byte. Damage is only reported where no whole frame starts, and with the right frame and byte.
+
+## Where the proofs stop
+- **Adding up a window is only tested.** The proofs say which window and which background go into that sum, and what's done with the centroid and the flux that come out, but not that those two are right. They're compared with a plain version, on random bit patterns and on windows of up to 290 pixels.
+- **Accuracy is only tested,** on synthetic stars. A noiseless star of 1.9 to 4.7 pixels at half maximum is found to 0.01 pixels with a window of 15. No real camera's frames were tried.
+- **The proofs go by bit patterns** to tell which pixels are finite, which is brighter and what each rank's value is. That this agrees with the pixels' values is tested on all 65,536 patterns.
+- **The command is only tested:** reading the options, opening each file, passing the settings and each frame to the measurement, wording each line and message, and the exit code for several files.
+- **The format can't show all damage.** A changed pixel, or a file that's cut exactly between two frames, reads as a whole file.
+- **Two things are checked as it runs.** Each pass checks that its centroid is inside its window, and each frame that its peak is found. A failure there would be a bug, and would stop the program. The proofs are about runs that don't stop.
