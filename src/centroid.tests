@@ -248,10 +248,13 @@ test "a window that shrinks away from all its light is faint" {
   expect measured(cutout, start_size: 65).verdict is :faint
 }
 
-// NOTES.md asks the owner about this one.
-test "a burnt-out star is passed over if a neighbor has the brightest finite pixel" {
+test "a burnt-out star is saturated even if a neighbor has the brightest finite pixel" {
   burnt = flat(16, 0.0).with_pixel(4, 4, F64.infinity()).with_pixel(5, 4, 30_000.0)
   expect measured(burnt, start_size: 3).verdict is :saturated
-  expect measured(burnt.with_pixel(11, 11, 40_000.0), start_size: 3).verdict is :ok(light, _)
-    and light.centroid == Point { x: 11_000, y: 11_000 }
+  expect measured(burnt.with_pixel(11, 11, 40_000.0), start_size: 3).verdict is :saturated
+}
+
+test "a burnt-out star whose wings fill the cutout is saturated, not faint" {
+  cutout = Sky { side: 16, x: 7.6, y: 8.2, sigma: 4.0, height: 200_000.0 }.cutout()
+  expect measured(cutout, 65_535.0, 5).verdict is :saturated
 }
