@@ -1,3 +1,4 @@
+import arrays
 import math { tau }
 import random
 import ./samples { Cutout, Sky, flat }
@@ -257,4 +258,30 @@ test "a burnt-out star is saturated even if a neighbor has the brightest finite 
 test "a burnt-out star whose wings fill the cutout is saturated, not faint" {
   cutout = Sky { side: 16, x: 7.6, y: 8.2, sigma: 4.0, height: 200_000.0 }.cutout()
   expect measured(cutout, 65_535.0, 5).verdict is :saturated
+}
+
+// The stars are from 1.6 to 9.4 pixels wide at half maximum.
+test "a star that reaches the level is saturated, however bright, wherever it is" (seed: u32) {
+  var rng = random.new(seed)
+  for _ in 0..20 {
+    side = 16 + rng.below(17)
+    [x, y, other_x, other_y] = arrays.map([0; 4], _ => F64(side - 1) * rng.float())
+    sigma = 0.7 + 3.3 * rng.float().powi(3)
+    height = 50_000.0 * 20.0.pow(rng.float())
+    neighbor = Sky { side, x: other_x, y: other_y, sigma, height: 60_000.0 * rng.float() }
+    cutout = Sky { side, x, y, sigma, height, noise: 20.0, seed }.cutout([neighbor])
+
+    level = F32(60_000 + 5535 * rng.below(2))
+    is_at_level = cutout.pixels.any(pixel => pixel.to_f32() >= level)
+    expect (measured(cutout, level, 3 + rng.below(8)).verdict is :saturated) == is_at_level
+  }
+}
+
+test "a stray +infinity is only counted, however bright or noisy the sky is" (seed: u32) {
+  var rng = random.new(seed)
+  (level, noise) = (30_000.0 * rng.float(), 200.0 * rng.float())
+  pixels = List.filled_by(32 * 32, _ => F16.from_f64(level + noise * rng.normal()))
+  star = Cutout { side: 32, pixels }.with_pixel(25, 25, level + 20_000.0)
+  found = measured(star.with_pixel(rng.below(18), rng.below(32), F64.infinity()), start_size: 5)
+  expect found.verdict is :ok(_, _) and found.excluded == 1
 }

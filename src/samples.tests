@@ -20,11 +20,17 @@ pub data Sky {
   seed: Int = 0,
 }
 
-pub fn Sky.cutout(self) -> Cutout {
+fn Sky.starlight(self, index: Int) -> F64 {
+  distance = (F64(index % @side) - @x).hypot(F64(index / @side) - @y) / @sigma
+  @height * (-distance * distance / 2.0).exp()
+}
+
+// Each of the `neighbors` adds just its star.
+pub fn Sky.cutout(self, neighbors: [Sky] = []) -> Cutout {
   var rng = random.new(@seed)
   pixels = List.filled_by(@side * @side, index => {
-    distance = (F64(index % @side) - @x).hypot(F64(index / @side) - @y) / @sigma
-    F16.from_f64(100.0 + @height * (-distance * distance / 2.0).exp() + @noise * rng.normal())
+    starlight = @starlight(index) + neighbors.sum(neighbor => neighbor.starlight(index))
+    F16.from_f64(100.0 + starlight + @noise * rng.normal())
   })
 
   Cutout { side: @side, pixels }
