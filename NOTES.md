@@ -1,7 +1,7 @@
 # Notes
 
 ## Open questions
-- **Is +infinity saturated, or just excluded?** SPEC.md says both that a pixel at or above the level is saturated and that infinite pixels are excluded. A 16-bit camera's 65,535 overflows to +infinity as a half float, so excluding it would give a centroid for a star with a hole burnt in it. For now it's always counted and kept out of the median, and it also makes the star `saturated` if one of the star's windows touches it. The windows start on the brightest *finite* pixel, so a burnt-out star is passed over if a neighbor in the cutout outshines its rim, and the neighbor is reported as `ok`. Should +infinity anywhere in the cutout make it `saturated`, as a finite pixel at the level does?
+- **Is a stray +infinity saturated, or just excluded?** SPEC.md says both that a pixel at or above the level is saturated and that infinite pixels are excluded. A 16-bit camera's 65,535 overflows to +infinity as a half float. So it's always counted and kept out of the median, and it also makes the frame `saturated` if it has a star's light beside it, or if a window touches it. Any other is taken for a bad pixel, and that can include the core of a star under 1.6 pixels wide at half maximum. The alternative is for any +infinity to mean `saturated`, and then one stuck pixel would cost every frame.
 - **Are hot pixels removed before the cutouts are saved?** We assume so. The peak is the brightest pixel, so a hot pixel or a cosmic ray that outshines the star is measured in its place.
 - **What does the camera software write?** SPEC.md gives no layout, so README.md defines one.
 
@@ -14,8 +14,9 @@
 6. Measuring a frame always ends, and never touches the heap.
 
 ## Other rules
-- A frame gets the first status that applies: `blank`, `saturated` by a finite pixel, `faint` by its peak, and then at each pass `saturated` by +infinity, `clipped`, and `faint` by its flux. The flux is judged once the centroid has settled, against the noise times the window's side, but a window with no pixel above the background is `faint` at once.
+- A frame gets the first status that applies: `blank`, `saturated` by a finite pixel or a burnt-out core, `faint` by its peak, and then at each pass `saturated` by +infinity, `clipped`, and `faint` by its flux. The flux is judged once the centroid has settled, against the noise times the window's side, but a window with no pixel above the background is `faint` at once.
 - The saturation level applies to the whole cutout, before the background is subtracted. It has to be finite and above 0.
+- A +infinity is a burnt-out core, anywhere in the cutout, if one of the eight pixels around it is finite and at least a sixteenth of the way from the background to 65,520. A cutout that's all +infinity is `blank`.
 - If pixels tie for brightest, the window starts on the first, row by row.
 - A window may touch the cutout's edge. The eighth that it loses and the half that it keeps are both rounded up. It never shrinks below 3 pixels, and it counts the covered part of each pixel on its rim.
 - A pixel below the background lowers the flux, but has no weight in the centroid.

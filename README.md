@@ -32,7 +32,7 @@ With no file, or `-`, it reads standard input, and answers each frame as it arri
 | Status | Meaning |
 |-|-|
 | `ok` | The centroid can be used. No other status has one. |
-| `saturated` | A pixel is at or above the level, or the star's window touches one that overflowed to +infinity. |
+| `saturated` | A pixel is at or above the level, or one that overflowed to +infinity has a star's light beside it or touches the window. |
 | `clipped` | The window would cross the cutout's edge. |
 | `faint` | The peak or the flux is no more than five times its noise, as under a cloud. |
 | `unsettled` | The centroid was still moving after 100 passes. |
@@ -54,7 +54,7 @@ A file is any number of frames, end to end, so files can be joined with `cat`. N
 ## What's proved
 These hold for the measurement of any frame, with any settings:
 - A centroid lies inside its final window, and that window lies inside the cutout. The window is centered on it to 0.005 pixels in x and in y, and is from half to all of its starting size.
-- A frame with a finite pixel at or above the level is saturated, and so has no centroid. Any other frame is saturated just when its search reaches a window that touches +infinity, at any pass.
+- A frame with a finite pixel at or above the level is saturated, and so has no centroid. So is one with a burnt-out core, as NOTES.md defines it. Any other frame is saturated just when its search reaches a window that touches +infinity, at any pass.
 - A star whose search reaches a window that crosses the edge, at any pass, is clipped, unless that window touches +infinity. No other star is. One with no room for its starting window can only be faint if its peak is.
 - No light is ever taken from a window that crosses the edge or touches +infinity.
 - What's subtracted at every pass is the median of the finite pixels alone, and the count of the others is exact. The noise is that median less their 16th percentile.
@@ -68,6 +68,7 @@ These hold for any file or pipe, if nothing changes the file while it's read:
 ## Where the proofs stop
 - **Adding up a window is only tested.** The proofs say which window and which background go into that sum, and what's done with the centroid and the flux that come out, but not that those two are right. They're compared with a plain version, on random bit patterns and on windows of up to 290 pixels.
 - **Accuracy is only tested,** on synthetic stars. A noiseless star of 1.9 to 4.7 pixels at half maximum is found to 0.01 pixels with a window of 15. No real camera's frames were tried.
+- **That a burnt-out star has such a core is only tested,** on synthetic stars of 1.6 to 9.4 pixels at half maximum, overexposed by up to 15 times.
 - **The proofs go by bit patterns** to tell which pixels are finite, which is brighter and what each rank's value is. That this agrees with the pixels' values is tested on all 65,536 patterns.
 - **The command is only tested:** reading the options, opening each file, passing the settings and each frame to the measurement, wording each line and message, and the exit code for several files.
 - **The format can't show all damage.** A changed pixel, or a file that's cut exactly between two frames, reads as a whole file.

@@ -2,6 +2,7 @@
 import half { F16 }
 import ./background { Background, Census, median_of, noise_of }
 import ./frames { Frame }
+import ./overflow
 import ./pixel { Ordinal, is_finite, ordinal, value_at }
 import ./rules {
   has_overflowed_pixel, has_room_at, has_saturated_pixel, is_centered, is_dim, is_inside_window,
@@ -54,8 +55,13 @@ pub fn measure(frame: Frame, settings: Settings) -> Measurement {
       and identical(level, median_of(frame.pixels))
   }
 
-  // A pixel at or above the level makes a star saturated, and nothing else does but +infinity.
+  // A pixel at or above the level makes a star saturated, and so does a burnt-out core, wherever
+  // they are. Nothing else does but a +infinity.
   claim if has_saturated_pixel(frame.pixels, settings.saturation) { result.verdict is :saturated }
+  claim if result.verdict is not :blank and rules.has_burnt_core(frame, median_of(frame.pixels)) {
+    result.verdict is :saturated
+  }
+
   claim if result.verdict is :saturated {
     has_saturated_pixel(frame.pixels, settings.saturation) or has_overflowed_pixel(frame.pixels)
   }
@@ -82,11 +88,17 @@ pub fn measure(frame: Frame, settings: Settings) -> Measurement {
   }
 
   sky = background.estimate(frame.pixels, census)
+  prove if rules.has_burnt_core(frame, sky.median) { excluded > 0 }
+  if excluded > 0 and overflow.has_burnt_star(frame, sky.median) {
+    return Measurement { verdict: :saturated, excluded }
+  }
+
   if is_faint(value_at(census.brightest) - sky.median, sky.noise) {
     return Measurement { verdict: :faint, excluded }
   }
 
   start = Window { center: find_peak(frame, census), size: settings.start_size }
+  prove not rules.has_burnt_core(frame, median_of(frame.pixels))
   Measurement { verdict: settle(frame, sky, start, has_excluded: excluded > 0), excluded }
 }
 

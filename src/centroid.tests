@@ -209,7 +209,7 @@ test "+infinity comes before clipped, at the first pass or a later one" {
   }
 }
 
-test "a finite pixel at the level comes before a faint peak, and +infinity after it" {
+test "a finite pixel at the level comes before a faint peak, and a stray +infinity after it" {
   dim = sky_with_noise_of_10().with_pixel(10, 10, 150.0)
   expect measured(dim, 150.0).verdict is :saturated
   expect measured(dim.with_pixel(11, 10, F64.infinity())).verdict is :faint

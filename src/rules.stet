@@ -13,6 +13,7 @@ import ./window { Point, Window, WindowSize, covers_infinity }
 pub spec fn verdict_for(frame: Frame, settings: Settings) -> Verdict {
   peak = peak_of(frame.pixels) else return :blank
   if has_saturated_pixel(frame.pixels, settings.saturation) { return :saturated }
+  if has_burnt_core(frame, median_of(frame.pixels)) { return :saturated }
   if is_dim(frame.pixels, peak) { return :faint }
 
   center = Point { x: 1000 * (peak % frame.side), y: 1000 * (peak / frame.side) }
@@ -81,6 +82,28 @@ pub spec fn is_peak(pixels: [F16], index: Int) -> Bool {
 
 pub spec fn has_saturated_pixel(pixels: [F16], level: F32) -> Bool {
   any each in pixels { is_finite(each) and each.to_f32() >= level }
+}
+
+// Whether a +infinity has a rim, on a side or at a corner.
+pub spec fn has_burnt_core(frame: Frame, median: F64) -> Bool {
+  any y in 0..frame.side {
+    any x in 0..frame.side {
+      frame.pixels[y * frame.side + x].bits() == 0x7c00 and has_rim_at(frame, x, y, median)
+    }
+  }
+}
+
+// A rim is a finite pixel that's at least a sixteenth of the way from the background to 65,520.
+pub spec fn has_rim_at(frame: Frame, x: Int, y: Int, median: F64) -> Bool {
+  any row in 0..frame.side {
+    any column in 0..frame.side {
+      rim = frame.pixels[row * frame.side + column]
+      (column - x).abs() <= 1
+        and (row - y).abs() <= 1
+        and is_finite(rim)
+        and F64(rim.to_f32()) - median >= 0.0625 * (65_520.0 - median)
+    }
+  }
 }
 
 pub spec fn has_overflowed_pixel(pixels: [F16]) -> Bool {
