@@ -285,3 +285,14 @@ test "a stray +infinity is only counted, however bright or noisy the sky is" (se
   found = measured(star.with_pixel(rng.below(18), rng.below(32), F64.infinity()), start_size: 5)
   expect found.verdict is :ok(_, _) and found.excluded == 1
 }
+
+// What a camera saves if it subtracts a dark frame, and can't store what's left below 0.
+fn clipped_at_zero(cutout: Cutout, dark: F64) -> Cutout {
+  pixels = cutout.pixels.map(pixel => F16.from_f64(max(F64(pixel.to_f32()) - dark, 0.0)))
+  Cutout { ..cutout, pixels }
+}
+
+test "a clouded frame is faint even if the camera clips the sky to 0" {
+  cloud = Sky { height: 0.0, noise: 8.0, seed: 1 }.cutout()
+  expect measured(clipped_at_zero(cloud, 100.0), start_size: 7).verdict is :faint
+}
