@@ -296,3 +296,32 @@ test "a clouded frame is faint even if the camera clips the sky to 0" {
   cloud = Sky { height: 0.0, noise: 8.0, seed: 1 }.cutout()
   expect measured(clipped_at_zero(cloud, 100.0), start_size: 7).verdict is :faint
 }
+
+// Returns the cutout as each of several cameras would save it. None keeps all the sky's dim side.
+fn from_floored_cameras(cutout: Cutout) -> List<Cutout> {
+  // This one counts in whole steps, which are more than the noise of 8.
+  coarse = cutout.pixels.map(pixel => F16.from_f64((F64(pixel.to_f32()) / 10.0).round()))
+  [96.0, 98.0, 100.0, 101.0].map(dark => clipped_at_zero(cutout, dark))
+    + [Cutout { ..cutout, pixels: coarse }]
+}
+
+// The seeds are fixed, because noise does pass for a star once in a long while.
+test "a clouded frame gets no centroid from a camera that hides its noise" {
+  (side, start_size) = each((24, 5), (32, 7), (32, 15))
+  for seed in 0..100 {
+    for cloud in from_floored_cameras(Sky { side, height: 0.0, noise: 8.0, seed }.cutout()) {
+      expect measured(cloud, start_size: start_size).verdict is not :ok(_, _)
+    }
+  }
+}
+
+test "those cameras' stars are still found, even wide ones in a small cutout" (seed: u32) {
+  var rng = random.new(seed)
+  side = 16 + rng.below(17)
+  (x, y) = (F64(side / 2) - rng.float(), F64(side / 2) - rng.float())
+  (sigma, height) = (1.0 + 1.5 * rng.float(), 400.0 * 100.0.pow(rng.float()))
+  for star in from_floored_cameras(Sky { side, x, y, sigma, height, noise: 8.0, seed }.cutout()) {
+    expect measured(star, start_size: 7 + rng.below(3)).verdict is :ok(light, _)
+      and (F64(light.centroid.x) / 1000.0 - x).hypot(F64(light.centroid.y) / 1000.0 - y) < 0.25
+  }
+}
