@@ -1,6 +1,7 @@
 # Notes
 
 ## Open questions
+- **Can the camera's sky be nearly all 0, or its noise under three counts?** We assume not, since one frame then shows too little of its noise, and a clouded frame can be `ok` at the position of a speck. On synthetic 32 × 32 clouds, that happened to up to 84% of frames where only a sixth of the sky was above 0, up to 22% where a quarter was, and none where two fifths were. With whole-number pixels it was up to 5% at a noise of 0.3 counts, and up to 1% from 0.5 to 2. The alternative is an option that gives the camera's least noise.
 - **Is a stray +infinity saturated, or just excluded?** SPEC.md says both that a pixel at or above the level is saturated and that infinite pixels are excluded. A 16-bit camera's 65,535 overflows to +infinity as a half float. So it's always counted and kept out of the median, and it also makes the frame `saturated` if it has a star's light beside it, or if a window touches it. Any other is taken for a bad pixel, and that can include the core of a star under 1.6 pixels wide at half maximum. The alternative is for any +infinity to mean `saturated`, and then one stuck pixel would cost every frame.
 - **Are hot pixels removed before the cutouts are saved?** We assume so. The peak is the brightest pixel, so a hot pixel or a cosmic ray that outshines the star is measured in its place.
 - **What does the camera software write?** SPEC.md gives no layout, so README.md defines one.
@@ -21,5 +22,5 @@
 - A window may touch the cutout's edge. The eighth that it loses and the half that it keeps are both rounded up. It never shrinks below 3 pixels, and it counts the covered part of each pixel on its rim.
 - A pixel below the background lowers the flux, but has no weight in the centroid.
 - A NaN or −infinity in the window adds no light, and the star can still be `ok`, though one in its core shifts the centroid. A guider that minds can skip lines whose `excluded` isn't 0.
-- The noise is the median less the 16th percentile. Where those are equal, as when the camera clips the sky to 0, any peak above the background counts as a star.
+- The noise is the median less the 16th percentile. If that percentile equals the median or the dimmest pixel, as when the camera clips the sky to 0, the sky is *floored*, and the peak and the flux are also judged against its bright side: the height above the median that over 16% of the finite pixels outside the window reach. There the flux needs a further 0.4 times that noise for each pixel of the window, which is what clipping adds. On a floored sky, a window much narrower than its star can take the star's wings for noise.
 - A damaged file's frames are printed up to the damage, which is reported with its frame and byte. The rest of that file is skipped, and later files are still read. An empty file has no frames, and isn't an error.

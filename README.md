@@ -20,6 +20,8 @@ It prints:
 
 `--window` is the side of the starting window in pixels, from 3 up. About four times the star's full width at half maximum works well. `--saturation` is compared with the pixels as they were saved, and half floats are coarse (60,010 is saved as 60,000), so set it a little below the sensor's ceiling.
 
+Have the camera keep its sky above 0, with an offset, and its noise at three counts or more. Otherwise a clouded frame can pass for a star, as NOTES.md describes.
+
 With no file, or `-`, it reads standard input, and answers each frame as it arrives. With several files, each line ends in `file=NAME`, and each file's frames count from 1. It exits with 1 if a file is damaged or can't be read, and with 2 for a wrong option. A flagged star isn't an error.
 
 | Field | Meaning |
@@ -40,7 +42,7 @@ With no file, or `-`, it reads standard input, and answers each frame as it arri
 
 The background is the median of the finite pixels. The window starts on the brightest one. At each pass it moves onto the centroid of the light that it holds, and shrinks by an eighth, down to half its starting size. It stops when the centroid moves by 0.005 pixels or less.
 
-Ten hours of 32 × 32 cutouts at ten frames a second (360,000 frames, 740 MB) take about 1.3 s and 13 MB on one x86-64 core. Memory grows with the largest frame, at about twice its size.
+Ten hours of 32 × 32 cutouts at ten frames a second (360,000 frames, 740 MB) take about 1.3 s and 13 MB on one x86-64 core, or about twice as long if the sky is clipped to 0. Memory grows with the largest frame, at about twice its size.
 
 ## The file format
 A file is any number of frames, end to end, so files can be joined with `cat`. Numbers are little-endian, and there's no checksum.
@@ -57,7 +59,7 @@ These hold for the measurement of any frame, with any settings:
 - A frame with a finite pixel at or above the level is saturated, and so has no centroid. So is one with a burnt-out core, as NOTES.md defines it. Any other frame is saturated just when its search reaches a window that touches +infinity, at any pass.
 - A star whose search reaches a window that crosses the edge, at any pass, is clipped, unless that window touches +infinity. No other star is. One with no room for its starting window can only be faint if its peak is.
 - No light is ever taken from a window that crosses the edge or touches +infinity.
-- What's subtracted at every pass is the median of the finite pixels alone, and the count of the others is exact. The noise is that median less their 16th percentile.
+- What's subtracted at every pass is the median of the finite pixels alone, and the count of the others is exact. The noise is that median less their 16th percentile, and a floored sky is also judged by its bright side, as NOTES.md says.
 - Each frame gets the first status that applies, in the order that NOTES.md gives, and by the limits above: five times the noise, 0.005 pixels, 100 passes and an eighth of the window at each. So a star that passes them all is `ok`. src/rules.stet states this in full.
 - Measuring a frame always ends, and neither it nor decoding the pixels allocates or frees memory. Reading files and printing lines do.
 
@@ -68,6 +70,7 @@ These hold for any file or pipe, if nothing changes the file while it's read:
 ## Where the proofs stop
 - **Adding up a window is only tested.** The proofs say which window and which background go into that sum, and what's done with the centroid and the flux that come out, but not that those two are right. They're compared with a plain version, on random bit patterns and on windows of up to 290 pixels.
 - **Accuracy is only tested,** on synthetic stars. A noiseless star of 1.9 to 4.7 pixels at half maximum is found to 0.01 pixels with a window of 15. No real camera's frames were tried.
+- **That a cloud is flagged is only tested,** on synthetic skies with normal noise, some of them clipped near their median or coarsely counted. The proofs say that the limits are applied, and not that they tell a star from noise.
 - **That a burnt-out star has such a core is only tested,** on synthetic stars of 1.6 to 9.4 pixels at half maximum, overexposed by up to 15 times.
 - **The proofs go by bit patterns** to tell which pixels are finite, which is brighter and what each rank's value is. That this agrees with the pixels' values is tested on all 65,536 patterns.
 - **The command is only tested:** reading the options, opening each file, passing the settings and each frame to the measurement, wording each line and message, and the exit code for several files.

@@ -6,7 +6,8 @@ import half { F16 }
 import ./pixel { Ordinal, is_finite, max_ordinal, ordinal, sign_bit, value_at }
 
 // In normal noise, this share of the pixels is more than one standard deviation below the median.
-const percent_below_one_sigma = 16
+// As many are that far above it.
+pub const percent_beyond_one_sigma = 16
 
 // Pixels are counted in blocks whose count fits in a vector's 16-bit lanes.
 const block_size = 1 << 15
@@ -14,7 +15,9 @@ const block_size = 1 << 15
 // What a frame's finite pixels span.
 pub data Census { finite: Size, dimmest: Ordinal, brightest: Ordinal }
 
-pub data Background { median: F64, noise: F64 }
+// A sky is floored if its dim side is too flat to show all its noise, as when the camera clips it
+// to 0 or counts in coarse steps.
+pub data Background { median: F64, noise: F64, is_floored: Bool }
 
 pub spec fn finite_count(pixels: [F16]) -> Int { pixels.count(each => is_finite(each)) }
 
@@ -57,9 +60,16 @@ pub spec fn noise_of(pixels: [F16]) -> F64 {
   median_of(pixels) - ranked(pixels, finite_count(pixels) * 16 / 100)
 }
 
+// Whether the 16th percentile is the same as the median or as the dimmest pixel.
+pub spec fn has_floor(pixels: [F16]) -> Bool {
+  percentile = ranked(pixels, finite_count(pixels) * 16 / 100)
+  percentile == median_of(pixels) or percentile == ranked(pixels, 0)
+}
+
 pub spec fn describes(census: Census, pixels: [F16]) -> Bool {
   census.finite == finite_count(pixels)
     and census.finite > 0
+    and pixels.any(each => is_finite(each) and ordinal(each) == census.dimmest)
     and pixels.any(each => is_finite(each) and ordinal(each) == census.brightest)
     and every each in pixels {
       if is_finite(each) { census.dimmest <= ordinal(each) <= census.brightest }
@@ -82,6 +92,12 @@ pub simd fn take_census(pixels: [F16]) -> Census? {
       }
     }
 
+    invariant if finite == 0 {
+      dimmest == max_ordinal
+    } else {
+      any seen in 0..at { is_finite(pixels[seen]) and ordinal(pixels[seen]) == dimmest }
+    }
+
     finite += Int(is_finite(each))
     dimmest = min(dimmest, if is_finite(each) { ordinal(each) } else { max_ordinal })
     brightest = max(brightest, if is_finite(each) { ordinal(each) } else { -max_ordinal })
@@ -95,22 +111,26 @@ pub fn estimate(pixels: [F16], census: Census) -> Background {
 
   claim identical(result.median, median_of(pixels))
   claim identical(result.noise, noise_of(pixels))
+  claim result.is_floored == has_floor(pixels)
 
   (lower, upper) = middle_pair(pixels, census)
   median = (value_at(lower) + value_at(upper)) / 2.0
 
   // The noise is read from the dim side, which the star's own light doesn't reach.
-  rank = census.finite * percent_below_one_sigma / 100
+  rank = census.finite * percent_beyond_one_sigma / 100
   one_sigma_below = select(pixels, census, rank, census.dimmest, lower)
+  percentile = value_at(one_sigma_below)
 
-  // Only one value has each rank, so these three are the ones that the claims name.
+  // Only one value has each rank, so these four are the ones that the claims name.
   proof {
     ranks_are_unique(pixels, lower, (census.finite - 1) / 2)
     ranks_are_unique(pixels, upper, census.finite / 2)
     ranks_are_unique(pixels, one_sigma_below, rank)
+    ranks_are_unique(pixels, census.dimmest, 0)
   }
 
-  Background { median, noise: median - value_at(one_sigma_below) }
+  is_floored = percentile == median or percentile == value_at(census.dimmest)
+  Background { median, noise: median - percentile, is_floored }
 }
 
 // Returns the two middle finite pixels, which are the same one if their number is odd.

@@ -11,7 +11,12 @@ fn plain_background(pixels: [F16]) -> Background? {
     .sorted_by(value => value)
   if values.is_empty() { return none }
   median = (values[(values.size - 1) / 2] + values[values.size / 2]) / 2.0
-  Background { median, noise: median - values[values.size * 16 / 100] }
+  percentile = values[values.size * 16 / 100]
+  Background {
+    median,
+    noise: median - percentile,
+    is_floored: percentile == median or percentile == values[0],
+  }
 }
 
 test "the median of an odd and an even number of pixels" {

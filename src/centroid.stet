@@ -1,6 +1,6 @@
 // Measures one frame: finds the star's centroid, or the reason that it can't be trusted.
 import half { F16 }
-import ./background { Background, Census, median_of, noise_of }
+import ./background { Background, Census, has_floor, median_of, noise_of, percent_beyond_one_sigma }
 import ./frames { Frame }
 import ./overflow
 import ./pixel { Ordinal, is_finite, ordinal, value_at }
@@ -16,6 +16,9 @@ const max_passes = 100
 
 // A star's peak and its flux each have to be more than this many times their noise.
 const min_signal_to_noise = 5.0
+
+// A sky that's clipped at its median adds this share of its noise to the flux, for each pixel.
+const floored_sky_excess = 0.4
 
 pub data Settings { saturation: F32, start_size: WindowSize }
 
@@ -71,7 +74,7 @@ pub fn measure(frame: Frame, settings: Settings) -> Measurement {
   claim every index in 0..frame.pixels.size {
     if is_peak(frame.pixels, index) and not has_room_at(index, settings.start_size, frame.side) {
       result.verdict is :clipped(_) | :saturated
-        or (result.verdict is :faint and is_dim(frame.pixels, index))
+        or (result.verdict is :faint and is_dim(frame, index, settings.start_size))
     }
   }
 
@@ -83,6 +86,8 @@ pub fn measure(frame: Frame, settings: Settings) -> Measurement {
   census = background.take_census(frame.pixels)
     else return Measurement { verdict: :blank, excluded: frame.pixels.size }
   excluded = frame.pixels.size - census.finite
+  spec peak_center = find_peak(frame, census)
+  prove rules.peak_of(frame.pixels) is not none
   if reaches(frame.pixels, settings.saturation) {
     return Measurement { verdict: :saturated, excluded }
   }
@@ -93,12 +98,20 @@ pub fn measure(frame: Frame, settings: Settings) -> Measurement {
     return Measurement { verdict: :saturated, excluded }
   }
 
-  if is_faint(value_at(census.brightest) - sky.median, sky.noise) {
+  start = Window { center: find_peak(frame, census), size: settings.start_size }
+  height = value_at(census.brightest) - sky.median
+  spec peak = rules.peak_of(frame.pixels) else 0
+  prove is_peak(frame.pixels, peak)
+  prove rules.peak_of(frame.pixels) == peak
+  prove not rules.has_burnt_core(frame, median_of(frame.pixels))
+  prove start == rules.window_on(frame, peak, settings.start_size)
+  prove ordinal(frame.pixels[peak]) == census.brightest
+  prove is_dim(frame, peak, settings.start_size)
+    == (is_faint(height, sky.noise) or hides_noise(frame, sky, start, height / min_signal_to_noise))
+  if is_faint(height, sky.noise) or hides_noise(frame, sky, start, height / min_signal_to_noise) {
     return Measurement { verdict: :faint, excluded }
   }
 
-  start = Window { center: find_peak(frame, census), size: settings.start_size }
-  prove not rules.has_burnt_core(frame, median_of(frame.pixels))
   Measurement { verdict: settle(frame, sky, start, has_excluded: excluded > 0), excluded }
 }
 
@@ -108,10 +121,24 @@ simd fn reaches(pixels: [F16], level: F32) -> Bool {
 
 fn is_faint(signal: F64, noise: F64) -> Bool { signal <= min_signal_to_noise * noise }
 
+// Whether the sky is floored, and its bright side shows this much noise outside the star's window.
+fn hides_noise(frame: Frame, sky: Background, area: Window, noise: F64) -> Bool {
+  if not sky.is_floored { return false }
+  bright = area.count_outside(frame, sky.median + noise)
+  if bright == 0 { return false }
+  100 * bright > percent_beyond_one_sigma * area.count_outside(frame, -F64.infinity())
+}
+
+// Returns the least noise at which a floored sky would make this flux faint.
+fn noise_to_drown(flux: F64, size: WindowSize) -> F64 {
+  flux / (F64(size) * (min_signal_to_noise + floored_sky_excess * F64(size)))
+}
+
 // Of pixels that tie, this takes the first.
 fn find_peak(frame: Frame, census: Census) -> Point {
   proved require background.describes(census, frame.pixels)
 
+  claim rules.peak_of(frame.pixels) is some(at) and is_peak(frame.pixels, at)
   claim every at in 0..frame.pixels.size {
     if is_peak(frame.pixels, at) {
       result.x == 1000 * (at % frame.side) and result.y == 1000 * (at / frame.side)
@@ -121,6 +148,8 @@ fn find_peak(frame: Frame, census: Census) -> Point {
   index = find_ordinal(frame.pixels, i16(census.brightest))
     else panic("the census took its brightest pixel from this frame")
 
+  prove is_peak(frame.pixels, index)
+  prove range_list(0, frame.pixels.size)[index] == index
   Point { x: index % frame.side * pixel_width, y: index / frame.side * pixel_width }
 }
 
@@ -136,6 +165,7 @@ simd fn find_ordinal(pixels: [F16], wanted: i16) -> Size? {
 fn settle(frame: Frame, sky: Background, start: Window, has_excluded: Bool) -> Verdict {
   proved require identical(sky.median, median_of(frame.pixels))
   proved require identical(sky.noise, noise_of(frame.pixels))
+  proved require sky.is_floored == has_floor(frame.pixels)
   proved require if has_overflowed_pixel(frame.pixels) { has_excluded }
 
   claim identical(result, rules.verdict_from(frame, start, start.size, max_passes))
@@ -168,6 +198,10 @@ fn settle(frame: Frame, sky: Background, start: Window, has_excluded: Bool) -> V
     if has_settled(light.centroid, current.center) {
       // The noise in a sum of size² pixels is `size` times that of one.
       if is_faint(light.flux, sky.noise * F64(current.size)) { return :faint }
+      if hides_noise(frame, sky, current, noise_to_drown(light.flux, current.size)) {
+        return :faint
+      }
+
       return :ok(light, current)
     }
 

@@ -325,3 +325,24 @@ test "those cameras' stars are still found, even wide ones in a small cutout" (s
       and (F64(light.centroid.x) / 1000.0 - x).hypot(F64(light.centroid.y) / 1000.0 - y) < 0.25
   }
 }
+
+// A sky that's clipped to 0, with 10 in its last `bright` pixels.
+fn floored_sky(bright: Int) -> Cutout {
+  var cutout = flat(32, 0.0)
+  for index in 1024 - bright..1024 { cutout.pixels[index] = F16.from_f64(10.0) }
+  cutout
+}
+
+test "on a floored sky, a peak has to be more than five times the bright side's noise" {
+  // Outside a window of 3 in a corner there are 1,020 pixels, and 16% of those is 163.2.
+  expect measured(floored_sky(164).with_pixel(0, 0, 50.0), start_size: 3).verdict is :faint
+  expect measured(floored_sky(164).with_pixel(0, 0, 50.125), start_size: 3).verdict is :clipped(_)
+  expect measured(floored_sky(163).with_pixel(0, 0, 50.0), start_size: 3).verdict is :clipped(_)
+}
+
+test "on a floored sky, a flux also has to make up for the light that clipping adds" {
+  (size, limit) = each((5, 350.0), (15, 1650.0))
+  sky = floored_sky(200)
+  expect measured(sky.with_pixel(10, 10, limit), start_size: size).verdict is :faint
+  expect measured(sky.with_pixel(10, 10, limit + 1.0), start_size: size).verdict is :ok(_, _)
+}

@@ -3,21 +3,25 @@
 // These restate the geometry and the limits, so that they share no slip with the code. Don't
 // replace a number here by the code's constant. Lengths are in thousandths of a pixel.
 import half { F16 }
-import ./background { median_of, noise_of }
+import ./background { has_floor, median_of, noise_of }
 import ./centroid { Settings, Verdict }
 import ./frames { Frame }
 import ./pixel { is_finite, ordinal, value_at }
-import ./window { Point, Window, WindowSize, covers_infinity }
+import ./window { Point, Window, WindowSize, count_beyond, covers_infinity }
 
 // The first verdict that applies to a frame.
 pub spec fn verdict_for(frame: Frame, settings: Settings) -> Verdict {
   peak = peak_of(frame.pixels) else return :blank
   if has_saturated_pixel(frame.pixels, settings.saturation) { return :saturated }
   if has_burnt_core(frame, median_of(frame.pixels)) { return :saturated }
-  if is_dim(frame.pixels, peak) { return :faint }
+  if is_dim(frame, peak, settings.start_size) { return :faint }
+  verdict_from(frame, window_on(frame, peak, settings.start_size), settings.start_size, 100)
+}
 
-  center = Point { x: 1000 * (peak % frame.side), y: 1000 * (peak / frame.side) }
-  verdict_from(frame, Window { center, size: settings.start_size }, settings.start_size, 100)
+pub spec fn window_on(frame: Frame, index: Int, size: WindowSize) -> Window {
+  require 0 <= index < frame.pixels.size
+
+  Window { center: Point { x: 1000 * (index % frame.side), y: 1000 * (index / frame.side) }, size }
 }
 
 // The first verdict that applies to the window `area`, or else to those that follow it.
@@ -33,6 +37,8 @@ pub spec fn verdict_from(
   light = area.light(frame, median_of(frame.pixels)) else return :faint
   if is_centered(area, light.centroid) {
     if light.flux <= 5.0 * (noise_of(frame.pixels) * F64(area.size)) { return :faint }
+    floored_limit = F64(area.size) * (5.0 + 0.4 * F64(area.size))
+    if has_floored_noise(frame, area, light.flux / floored_limit) { return :faint }
     return :ok(light, area)
   }
 
@@ -45,10 +51,19 @@ pub spec fn is_centered(area: Window, point: Point) -> Bool {
 }
 
 // Whether the pixel at `index` is above the background by no more than five times the noise.
-pub spec fn is_dim(pixels: [F16], index: Int) -> Bool {
-  pixels.get(index) is some(peak)
-    and is_finite(peak)
-    and value_at(ordinal(peak)) - median_of(pixels) <= 5.0 * noise_of(pixels)
+pub spec fn is_dim(frame: Frame, index: Int, start_size: WindowSize) -> Bool {
+  peak = frame.pixels.get(index) else return false
+  if not is_finite(peak) { return false }
+  height = value_at(ordinal(peak)) - median_of(frame.pixels)
+  height <= 5.0 * noise_of(frame.pixels)
+    or has_floored_noise(frame, window_on(frame, index, start_size), height / 5.0)
+}
+
+// Whether the sky has a floor, and over 16% of it outside `area` is `noise` above the median.
+spec fn has_floored_noise(frame: Frame, area: Window, noise: F64) -> Bool {
+  has_floor(frame.pixels)
+    and 100 * count_beyond(area, frame, median_of(frame.pixels) + noise)
+      > 16 * count_beyond(area, frame, -F64.infinity())
 }
 
 pub spec fn peak_of(pixels: [F16]) -> Int? {

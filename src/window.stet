@@ -4,7 +4,7 @@
 // can center on a star exactly, and doesn't pull the centroid toward the middle of a pixel.
 import half { F16 }
 import ./frames { Frame, Side, max_side }
-import ./pixel { is_overflow }
+import ./pixel { is_finite, is_overflow }
 
 // Positions are in thousandths of a pixel, as they're printed. The first pixel's center is at 0.
 pub const pixel_width = 1000
@@ -91,6 +91,33 @@ pub fn Window.touches_overflow(self, frame: Frame) -> Bool {
   }
 
   false
+}
+
+// How many of the finite pixels that the window doesn't touch are at or above `level`.
+pub spec fn count_beyond(area: Window, frame: Frame, level: F64) -> Int {
+  range_list(0, frame.pixels.size).count(index => {
+    not covers(area, index % frame.side, index / frame.side)
+      and is_finite(frame.pixels[index])
+      and F64(frame.pixels[index].to_f32()) >= level
+  })
+}
+
+// Counts the finite pixels outside the window that are at or above `level`. It may cross the
+// cutout's edge.
+pub fn Window.count_outside(self, frame: Frame, level: F64) -> Size {
+  claim result == count_beyond(self, frame, level)
+
+  (left, right) = @across().pixels(frame.side)
+  (top, bottom) = @down().pixels(frame.side)
+  var count = 0
+  for index, each in frame.pixels {
+    if is_finite(each) and F64(each.to_f32()) >= level {
+      is_inside = left <= index % frame.side < right and top <= index / frame.side < bottom
+      if not is_inside { count += 1 }
+    }
+  }
+
+  count
 }
 
 // Returns none if no pixel in the window is above the background. Those below it take away from the
