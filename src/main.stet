@@ -31,6 +31,10 @@ fn report_file(path: Path?, name: Str, suffix: Str, settings: Settings) -> u8 {
   claim Console.print.calls.size == frames.hand_over.calls.size
   claim (result == 0) == (frames.each_frame returned _)
 
+  // No file is given up on without being tried.
+  claim io.reader_or_stdin(path) called
+  claim after io.reader_or_stdin(_) returned _ { frames.each_frame called }
+
   frames.each_frame(io.reader_or_stdin(path), (number, frame) => {
     Console.print(report.line(number, centroid.measure(frame, settings)) + suffix)
   }) catch e {
