@@ -22,7 +22,7 @@ It prints:
 
 Have the camera keep its sky above 0, with an offset, and its noise at three counts or more. Otherwise a clouded frame can pass for a star, as NOTES.md describes.
 
-With no file, or `-`, it reads standard input, and answers each frame as it arrives. With several files, each line ends in `file=NAME`, and each file's frames count from 1. It exits with 1 if a file is damaged or can't be read, and with 2 for a wrong option. A flagged star isn't an error.
+With no file, or `-`, it reads standard input, and answers each frame as it arrives. With several files, each line ends in `file=NAME`, and each file's frames count from 1. It exits with 1 if a file is damaged or can't be read, with 2 for a wrong option, with 101 if its output can't be written, and with 141 if that's a pipe that has closed. A flagged star isn't an error.
 
 | Field | Meaning |
 |-|-|
@@ -42,10 +42,10 @@ With no file, or `-`, it reads standard input, and answers each frame as it arri
 
 The background is the median of the finite pixels. The window starts on the brightest one. At each pass it moves onto the centroid of the light that it holds, and shrinks by an eighth, down to half its starting size. It stops when the centroid moves by 0.005 pixels or less.
 
-Ten hours of 32 × 32 cutouts at ten frames a second (360,000 frames, 740 MB) take about 1.3 s and 13 MB on one x86-64 core, or about twice as long if the sky is clipped to 0. Memory grows with the largest frame, at about twice its size.
+Ten hours of 32 × 32 cutouts at ten frames a second (360,000 frames, 740 MB) take about 1.3 s and 13 MB on one x86-64 core, or about twice as long if the sky is clipped to 0. Memory grows with the largest frame, at about twice its size. A damaged header can make it hold as much of the file as it promises, up to 8.6 GB.
 
 ## The file format
-A file is any number of frames, end to end, so files can be joined with `cat`. Numbers are little-endian, and there's no checksum.
+A file is any number of frames, end to end, so whole files can be joined with `cat`. Numbers are little-endian, and there's no checksum.
 
 | Bytes | Holds |
 |-|-|
@@ -74,5 +74,5 @@ These hold for any file or pipe, if nothing changes the file while it's read:
 - **That a burnt-out star has such a core is only tested,** on synthetic stars of 1.6 to 9.4 pixels at half maximum, overexposed by up to 15 times.
 - **The proofs go by bit patterns** to tell which pixels are finite, which is brighter and what each rank's value is. That this agrees with the pixels' values is tested on all 65,536 patterns.
 - **The command is only tested:** reading the options, opening each file, passing the settings and each frame to the measurement, wording each line and message, and the exit code for several files.
-- **The format can't show all damage.** A changed pixel, or a file that's cut exactly between two frames, reads as a whole file.
+- **The format can't show all damage.** A changed pixel, or a file that's cut exactly between two frames, reads as a whole file. If more data follows a frame that was cut short, that frame is filled out from it and gets a line, and the damage only shows at the next one.
 - **Two things are checked as it runs.** Each pass checks that its centroid is inside its window, and each frame that its peak is found. A failure there would be a bug, and would stop the program. The proofs are about runs that don't stop.
