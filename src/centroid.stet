@@ -86,8 +86,11 @@ pub fn measure(frame: Frame, settings: Settings) -> Measurement {
   census = background.take_census(frame.pixels)
     else return Measurement { verdict: :blank, excluded: frame.pixels.size }
   excluded = frame.pixels.size - census.finite
-  spec peak_center = find_peak(frame, census)
+
+  // The rules don't call this frame blank either, since it has a peak.
+  spec _peak_center = find_peak(frame, census)
   prove rules.peak_of(frame.pixels) is not none
+
   if reaches(frame.pixels, settings.saturation) {
     return Measurement { verdict: :saturated, excluded }
   }
@@ -100,18 +103,21 @@ pub fn measure(frame: Frame, settings: Settings) -> Measurement {
 
   start = Window { center: find_peak(frame, census), size: settings.start_size }
   height = value_at(census.brightest) - sky.median
-  spec peak = rules.peak_of(frame.pixels) else 0
-  prove is_peak(frame.pixels, peak)
-  prove rules.peak_of(frame.pixels) == peak
-  prove not rules.has_burnt_core(frame, median_of(frame.pixels))
-  prove start == rules.window_on(frame, peak, settings.start_size)
-  prove ordinal(frame.pixels[peak]) == census.brightest
-  prove is_dim(frame, peak, settings.start_size)
-    == (is_faint(height, sky.noise) or hides_noise(frame, sky, start, height / min_signal_to_noise))
-  if is_faint(height, sky.noise) or hides_noise(frame, sky, start, height / min_signal_to_noise) {
-    return Measurement { verdict: :faint, excluded }
+  is_peak_faint =
+    is_faint(height, sky.noise) or hides_noise(frame, sky, start, height / min_signal_to_noise)
+
+  // The rules get this far too, start on the same peak, and judge it alike.
+  proof {
+    peak = rules.peak_of(frame.pixels) else 0
+    prove is_peak(frame.pixels, peak)
+    prove rules.peak_of(frame.pixels) == peak
+    prove not rules.has_burnt_core(frame, median_of(frame.pixels))
+    prove start == rules.window_on(frame, peak, settings.start_size)
+    prove ordinal(frame.pixels[peak]) == census.brightest
+    prove is_dim(frame, peak, settings.start_size) == is_peak_faint
   }
 
+  if is_peak_faint { return Measurement { verdict: :faint, excluded } }
   Measurement { verdict: settle(frame, sky, start, has_excluded: excluded > 0), excluded }
 }
 
@@ -148,7 +154,6 @@ fn find_peak(frame: Frame, census: Census) -> Point {
   index = find_ordinal(frame.pixels, i16(census.brightest))
     else panic("the census took its brightest pixel from this frame")
 
-  prove is_peak(frame.pixels, index)
   prove range_list(0, frame.pixels.size)[index] == index
   Point { x: index % frame.side * pixel_width, y: index / frame.side * pixel_width }
 }

@@ -50,7 +50,8 @@ pub spec fn is_centered(area: Window, point: Point) -> Bool {
   (point.x - area.center.x).abs() <= 5 and (point.y - area.center.y).abs() <= 5
 }
 
-// Whether the pixel at `index` is above the background by no more than five times the noise.
+// Whether the pixel at `index` is above the background by no more than five times the noise, from
+// the dim side or from a floored sky's bright side.
 pub spec fn is_dim(frame: Frame, index: Int, start_size: WindowSize) -> Bool {
   peak = frame.pixels.get(index) else return false
   if not is_finite(peak) { return false }
