@@ -1,4 +1,3 @@
-import arrays
 import math { tau }
 import random
 import ./samples { Cutout, Sky, flat }
@@ -265,7 +264,8 @@ test "a star that reaches the level is saturated, however bright, wherever it is
   var rng = random.new(seed)
   for _ in 0..20 {
     side = 16 + rng.below(17)
-    [x, y, other_x, other_y] = arrays.map([0; 4], _ => F64(side - 1) * rng.float())
+    (x, y) = (F64(side - 1) * rng.float(), F64(side - 1) * rng.float())
+    (other_x, other_y) = (F64(side - 1) * rng.float(), F64(side - 1) * rng.float())
     sigma = 0.7 + 3.3 * rng.float().powi(3)
     height = 50_000.0 * 20.0.pow(rng.float())
     neighbor = Sky { side, x: other_x, y: other_y, sigma, height: 60_000.0 * rng.float() }
