@@ -2,11 +2,7 @@
 
 ## Open questions
 - **Can the camera's sky be nearly all 0, or its noise under three counts?** We assume not, since one frame then shows too little of its noise, and a clouded frame can be `ok` at the position of a speck. On synthetic 32 × 32 clouds, that happened to up to 84% of frames where only a sixth of the sky was above 0, up to 22% where a quarter was, and none where two fifths were. With whole-number pixels it was up to 5% at a noise of 0.3 counts, and up to 1% from 0.5 to 2. The alternative is an option that gives the camera's least noise.
-- **Is a stray +infinity saturated, or just excluded?** SPEC.md says both that a pixel at or above the level is saturated and that infinite pixels are excluded. A 16-bit camera's 65,535 overflows to +infinity as a half float. So it's always counted and kept out of the median, and it also makes the frame `saturated` if it has a star's light beside it, or if a window touches it. Any other is taken for a bad pixel, and that can include the core of a star under 1.6 pixels wide at half maximum. The alternative is for any +infinity to mean `saturated`, and then one stuck pixel would cost every frame.
-- **Are hot pixels removed before the cutouts are saved?** We assume so. The peak is the brightest pixel, so a hot pixel or a cosmic ray that outshines the star is measured in its place, and one in a clouded frame is `ok`.
 - **Is the saturation level a reading, or a saved pixel?** It's compared with the saved pixels. So if the sensor tops out at 60,010, which is saved as 60,000, `--saturation 60010` passes a flat-topped star as `ok`. The alternative is to round the level as the pixels were, which would also flag some readings just under it.
-- **Can a star with a dead pixel in its core be trusted?** It's `ok`, since SPEC.md only says to exclude the pixel. On a star 1.9 pixels wide, one NaN moved the centroid by 0.13 pixels, and a column of them by 0.26. The alternative is a status of its own.
-- **What does the camera software write?** SPEC.md gives no layout, so README.md defines one. It has no checksum, so a frame that's cut short and followed by more data gets a line, which may be `ok` and wrong. Only the frame after it is reported as damaged.
 
 ## Rules that must always hold
 1. A reported centroid lies inside its final window, and that window lies inside the cutout.
@@ -20,10 +16,11 @@
 - A frame gets the first status that applies: `blank`, `saturated` by a finite pixel or a burnt-out core, `faint` by its peak, and then at each pass `saturated` by +infinity, `clipped`, and `faint` by its flux. The flux is judged once the centroid has settled, against the noise times the window's side, but a window with no pixel above the background is `faint` at once.
 - The saturation level applies to the whole cutout, before the background is subtracted. It has to be finite and above 0.
 - A +infinity is a burnt-out core, anywhere in the cutout, if one of the eight pixels around it is finite and at least a sixteenth of the way from the background to 65,520. A cutout that's all +infinity is `blank`.
+- Any other +infinity is a stray. It's counted and excluded, and only makes the frame `saturated` if a window touches it. The core of a star under 1.6 pixels wide at half maximum can be taken for one.
 - If pixels tie for brightest, the window starts on the first, row by row.
 - A window may touch the cutout's edge. The eighth that it loses and the half that it keeps are both rounded up. It never shrinks below 3 pixels, and it counts the covered part of each pixel on its rim.
 - A pixel below the background lowers the flux, but has no weight in the centroid.
-- A NaN or −infinity in the window adds no light, and the star can still be `ok`, though one in its core shifts the centroid. A guider that minds can skip lines whose `excluded` isn't 0.
+- A NaN or −infinity in the window adds no light, and is counted. The star can still be `ok`, even with one in its core, which shifts the centroid: by 0.13 pixels on a star 1.9 pixels wide. A guider that minds can skip lines whose `excluded` isn't 0.
 - The noise is the median less the 16th percentile. If that percentile equals the median or the dimmest pixel, as when the camera clips the sky to 0, the sky is *floored*, and the peak and the flux are also judged against its bright side: the height above the median that over 16% of the finite pixels outside the window reach. There the flux needs a further 0.4 times that noise for each pixel of the window, which is what clipping adds. On a floored sky, a window much narrower than its star can take the star's wings for noise.
 - A star that's over about half as wide as its cutout, at half maximum, is `faint` however bright, because its light is taken for the sky's noise.
 - A named file is read up to the size that it had when it was opened. To follow a camera, use a pipe.

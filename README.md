@@ -22,6 +22,8 @@ It prints:
 
 Have the camera keep its sky above 0, with an offset, and its noise at three counts or more. Otherwise a clouded frame can pass for a star, as NOTES.md describes.
 
+**Hot pixels and cosmic rays aren't removed.** One that outshines the star can be measured in its place, and one in a clouded frame can be `ok`.
+
 With no file, or `-`, it reads standard input, and answers each frame as it arrives. With several files, each line ends in `file=NAME`, and each file's frames count from 1. It exits with 1 if a file is damaged or can't be read, with 2 for a wrong option, with 101 if its output can't be written, and with 141 if that's a pipe that has closed. A flagged star isn't an error.
 
 | Field | Meaning |
@@ -74,5 +76,5 @@ These hold for any file or pipe, if nothing changes the file while it's read:
 - **That a burnt-out star has such a core is only tested,** on synthetic stars of 1.6 to 9.4 pixels at half maximum, overexposed by up to 15 times.
 - **The proofs go by bit patterns** to tell which pixels are finite, which is brighter and what each rank's value is. That this agrees with the pixels' values is tested on all 65,536 patterns.
 - **The command is only tested:** reading the options, opening each file, passing the settings and each frame to the measurement, wording each line and message, and the exit code for several files.
-- **The format can't show all damage.** A changed pixel, or a file that's cut exactly between two frames, reads as a whole file. If more data follows a frame that was cut short, that frame is filled out from it and gets a line, and the damage only shows at the next one.
+- **The format can't show all damage.** A changed pixel, or a file that's cut exactly between two frames, reads as a whole file. If more data follows a frame that was cut short, that frame is filled out from it and gets a line, which may be `ok` and wrong, and the damage only shows at the next one.
 - **Two things are checked as it runs.** Each pass checks that its centroid is inside its window, and each frame that its peak is found. A failure there would be a bug, and would stop the program. The proofs are about runs that don't stop.
