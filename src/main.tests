@@ -1,7 +1,7 @@
 // These tests run the real main on a simulated machine.
 import random
 import server/scenarios { CommandResult, becomes_true, run_command, start_command, write_file }
-import ./samples { Sky, flat }
+import ./samples { Cutout, Sky, flat }
 
 fn with_tool(scene: fn()) { scenarios.run(main, autostart: false, scene) }
 
@@ -111,6 +111,35 @@ test "the level is used as it was given" with scenarios {
   with_tool(() => {
     expect run_command("-s 4000 -w 3", input: star).stdout.contains("status=saturated")
     expect run_command("-s 4000.001 -w 3", input: star).stdout.contains("status=ok")
+  })
+}
+
+// Puts a star of five pixels at column `x` of row 4.
+fn with_cross(sky: Cutout, core: F64, arms: F64, x: Int = 4) -> Cutout {
+  var cutout = sky.with_pixel(x, 4, core)
+  for (column, row) in [(x, 3), (x - 1, 4), (x + 1, 4), (x, 5)] {
+    cutout = cutout.with_pixel(column, row, arms)
+  }
+
+  cutout
+}
+
+fn flagged_line(number: Int, status: Str) -> Text {
+  "frame={number} status={status} x=- y=- flux=- window=- excluded=0\n"
+}
+
+fn centered_line(number: Int, flux: Int, size: Int) -> Text {
+  "frame={number} status=ok x=4.000 y=4.000 flux={flux} window={size} excluded=0\n"
+}
+
+test "a star at the sensor's ceiling is saturated, though it's saved as less" with scenarios {
+  flat_topped = with_cross(flat(9, 100.0), 60_000.0, 60_000.0).saved()
+  just_under = with_cross(flat(9, 100.0), 59_968.0, 30_000.0).saved()
+  with_tool(() => {
+    expect run_command("-s 60010 -w 5", input: flat_topped + just_under)
+      == CommandResult { stdout: flagged_line(1, "saturated") + centered_line(2, 179_468, 5) }
+    expect run_command("-s 60032 -w 5", input: flat_topped)
+      == CommandResult { stdout: centered_line(1, 299_500, 4) }
   })
 }
 
