@@ -1,4 +1,5 @@
 // These tests run the real main on a simulated machine.
+import half { F16 }
 import random
 import server/scenarios { CommandResult, becomes_true, run_command, start_command, write_file }
 import ./samples { Cutout, Sky, flat }
@@ -140,6 +141,25 @@ test "a star at the sensor's ceiling is saturated, though it's saved as less" wi
       == CommandResult { stdout: flagged_line(1, "saturated") + centered_line(2, 179_468, 5) }
     expect run_command("-s 60032 -w 5", input: flat_topped)
       == CommandResult { stdout: centered_line(1, 299_500, 4) }
+  })
+}
+
+// The level is anywhere from one half float up to the next, and may be a hair from either.
+test "a reading at the level is saturated, however it was rounded" (seed: u32) with scenarios {
+  var rng = random.new(seed)
+  bits = u16(1 + rng.below(0x7bfe))
+  [dimmer, below, above] = [bits - 1, bits, bits + 1].map(each => F64(F16.from_bits(each).to_f32()))
+    else panic("three were given")
+  level = below + (above - below) * [0.0, 1e-9, rng.float(), 1.0 - 1e-9][rng.below(4)]
+  reading = level + (above - level) * rng.float() / 2.0
+
+  // `with_pixel` rounds to the nearest, and a camera that rounds down saves `below`.
+  sky = flat(5, 0.0)
+  (x, y) = (rng.below(5), rng.below(5))
+  night = [reading, below, dimmer].flat_map(value => sky.with_pixel(x, y, value).saved())
+  with_tool(() => {
+    lines = run_command("-s {level} -w 3", input: night).stdout
+    expect lines.lines().map(line => line.contains("saturated")) == [true, true, false]
   })
 }
 
