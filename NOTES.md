@@ -2,11 +2,10 @@
 
 ## Open questions
 - **Can the camera's sky be nearly all 0, or its noise under three counts?** We assume not, since one frame then shows too little of its noise, and a clouded frame can be `ok` at the position of a speck. On synthetic 32 × 32 clouds, that happened to up to 84% of frames where only a sixth of the sky was above 0, up to 22% where a quarter was, and none where two fifths were. With whole-number pixels it was up to 5% at a noise of 0.3 counts, and up to 1% from 0.5 to 2. The alternative is an option that gives the camera's least noise.
-- **Is the saturation level a reading, or a saved pixel?** It's compared with the saved pixels. So if the sensor tops out at 60,010, which is saved as 60,000, `--saturation 60010` passes a flat-topped star as `ok`. The alternative is to round the level as the pixels were, which would also flag some readings just under it.
 
 ## Rules that must always hold
 1. A reported centroid lies inside its final window, and that window lies inside the cutout.
-2. A star with a pixel at or above the saturation level is reported as saturated, and never gets a centroid.
+2. A star with a pixel at or above the saturation level is reported as saturated, and never gets a centroid. So is any frame in which a reading reached the level and was saved as a finite pixel, whether rounded to the nearest or down.
 3. A star whose window would cross the cutout's edge is reported as clipped.
 4. NaN and infinite pixels are counted, and never reach the background median.
 5. Every frame gets one line, in order, and a damaged file is never passed off as a whole one.
@@ -14,7 +13,7 @@
 
 ## Other rules
 - A frame gets the first status that applies: `blank`, `saturated` by a finite pixel or a burnt-out core, `faint` by its peak, and then at each pass `saturated` by +infinity, `clipped`, and `faint` by its flux. The flux is judged once the centroid has settled, against the noise times the window's side, but a window with no pixel above the background is `faint` at once.
-- The saturation level applies to the whole cutout, before the background is subtracted. It has to be finite and above 0.
+- The saturation level applies to the whole cutout, before the background is subtracted. It has to be finite and above 0 as given, before it's rounded down. It's read as a 64-bit float, so to about 16 digits, from 5e-324 to 1e308. One under the least half float, 6e-8, acts as 0.
 - A +infinity is a burnt-out core, anywhere in the cutout, if one of the eight pixels around it is finite and at least a sixteenth of the way from the background to 65,520. A cutout that's all +infinity is `blank`.
 - Any other +infinity is a stray. It's counted and excluded, and only makes the frame `saturated` if a window touches it. The core of a star under 1.6 pixels wide at half maximum can be taken for one.
 - If pixels tie for brightest, the window starts on the first, row by row.

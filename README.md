@@ -18,7 +18,9 @@ It prints:
     frame=1 status=ok x=15.300 y=16.600 flux=14135.981 window=13 excluded=0
     frame=2 status=saturated x=- y=- flux=- window=- excluded=0
 
-`--window` is the side of the starting window in pixels, from 3 up. About four times the star's full width at half maximum works well. `--saturation` is compared with the pixels as they were saved, and half floats are coarse (60,010 is saved as 60,000), so set it a little below the sensor's ceiling.
+`--window` is the side of the starting window in pixels, from 3 up. About four times the star's full width at half maximum works well.
+
+`--saturation` is a reading, such as the sensor's ceiling. Half floats are coarse, so it's rounded down to a finite one before the saved pixels are compared with it: 60010 and 60031 act as 60,000, 4095 as 4,094, and anything above 65,504 as 65,504. A few readings just under the level are flagged too.
 
 Have the camera keep its sky above 0, with an offset, and its noise at three counts or more. Otherwise a clouded frame can pass for a star, as NOTES.md describes.
 
@@ -36,7 +38,7 @@ With no file, or `-`, it reads standard input, and answers each frame as it arri
 | Status | Meaning |
 |-|-|
 | `ok` | The centroid can be used. No other status has one. |
-| `saturated` | A pixel is at or above the level, or one that overflowed to +infinity has a star's light beside it or touches the window. |
+| `saturated` | A pixel is at or above the rounded level, or one that overflowed to +infinity has a star's light beside it or touches the window. |
 | `clipped` | The window would cross the cutout's edge. |
 | `faint` | The peak or the flux is no more than five times its noise, as under a cloud. |
 | `unsettled` | The centroid was still moving after 100 passes. |
@@ -58,7 +60,8 @@ A file is any number of frames, end to end, so whole files can be joined with `c
 ## What's proved
 These hold for the measurement of any frame, with any settings:
 - A centroid lies inside its final window, and that window lies inside the cutout. The window is centered on it to 0.005 pixels in x and in y, and is from half to all of its starting size.
-- A frame with a finite pixel at or above the level is saturated, and so has no centroid. So is one with a burnt-out core, as NOTES.md defines it. Any other frame is saturated just when its search reaches a window that touches +infinity, at any pass.
+- The level is rounded down to a finite half float that isn't above it, and the next finite one, if there is one, is above it.
+- A frame with a finite pixel at or above the rounded level is saturated, and so has no centroid. So is one with a burnt-out core, as NOTES.md defines it. Any other frame is saturated just when its search reaches a window that touches +infinity, at any pass.
 - A star whose search reaches a window that crosses the edge, at any pass, is clipped, unless that window touches +infinity. No other star is. One with no room for its starting window can only be faint if its peak is.
 - No light is ever taken from a window that crosses the edge or touches +infinity.
 - What's subtracted at every pass is the median of the finite pixels alone, and the count of the others is exact. The noise is that median less their 16th percentile, and a floored sky is also judged by its bright side, as NOTES.md says.
@@ -74,7 +77,7 @@ These hold for any file or pipe, if nothing changes the file while it's read:
 - **Accuracy is only tested,** on synthetic stars. A noiseless star of 1.9 to 4.7 pixels at half maximum is found to 0.01 pixels with a window of 15. No real camera's frames were tried.
 - **That a cloud is flagged is only tested,** on synthetic skies with normal noise, some of them clipped near their median or coarsely counted. The proofs say that the limits are applied, and not that they tell a star from noise.
 - **That a burnt-out star has such a core is only tested,** on synthetic stars of 1.6 to 9.4 pixels at half maximum, overexposed by up to 15 times.
-- **The proofs go by bit patterns** to tell which pixels are finite, which is brighter and what each rank's value is. That this agrees with the pixels' values is tested on all 65,536 patterns.
-- **The command is only tested:** reading the options, opening each file, passing the settings and each frame to the measurement, wording each line and message, and the exit code for several files.
+- **The proofs go by bit patterns** to tell which pixels are finite, which is brighter and what each rank's value is. That this agrees with the pixels' values is tested on all 65,536 patterns. That a reading at the level is never saved below the rounded level rests on this too, and is tested through the command on drawn readings.
+- **The command is only tested:** reading the options, passing the level through its rounding, opening each file, passing the settings and each frame to the measurement, wording each line and message, and the exit code for several files.
 - **The format can't show all damage.** A changed pixel, or a file that's cut exactly between two frames, reads as a whole file. If more data follows a frame that was cut short, that frame is filled out from it and gets a line, which may be `ok` and wrong, and the damage only shows at the next one.
 - **Two things are checked as it runs.** Each pass checks that its centroid is inside its window, and each frame that its peak is found. A failure there would be a bug, and would stop the program. The proofs are about runs that don't stop.

@@ -20,7 +20,8 @@ const min_signal_to_noise = 5.0
 // A sky that's clipped at its median adds this share of its noise to the flux, for each pixel.
 const floored_sky_excess = 0.4
 
-pub data Settings { saturation: F32, start_size: WindowSize }
+// `saturation` is the dimmest pixel that a reading at the level can be saved as.
+pub data Settings { saturation: F16, start_size: WindowSize }
 
 // Only `ok` holds a centroid. Each Window is the last one that was tried.
 pub type Verdict = ok(Light, Window) | saturated | clipped(Window) | faint | unsettled | blank
@@ -121,8 +122,8 @@ pub fn measure(frame: Frame, settings: Settings) -> Measurement {
   Measurement { verdict: settle(frame, sky, start, has_excluded: excluded > 0), excluded }
 }
 
-simd fn reaches(pixels: [F16], level: F32) -> Bool {
-  pixels.any(each => is_finite(each) and each.to_f32() >= level)
+simd fn reaches(pixels: [F16], level: F16) -> Bool {
+  pixels.any(each => is_finite(each) and each.to_f32() >= level.to_f32())
 }
 
 fn is_faint(signal: F64, noise: F64) -> Bool { signal <= min_signal_to_noise * noise }

@@ -1,9 +1,10 @@
 import math { tau }
 import random
+import ./pixel { round_down }
 import ./samples { Cutout, Sky, flat }
 
-fn measured(cutout: Cutout, saturation: F32 = 60_000.0, start_size: Int = 15) -> Measurement {
-  measure(cutout.frame(), Settings { saturation, start_size })
+fn measured(cutout: Cutout, saturation: F64 = 60_000.0, start_size: Int = 15) -> Measurement {
+  measure(cutout.frame(), Settings { saturation: round_down(saturation), start_size })
 }
 
 // Returns how far the centroid is from where the star was put, in pixels.
@@ -55,7 +56,7 @@ test "a pixel at the saturation level is enough, even at the edge" {
   (x, y) = each((15, 17), (0, 0), (31, 31))
   cutout = Sky {}.cutout().with_pixel(x, y, 2000.0)
   expect measured(cutout, 2000.0).verdict is :saturated
-  expect measured(cutout, 2000.5).verdict is not :saturated
+  expect measured(cutout, 2001.0).verdict is not :saturated
   expect measured(flat(3, 2000.0), 2000.0).verdict is :saturated
 }
 
@@ -128,9 +129,9 @@ test "a star among garbage keeps the rules" (seed: u32) {
     cutout.pixels[rng.below(side * side)] = F16.from_bits(u16(garbage))
   }
 
-  level = F32(900 + rng.below(1000))
+  level = F64(900 + rng.below(1000))
   found = measured(cutout, level, 3 + rng.below(6))
-  values = cutout.pixels.map(pixel => pixel.to_f32())
+  values = cutout.pixels.map(pixel => F64(pixel.to_f32()))
   expect found.excluded == values.count(value => not value.is_finite())
   if values.any(value => value.is_finite() and value >= level) {
     expect found.verdict is :saturated
@@ -271,8 +272,8 @@ test "a star that reaches the level is saturated, however bright, wherever it is
     neighbor = Sky { side, x: other_x, y: other_y, sigma, height: 60_000.0 * rng.float() }
     cutout = Sky { side, x, y, sigma, height, noise: 20.0, seed }.cutout([neighbor])
 
-    level = F32(60_000 + 5535 * rng.below(2))
-    is_at_level = cutout.pixels.any(pixel => pixel.to_f32() >= level)
+    level = F64(60_000 + 5535 * rng.below(2))
+    is_at_level = cutout.pixels.any(pixel => F64(pixel.to_f32()) >= min(level, 65_504.0))
     expect (measured(cutout, level, 3 + rng.below(8)).verdict is :saturated) == is_at_level
   }
 }

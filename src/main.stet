@@ -6,14 +6,16 @@ import io
 import printf
 import ./centroid { Settings }
 import ./frames
+import ./pixel
 import ./report
 import ./window { WindowSize }
 
-type Level = F32 where it.is_finite() and it > 0.0, "must be a finite number above 0"
+// A reading of the sensor. As an F32, one that's just under a half float would round up to it.
+type Level = F64 where it.is_finite() and it > 0.0, "must be a finite number above 0"
 
 // Finds the guide star in each frame of half-float cutouts.
 data Options {
-  saturation: Level,            // a star with a pixel at or above this level is saturated
+  saturation: Level,            // a star with a reading at or above this level is saturated
   window: WindowSize,           // the side of the starting window, in pixels
   files: List<cli.FileOrDash>,  // files of cutouts, or standard input if there are none
 }
@@ -49,7 +51,11 @@ fn report_file(path: Path?, name: Str, suffix: Str, settings: Settings) -> u8 {
 
 fn main() -> u8 {
   options = cli.read<Options>("centroider") catch e { return cli.report(e) }
-  settings = Settings { saturation: options.saturation, start_size: options.window }
+  settings = Settings {
+    saturation: pixel.round_down(options.saturation),
+    start_size: options.window,
+  }
+
   if options.files.is_empty() { return report_file(none, "-", "", settings) }
 
   // One bad file doesn't cost the rest of the night.

@@ -34,7 +34,7 @@ test "a missing or impossible setting is refused" with scenarios {
       ("-w 5 -s 0", "--saturation"),
       ("-w 5 -s -1", "--saturation"),
       ("-w 5 -s nan", "--saturation"),
-      ("-w 5 -s 1e39", "--saturation"),
+      ("-w 5 -s 1e309", "--saturation"),
       ("-s 9", "--window"),
       ("-s 9 -w 2", "--window"),
       ("-s 9 -w 65536", "--window"),
@@ -107,11 +107,23 @@ test "a bad file gives exit code 1 wherever it is among good ones" with scenario
   })
 }
 
-test "the level is used as it was given" with scenarios {
-  star = flat(9, 0.0).with_pixel(4, 4, 4000.0).saved()
+test "the level is rounded down to a finite half float" with scenarios {
   with_tool(() => {
-    expect run_command("-s 4000 -w 3", input: star).stdout.contains("status=saturated")
-    expect run_command("-s 4000.001 -w 3", input: star).stdout.contains("status=ok")
+    for (level, rounded, dimmer) in [
+      ("4000", 4000.0, 3998.0),
+      ("4095", 4094.0, 4092.0),
+      ("60010", 60_000.0, 59_968.0),
+      ("60031", 60_000.0, 59_968.0),
+      ("60031.9999", 60_000.0, 59_968.0),
+      ("65535", 65_504.0, 65_472.0),
+      ("1e39", 65_504.0, 65_472.0),
+      ("1e-50", 0.0, -1.0),
+    ] {
+      for (peak, status) in [(rounded, "saturated"), (dimmer, "ok")] {
+        star = flat(9, -100.0).with_pixel(4, 4, peak).saved()
+        expect run_command("-s {level} -w 3", input: star).stdout.contains("status={status}")
+      }
+    }
   })
 }
 
@@ -166,7 +178,11 @@ test "a reading at the level is saturated, however it was rounded" (seed: u32) w
 // Sides go up and down, so a frame often follows a larger one in the reader's buffer.
 test "each line is its own frame's measurement, with the options given" (seed: u32) with scenarios {
   var rng = random.new(seed), night = List<u8>(), expected = ""
-  settings = Settings { saturation: F32(1000 + rng.below(500)), start_size: 3 + rng.below(12) }
+  settings = Settings {
+    saturation: F16.from_f64(F64(1000 + rng.below(500))),
+    start_size: 3 + rng.below(12),
+  }
+
   for number in 1..=6 {
     side = 1 + rng.below(32)
     (x, y) = (F64(side) * (0.3 + 0.4 * rng.float()), F64(side) * (0.3 + 0.4 * rng.float()))

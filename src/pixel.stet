@@ -26,3 +26,24 @@ pub fn value_at(position: Ordinal) -> F64 {
   bits = if position >= 0 { position } else { sign_bit - position }
   F16.from_bits(u16(bits)).to_f32()
 }
+
+// Returns the largest finite half float that isn't above `reading`. Nothing from `reading` up is
+// saved as less, whether the camera rounds to the nearest or down.
+pub fn round_down(reading: F64) -> F16 {
+  require reading > 0.0
+
+  // It's finite and not above the reading, and no next half float is both.
+  claim result.bits() <= max_ordinal and F64(result.to_f32()) <= reading
+  claim result.bits() == max_ordinal or not (value_at(result.bits() + 1) <= reading)
+
+  var low: Ordinal = 0, high: Ordinal = max_ordinal
+  while low < high {
+    invariant low >= 0 and value_at(low) <= reading
+    invariant high == max_ordinal or not (value_at(high + 1) <= reading)
+
+    middle = high - (high - low) / 2
+    if value_at(middle) <= reading { low = middle } else { high = middle - 1 }
+  }
+
+  F16.from_bits(u16(low))
+}

@@ -96,8 +96,8 @@ pub spec fn is_peak(pixels: [F16], index: Int) -> Bool {
   }
 }
 
-pub spec fn has_saturated_pixel(pixels: [F16], level: F32) -> Bool {
-  any each in pixels { is_finite(each) and each.to_f32() >= level }
+pub spec fn has_saturated_pixel(pixels: [F16], level: F16) -> Bool {
+  any each in pixels { is_finite(each) and each.to_f32() >= level.to_f32() }
 }
 
 // Whether a +infinity has a rim, on a side or at a corner.
