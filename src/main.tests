@@ -175,6 +175,34 @@ test "a reading at the level is saturated, however it was rounded" (seed: u32) w
   })
 }
 
+// A dark-subtracted sky that's all 0 but for a few specks.
+fn specks() -> Cutout {
+  flat(9, 0.0)
+    .with_pixel(1, 1, 6.0)
+    .with_pixel(7, 2, 3.0)
+    .with_pixel(0, 5, 5.0)
+    .with_pixel(8, 6, 4.0)
+    .with_pixel(2, 7, 8.0)
+}
+
+test "a cloud on a sky that's nearly all 0 is faint, if the noise is given" with scenarios {
+  cloud = specks().with_pixel(4, 4, 16.0).with_pixel(5, 4, 2.0)
+  night = cloud.saved() + with_cross(specks(), 200.0, 100.0).saved()
+  speck_line = "frame=1 status=ok x=4.111 y=4.000 flux=18 window=4 excluded=0\n"
+  star_line = centered_line(2, 600, 5)
+  with_tool(() => {
+    for option in ["--noise 10", "-n 10"] {
+      expect run_command("-s 60000 -w 5 {option}", input: night)
+        == CommandResult { stdout: flagged_line(1, "faint") + star_line }
+    }
+
+    for option in ["", "--noise 0"] {
+      expect run_command("-s 60000 -w 5 {option}", input: night)
+        == CommandResult { stdout: speck_line + star_line }
+    }
+  })
+}
+
 // Sides go up and down, so a frame often follows a larger one in the reader's buffer.
 test "each line is its own frame's measurement, with the options given" (seed: u32) with scenarios {
   var rng = random.new(seed), night = List<u8>(), expected = ""
