@@ -20,8 +20,11 @@ const min_signal_to_noise = 5.0
 // A sky that's clipped at its median adds this share of its noise to the flux, for each pixel.
 const floored_sky_excess = 0.4
 
+// The noise of one pixel, in the pixels' own units.
+pub type Noise = F64 where it.is_finite() and it >= 0.0, "must be a finite number, 0 or more"
+
 // `saturation` is the dimmest pixel that a reading at the level can be saved as.
-pub data Settings { saturation: F16, start_size: WindowSize }
+pub data Settings { saturation: F16, start_size: WindowSize, least_noise: Noise = 0.0 }
 
 // Only `ok` holds a centroid. Each Window is the last one that was tried.
 pub type Verdict = ok(Light, Window) | saturated | clipped(Window) | faint | unsettled | blank
@@ -68,6 +71,15 @@ pub fn measure(frame: Frame, settings: Settings) -> Measurement {
 
   claim if result.verdict is :saturated {
     has_saturated_pixel(frame.pixels, settings.saturation) or has_overflowed_pixel(frame.pixels)
+  }
+
+  // Whatever noise the frame shows, no speck of the camera's own noise is taken for a star.
+  claim every index in 0..frame.pixels.size {
+    if is_peak(frame.pixels, index)
+        and value_at(ordinal(frame.pixels[index])) - median_of(frame.pixels)
+          <= 5.0 * settings.least_noise {
+      result.verdict is :faint | :saturated
+    }
   }
 
   // A star with no room for its starting window is clipped, unless it's saturated or its peak is

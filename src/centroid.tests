@@ -3,8 +3,13 @@ import random
 import ./pixel { round_down }
 import ./samples { Cutout, Sky, flat }
 
-fn measured(cutout: Cutout, saturation: F64 = 60_000.0, start_size: Int = 15) -> Measurement {
-  measure(cutout.frame(), Settings { saturation: round_down(saturation), start_size })
+fn measured(
+  cutout: Cutout,
+  saturation: F64 = 60_000.0,
+  start_size: Int = 15,
+  least_noise: F64 = 0.0,
+) -> Measurement {
+  measure(cutout.frame(), Settings { saturation: round_down(saturation), start_size, least_noise })
 }
 
 // Returns how far the centroid is from where the star was put, in pixels.
@@ -346,4 +351,37 @@ test "on a floored sky, a flux also has to make up for the light that clipping a
   sky = floored_sky(200)
   expect measured(sky.with_pixel(10, 10, limit), start_size: size).verdict is :faint
   expect measured(sky.with_pixel(10, 10, limit + 1.0), start_size: size).verdict is :ok(_, _)
+}
+
+// Returns what cameras whose frames show little or none of their noise would save of a sky with a
+// noise of 10, each with the least noise that README.md says to give.
+fn from_quiet_cameras(cutout: Cutout) -> List<(Cutout, F64)> {
+  // These leave a quarter, a sixth and a fortieth of the sky above 0.
+  subtracted = [106.7, 109.7, 119.6].map(dark => (clipped_at_zero(cutout, dark), 10.0))
+  counted = [0.2, 0.3, 0.5, 1.0, 2.0].map(noise => {
+    pixels = cutout.pixels.map(pixel => F16.from_f64((F64(pixel.to_f32()) * noise / 10.0).round()))
+    (Cutout { ..cutout, pixels }, max(noise, 1.0))
+  })
+
+  subtracted + counted
+}
+
+// The seeds are fixed, because noise does pass for a star once in a long while.
+test "a cloud is faint on any camera whose noise is given" {
+  start_size = each(5, 12)
+  for seed in 0..300 {
+    for (cloud, noise) in from_quiet_cameras(Sky { height: 0.0, noise: 10.0, seed }.cutout()) {
+      expect measured(cloud, start_size: start_size, least_noise: noise).verdict is :faint
+    }
+  }
+}
+
+test "giving those cameras' noise doesn't cost a star, or move it" (seed: u32) {
+  var rng = random.new(seed)
+  (x, y) = (12.0 + 8.0 * rng.float(), 12.0 + 8.0 * rng.float())
+  sky = Sky { x, y, height: 600.0 * 50.0.pow(rng.float()), noise: 10.0, seed }
+  for (star, noise) in from_quiet_cameras(sky.cutout()) {
+    found = measured(star, start_size: 12, least_noise: noise)
+    expect found.verdict is :ok(_, _) and found == measured(star, start_size: 12)
+  }
 }

@@ -4,7 +4,7 @@ must only panic explicitly
 import cli
 import io
 import printf
-import ./centroid { Settings }
+import ./centroid { Noise, Settings }
 import ./frames
 import ./pixel
 import ./report
@@ -17,11 +17,15 @@ type Level = F64 where it.is_finite() and it > 0.0, "must be a finite number abo
 data Options {
   saturation: Level,            // a star with a reading at or above this level is saturated
   window: WindowSize,           // the side of the starting window, in pixels
+  noise: Noise = 0.0,           // the least noise of one pixel, such as the camera's read noise
   files: List<cli.FileOrDash>,  // files of cutouts, or standard input if there are none
 }
 
 Options is cli.Cli {
-  saturation as "-s --saturation LEVEL", window as "-w --window SIZE", files as "FILE"
+  saturation as "-s --saturation LEVEL",
+  window as "-w --window SIZE",
+  noise as "-n --noise COUNTS",
+  files as "FILE"
 }
 
 const exit_ok = 0
@@ -54,6 +58,7 @@ fn main() -> u8 {
   settings = Settings {
     saturation: pixel.round_down(options.saturation),
     start_size: options.window,
+    least_noise: options.noise,
   }
 
   if options.files.is_empty() { return report_file(none, "-", "", settings) }

@@ -38,6 +38,12 @@ test "a missing or impossible setting is refused" with scenarios {
       ("-s 9", "--window"),
       ("-s 9 -w 2", "--window"),
       ("-s 9 -w 65536", "--window"),
+      ("-s 9 -w 5 --noise=-1", "--noise"),
+      ("-s 9 -w 5 -n -1e-50", "--noise"),
+      ("-s 9 -w 5 -n nan", "--noise"),
+      ("-s 9 -w 5 -n inf", "--noise"),
+      ("-s 9 -w 5 -n 1e309", "--noise"),
+      ("-s 9 -w 5 -n ten", "--noise"),
     ] {
       outcome = run_command(arguments, input: two_frames())
       expect outcome.exit_code == 2 and outcome.stdout == ""
