@@ -1,7 +1,7 @@
 # Notes
 
 ## Open questions
-- **Can the camera's sky be nearly all 0, or its noise under three counts?** We assume not, since one frame then shows too little of its noise, and a clouded frame can be `ok` at the position of a speck. On synthetic 32 × 32 clouds, that happened to up to 84% of frames where only a sixth of the sky was above 0, up to 22% where a quarter was, and none where two fifths were. With whole-number pixels it was up to 5% at a noise of 0.3 counts, and up to 1% from 0.5 to 2. The alternative is an option that gives the camera's least noise.
+None.
 
 ## Rules that must always hold
 1. A reported centroid lies inside its final window, and that window lies inside the cutout.
@@ -10,6 +10,8 @@
 4. NaN and infinite pixels are counted, and never reach the background median.
 5. Every frame gets one line, in order, and a damaged file is never passed off as a whole one.
 6. Measuring a frame always ends, and never touches the heap.
+7. Giving a noise, or a larger one, only ever changes a line to `faint`. It never moves a centroid, and never hides a finite pixel at the level.
+8. No star is `ok` unless its peak is more than five times the given noise above the background.
 
 ## Other rules
 - A frame gets the first status that applies: `blank`, `saturated` by a finite pixel or a burnt-out core, `faint` by its peak, and then at each pass `saturated` by +infinity, `clipped`, and `faint` by its flux. The flux is judged once the centroid has settled, against the noise times the window's side, but a window with no pixel above the background is `faint` at once.
@@ -20,7 +22,8 @@
 - A window may touch the cutout's edge. The eighth that it loses and the half that it keeps are both rounded up. It never shrinks below 3 pixels, and it counts the covered part of each pixel on its rim.
 - A pixel below the background lowers the flux, but has no weight in the centroid.
 - A NaN or −infinity in the window adds no light, and is counted. The star can still be `ok`, even with one in its core, which shifts the centroid: by 0.13 pixels on a star 1.9 pixels wide. A guider that minds can skip lines whose `excluded` isn't 0.
-- The noise is the median less the 16th percentile. If that percentile equals the median or the dimmest pixel, as when the camera clips the sky to 0, the sky is *floored*, and the peak and the flux are also judged against its bright side: the height above the median that over 16% of the finite pixels outside the window reach. There the flux needs a further 0.4 times that noise for each pixel of the window, which is what clipping adds. On a floored sky, a window much narrower than its star can take the star's wings for noise.
+- The noise is the larger of `--noise` and the frame's own, which is the median less the 16th percentile. A peak or a flux of exactly five times its noise is `faint`. Since a faint peak comes first, a given noise can also turn `clipped`, `unsettled` or a stray +infinity's `saturated` into `faint`.
+- Whatever noise is given, if the 16th percentile equals the median or the dimmest pixel, as when the camera clips the sky to 0, the sky is *floored*, and the peak and the flux are also judged against its bright side, whose noise is the height above the median that over 16% of the finite pixels outside the window reach. There the flux needs a further 0.4 times that noise for each pixel of the window, which is what clipping adds. On a floored sky, a window much narrower than its star can take the star's wings for noise.
 - A star that's over about half as wide as its cutout, at half maximum, is `faint` however bright, because its light is taken for the sky's noise.
 - A named file is read up to the size that it had when it was opened. To follow a camera, use a pipe.
 - A damaged file's frames are printed up to the damage, which is reported with its frame and byte. The rest of that file is skipped, and later files are still read. An empty file has no frames, and isn't an error.

@@ -22,7 +22,7 @@ It prints:
 
 `--saturation` is a reading, such as the sensor's ceiling. Half floats are coarse, so it's rounded down to a finite one before the saved pixels are compared with it: 60010 and 60031 act as 60,000, 4095 as 4,094, and anything above 65,504 as 65,504. A few readings just under the level are flagged too.
 
-Have the camera keep its sky above 0, with an offset, and its noise at three counts or more. Otherwise a clouded frame can pass for a star, as NOTES.md describes.
+`--noise` (`-n`) is the least noise of one pixel, in the pixels' own units, and may be a fraction. Give the camera's read noise, and at least 1 for whole-number pixels. A frame is judged against the larger of this and its own noise. Without it, or with 0, **a cloud can still pass for a star** if the frame hides its noise, as when a dark-subtracted sky is nearly all 0, or whole-number pixels have a noise under three counts.
 
 **Hot pixels and cosmic rays aren't removed.** One that outshines the star can be measured in its place, and one in a clouded frame can be `ok`.
 
@@ -64,7 +64,8 @@ These hold for the measurement of any frame, with any settings:
 - A frame with a finite pixel at or above the rounded level is saturated, and so has no centroid. So is one with a burnt-out core, as NOTES.md defines it. Any other frame is saturated just when its search reaches a window that touches +infinity, at any pass.
 - A star whose search reaches a window that crosses the edge, at any pass, is clipped, unless that window touches +infinity. No other star is. One with no room for its starting window can only be faint if its peak is.
 - No light is ever taken from a window that crosses the edge or touches +infinity.
-- What's subtracted at every pass is the median of the finite pixels alone, and the count of the others is exact. The noise is that median less their 16th percentile, and a floored sky is also judged by its bright side, as NOTES.md says.
+- What's subtracted at every pass is the median of the finite pixels alone, and the count of the others is exact. The noise is that median less their 16th percentile, or the given noise if that's larger, and a floored sky is also judged by its bright side, as NOTES.md says.
+- A frame whose peak is no more than five times the given noise above the background is faint or saturated, and so never `ok`.
 - Each frame gets the first status that applies, in the order that NOTES.md gives, and by the limits above: five times the noise, 0.005 pixels, 100 passes and an eighth of the window at each. So a star that passes them all is `ok`. src/rules.stet states this in full.
 - Measuring a frame always ends, and neither it nor decoding the pixels allocates or frees memory. Reading files and printing lines do.
 
@@ -75,7 +76,7 @@ These hold for any file or pipe, if nothing changes the file while it's read:
 ## Where the proofs stop
 - **Adding up a window is only tested.** The proofs say which window and which background go into that sum, and what's done with the centroid and the flux that come out, but not that those two are right. They're compared with a plain version, on random bit patterns and on windows of up to 290 pixels.
 - **Accuracy is only tested,** on synthetic stars. A noiseless star of 1.9 to 4.7 pixels at half maximum is found to 0.01 pixels with a window of 15. No real camera's frames were tried.
-- **That a cloud is flagged is only tested,** on synthetic skies with normal noise, some of them clipped near their median or coarsely counted. The proofs say that the limits are applied, and not that they tell a star from noise.
+- **That a cloud is flagged is only tested,** on synthetic skies with normal noise, some of them clipped near their median or coarsely counted. With `--noise`, that includes skies that are up to 39 parts in 40 at 0, and whole-number pixels with a noise of 0.2 to 2. The proofs say that the limits are applied, and not that they tell a star from noise.
 - **That a burnt-out star has such a core is only tested,** on synthetic stars of 1.6 to 9.4 pixels at half maximum, overexposed by up to 15 times.
 - **The proofs go by bit patterns** to tell which pixels are finite, which is brighter and what each rank's value is. That this agrees with the pixels' values is tested on all 65,536 patterns. That a reading at the level is never saved below the rounded level rests on this too, and is tested through the command on drawn readings.
 - **The command is only tested:** reading the options, passing the level through its rounding, opening each file, passing the settings and each frame to the measurement, wording each line and message, and the exit code for several files.

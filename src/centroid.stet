@@ -1,6 +1,6 @@
 // Measures one frame: finds the star's centroid, or the reason that it can't be trusted.
 import half { F16 }
-import ./background { Background, Census, has_floor, median_of, noise_of, percent_beyond_one_sigma }
+import ./background { Background, Census, has_floor, median_of, percent_beyond_one_sigma }
 import ./frames { Frame }
 import ./overflow
 import ./pixel { Ordinal, is_finite, ordinal, value_at }
@@ -87,7 +87,7 @@ pub fn measure(frame: Frame, settings: Settings) -> Measurement {
   claim every index in 0..frame.pixels.size {
     if is_peak(frame.pixels, index) and not has_room_at(index, settings.start_size, frame.side) {
       result.verdict is :clipped(_) | :saturated
-        or (result.verdict is :faint and is_dim(frame, index, settings.start_size))
+        or (result.verdict is :faint and is_dim(frame, index, settings))
     }
   }
 
@@ -116,8 +116,9 @@ pub fn measure(frame: Frame, settings: Settings) -> Measurement {
 
   start = Window { center: find_peak(frame, census), size: settings.start_size }
   height = value_at(census.brightest) - sky.median
+  noise = if sky.noise > settings.least_noise { sky.noise } else { settings.least_noise }
   is_peak_faint =
-    is_faint(height, sky.noise) or hides_noise(frame, sky, start, height / min_signal_to_noise)
+    is_faint(height, noise) or hides_noise(frame, sky, start, height / min_signal_to_noise)
 
   // The rules get this far too, start on the same peak, and judge it alike.
   proof {
@@ -127,11 +128,12 @@ pub fn measure(frame: Frame, settings: Settings) -> Measurement {
     prove not rules.has_burnt_core(frame, median_of(frame.pixels))
     prove start == rules.window_on(frame, peak, settings.start_size)
     prove ordinal(frame.pixels[peak]) == census.brightest
-    prove is_dim(frame, peak, settings.start_size) == is_peak_faint
+    prove is_dim(frame, peak, settings) == is_peak_faint
+    rules.limit_grows(height, settings.least_noise, noise)
   }
 
   if is_peak_faint { return Measurement { verdict: :faint, excluded } }
-  Measurement { verdict: settle(frame, sky, start, has_excluded: excluded > 0), excluded }
+  Measurement { verdict: settle(frame, sky, noise, start, has_excluded: excluded > 0), excluded }
 }
 
 simd fn reaches(pixels: [F16], level: F16) -> Bool {
@@ -139,6 +141,12 @@ simd fn reaches(pixels: [F16], level: F16) -> Bool {
 }
 
 fn is_faint(signal: F64, noise: F64) -> Bool { signal <= min_signal_to_noise * noise }
+
+// The noise in a sum of size² pixels is `size` times that of one. Dividing keeps a flux that's
+// exactly at the limit faint, where 5.0 * (1.4 * 3.0) would round to just under 21.
+fn is_flux_faint(flux: F64, size: WindowSize, noise: F64) -> Bool {
+  flux / (min_signal_to_noise * F64(size)) <= noise
+}
 
 // Whether the sky is floored, and its bright side shows this much noise outside the star's window.
 fn hides_noise(frame: Frame, sky: Background, area: Window, noise: F64) -> Bool {
@@ -180,13 +188,12 @@ simd fn find_ordinal(pixels: [F16], wanted: i16) -> Size? {
 }
 
 // Centers the window on its centroid and shrinks it, until the centroid stays where it is.
-fn settle(frame: Frame, sky: Background, start: Window, has_excluded: Bool) -> Verdict {
+fn settle(frame: Frame, sky: Background, noise: F64, start: Window, has_excluded: Bool) -> Verdict {
   proved require identical(sky.median, median_of(frame.pixels))
-  proved require identical(sky.noise, noise_of(frame.pixels))
   proved require sky.is_floored == has_floor(frame.pixels)
   proved require if has_overflowed_pixel(frame.pixels) { has_excluded }
 
-  claim identical(result, rules.verdict_from(frame, start, start.size, max_passes))
+  claim identical(result, rules.verdict_from(frame, noise, start, start.size, max_passes))
   claim if not is_window_inside(start, frame.side) { result is :clipped(_) | :saturated }
   claim match result {
     :ok(light, last) => is_inside_window(light.centroid, last)
@@ -206,16 +213,15 @@ fn settle(frame: Frame, sky: Background, start: Window, has_excluded: Bool) -> V
     invariant if pass == 0 { current == start } else { is_window_inside(start, frame.side) }
     invariant start.size <= 2 * current.size and current.size <= start.size
     invariant identical(
-      rules.verdict_from(frame, current, start.size, max_passes - pass),
-      rules.verdict_from(frame, start, start.size, max_passes),
+      rules.verdict_from(frame, noise, current, start.size, max_passes - pass),
+      rules.verdict_from(frame, noise, start, start.size, max_passes),
     )
 
     if has_excluded and current.touches_overflow(frame) { return :saturated }
     if not current.fits(frame.side) { return :clipped(current) }
     light = current.light(frame, sky.median) else return :faint
     if has_settled(light.centroid, current.center) {
-      // The noise in a sum of size² pixels is `size` times that of one.
-      if is_faint(light.flux, sky.noise * F64(current.size)) { return :faint }
+      if is_flux_faint(light.flux, current.size, noise) { return :faint }
       if hides_noise(frame, sky, current, noise_to_drown(light.flux, current.size)) {
         return :faint
       }

@@ -385,3 +385,40 @@ test "giving those cameras' noise doesn't cost a star, or move it" (seed: u32) {
     expect found.verdict is :ok(_, _) and found == measured(star, start_size: 12)
   }
 }
+
+// Most such noises aren't exact as floats. Each here gives a limit that a pixel can be exactly at.
+test "a given noise that's a fraction has the same limits" {
+  dark = flat(17, 0.0)
+  for tenths in 1..=100 {
+    noise = F64(tenths) / 10.0
+    peak = F64(tenths) / 2.0
+    for (height, is_lost) in [(peak, true), (peak + 0.125, false)] {
+      found = measured(dark.with_pixel(0, 0, height), least_noise: noise)
+      expect (found.verdict is :faint) == is_lost
+    }
+
+    for size in 3..=15 {
+      star = dark.with_pixel(8, 8, peak * F64(size))
+      expect measured(star, start_size: size, least_noise: noise).verdict is :faint
+      expect measured(star, start_size: size, least_noise: noise - 1e-9).verdict is :ok(_, _)
+    }
+  }
+}
+
+test "a given noise doesn't hide that a sky is floored" {
+  noise = each(1.0, 10.0)
+  sky = floored_sky(200)
+  expect measured(sky.with_pixel(10, 10, 350.0), start_size: 5, least_noise: noise).verdict
+    is :faint
+  expect measured(sky.with_pixel(10, 10, 351.0), start_size: 5, least_noise: noise).verdict
+    is :ok(_, _)
+}
+
+test "no noise hides a pixel at the level, or a burnt-out core" {
+  noise = each(1000.0, F64.max_value())
+  star = flat(9, 0.0).with_pixel(4, 4, 4094.0)
+  burnt = star.with_pixel(4, 4, 4096.0).with_pixel(5, 4, F64.infinity())
+  expect measured(star, 4095.0, least_noise: noise).verdict is :saturated
+  expect measured(burnt, least_noise: noise).verdict is :saturated
+  expect measured(star, least_noise: noise).verdict is :faint
+}

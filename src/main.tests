@@ -209,6 +209,60 @@ test "a cloud on a sky that's nearly all 0 is faint, if the noise is given" with
   })
 }
 
+// Puts a star of 3 × 3 pixels in the middle of a cutout of 9.
+fn with_block(sky: Cutout, core: F64, ring: F64) -> Cutout {
+  var cutout = sky
+  for index in 0..9 {
+    cutout = cutout.with_pixel(3 + index % 3, 3 + index / 3, ring)
+  }
+
+  cutout.with_pixel(4, 4, core)
+}
+
+test "a peak or a flux of exactly five times the given noise is faint" with scenarios {
+  dark = flat(9, 0.0)
+  peaks = [40.0, 41.0].flat_map(core => with_block(dark, core, 32.0).saved())
+  fluxes = [64.0, 65.0].flat_map(core => with_cross(dark, core, 34.0).saved())
+  with_tool(() => {
+    expect run_command("-s 60000 -w 5 --noise 8", input: peaks + fluxes) == CommandResult {
+      stdout: flagged_line(1, "faint")
+        + centered_line(2, 297, 5)
+        + flagged_line(3, "faint")
+        + centered_line(4, 201, 5),
+    }
+  })
+}
+
+test "a frame's own noise counts if it's more than the given one" with scenarios {
+  // The median is 8 and the noise is 4. The star covers the dots.
+  rows = [
+    "013213213", "132132132", "322222221", "212...213", "132...232", "322...221", "212222213",
+    "132132132", "321321321",
+  ].join("")
+  pixels = rows.bytes.map(digit => F16.from_f64(4.0 * F64(digit.to_digit(10) else 0)))
+  night = [28.0, 32.0].flat_map(core => with_block(Cutout { side: 9, pixels }, core, 24.0).saved())
+  with_tool(() => {
+    expect run_command("-s 60000 -w 5 --noise 0.5", input: night)
+      == CommandResult { stdout: flagged_line(1, "faint") + centered_line(2, 152, 5) }
+  })
+}
+
+test "the statuses keep their order when a noise is given" with scenarios {
+  dark = flat(9, 0.0)
+  night = with_cross(dark, 200.0, 100.0, x: 1).saved()
+    + dark.with_pixel(0, 4, 40.0).saved()
+    + dark.with_pixel(4, 4, 256.0).saved()
+    + flat(3, F64.nan()).saved()
+  with_tool(() => {
+    expect run_command("-s 255 -w 5 --noise 10", input: night) == CommandResult {
+      stdout: flagged_line(1, "clipped")
+        + flagged_line(2, "faint")
+        + flagged_line(3, "saturated")
+        + "frame=4 status=blank x=- y=- flux=- window=- excluded=9\n",
+    }
+  })
+}
+
 // Sides go up and down, so a frame often follows a larger one in the reader's buffer.
 test "each line is its own frame's measurement, with the options given" (seed: u32) with scenarios {
   var rng = random.new(seed), night = List<u8>(), expected = ""

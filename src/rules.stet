@@ -14,8 +14,22 @@ pub spec fn verdict_for(frame: Frame, settings: Settings) -> Verdict {
   peak = peak_of(frame.pixels) else return :blank
   if has_saturated_pixel(frame.pixels, settings.saturation) { return :saturated }
   if has_burnt_core(frame, median_of(frame.pixels)) { return :saturated }
-  if is_dim(frame, peak, settings.start_size) { return :faint }
-  verdict_from(frame, window_on(frame, peak, settings.start_size), settings.start_size, 100)
+  if is_dim(frame, peak, settings) { return :faint }
+  start = window_on(frame, peak, settings.start_size)
+  verdict_from(frame, noise_for(frame, settings), start, settings.start_size, 100)
+}
+
+// The larger of the frame's own noise and the one that was given.
+pub spec fn noise_for(frame: Frame, settings: Settings) -> F64 {
+  own = noise_of(frame.pixels)
+  if own > settings.least_noise { own } else { settings.least_noise }
+}
+
+// Rounding never gives a larger noise a lower limit.
+pub proof fn limit_grows(height: F64, less: F64, more: F64) {
+  require 0.0 <= less <= more
+
+  claim if height <= 5.0 * less { height <= 5.0 * more }
 }
 
 pub spec fn window_on(frame: Frame, index: Int, size: WindowSize) -> Window {
@@ -27,6 +41,7 @@ pub spec fn window_on(frame: Frame, index: Int, size: WindowSize) -> Window {
 // The first verdict that applies to the window `area`, or else to those that follow it.
 pub spec fn verdict_from(
   frame: Frame,
+  noise: F64,
   area: Window,
   start_size: WindowSize,
   passes_left: Int,
@@ -36,28 +51,28 @@ pub spec fn verdict_from(
   if not is_window_inside(area, frame.side) { return :clipped(area) }
   light = area.light(frame, median_of(frame.pixels)) else return :faint
   if is_centered(area, light.centroid) {
-    if light.flux <= 5.0 * (noise_of(frame.pixels) * F64(area.size)) { return :faint }
+    if light.flux / (5.0 * F64(area.size)) <= noise { return :faint }
     floored_limit = F64(area.size) * (5.0 + 0.4 * F64(area.size))
     if has_floored_noise(frame, area, light.flux / floored_limit) { return :faint }
     return :ok(light, area)
   }
 
   size = max(7 * area.size / 8, max((start_size + 1) / 2, 3))
-  verdict_from(frame, Window { center: light.centroid, size }, start_size, passes_left - 1)
+  verdict_from(frame, noise, Window { center: light.centroid, size }, start_size, passes_left - 1)
 }
 
 pub spec fn is_centered(area: Window, point: Point) -> Bool {
   (point.x - area.center.x).abs() <= 5 and (point.y - area.center.y).abs() <= 5
 }
 
-// Whether the pixel at `index` is above the background by no more than five times the noise, from
-// the dim side or from a floored sky's bright side.
-pub spec fn is_dim(frame: Frame, index: Int, start_size: WindowSize) -> Bool {
+// Whether the pixel at `index` is above the background by no more than five times the noise, or
+// than five times that of a floored sky's bright side.
+pub spec fn is_dim(frame: Frame, index: Int, settings: Settings) -> Bool {
   peak = frame.pixels.get(index) else return false
   if not is_finite(peak) { return false }
   height = value_at(ordinal(peak)) - median_of(frame.pixels)
-  height <= 5.0 * noise_of(frame.pixels)
-    or has_floored_noise(frame, window_on(frame, index, start_size), height / 5.0)
+  height <= 5.0 * noise_for(frame, settings)
+    or has_floored_noise(frame, window_on(frame, index, settings.start_size), height / 5.0)
 }
 
 // Whether the sky has a floor, and over 16% of it outside `area` is `noise` above the median.
