@@ -66,6 +66,7 @@ These hold for the measurement of any frame, with any settings:
 - No light is ever taken from a window that crosses the edge or touches +infinity.
 - What's subtracted at every pass is the median of the finite pixels alone, and the count of the others is exact. The noise is that median less their 16th percentile, or the given noise if that's larger, and a floored sky is also judged by its bright side, as NOTES.md says.
 - A frame whose peak is no more than five times the given noise above the background is faint or saturated, and so never `ok`.
+- Giving a noise, or a larger one, leaves a frame's status, centroid, flux and window as they were, or else makes it faint. It never hides a finite pixel at the level, or a burnt-out core.
 - Each frame gets the first status that applies, in the order that NOTES.md gives, and by the limits above: five times the noise, 0.005 pixels, 100 passes and an eighth of the window at each. So a star that passes them all is `ok`. src/rules.stet states this in full.
 - Measuring a frame always ends, and neither it nor decoding the pixels allocates or frees memory. Reading files and printing lines do.
 

@@ -136,6 +136,18 @@ pub fn measure(frame: Frame, settings: Settings) -> Measurement {
   Measurement { verdict: settle(frame, sky, noise, start, has_excluded: excluded > 0), excluded }
 }
 
+// Giving a noise, or a larger one, only ever changes a verdict to faint.
+pub proof fn more_noise_only_flags(frame: Frame, settings: Settings, more: Noise) {
+  require more >= settings.least_noise
+
+  spec noisier = Settings { ..settings, least_noise: more }
+  claim if measure(frame, settings) returns first and measure(frame, noisier) returns second {
+    identical(second.verdict, first.verdict) or second.verdict is :faint
+  }
+
+  rules.more_noise_only_dims(frame, settings, more)
+}
+
 simd fn reaches(pixels: [F16], level: F16) -> Bool {
   pixels.any(each => is_finite(each) and each.to_f32() >= level.to_f32())
 }

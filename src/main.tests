@@ -269,6 +269,7 @@ test "each line is its own frame's measurement, with the options given" (seed: u
   settings = Settings {
     saturation: F16.from_f64(F64(1000 + rng.below(500))),
     start_size: 3 + rng.below(12),
+    least_noise: 250.0 * rng.float().powi(2),
   }
 
   for number in 1..=6 {
@@ -280,8 +281,8 @@ test "each line is its own frame's measurement, with the options given" (seed: u
   }
 
   with_tool(() => {
-    expect run_command("-s {settings.saturation} -w {settings.start_size}", input: night)
-      == CommandResult { stdout: expected }
+    options = "-s {settings.saturation} -w {settings.start_size} -n {settings.least_noise}"
+    expect run_command(options, input: night) == CommandResult { stdout: expected }
   })
 }
 

@@ -4,7 +4,7 @@
 // replace a number here by the code's constant. Lengths are in thousandths of a pixel.
 import half { F16 }
 import ./background { has_floor, median_of, noise_of }
-import ./centroid { Settings, Verdict }
+import ./centroid { Noise, Settings, Verdict }
 import ./frames { Frame }
 import ./pixel { is_finite, ordinal, value_at }
 import ./window { Point, Window, WindowSize, count_beyond, covers_infinity }
@@ -23,13 +23,6 @@ pub spec fn verdict_for(frame: Frame, settings: Settings) -> Verdict {
 pub spec fn noise_for(frame: Frame, settings: Settings) -> F64 {
   own = noise_of(frame.pixels)
   if own > settings.least_noise { own } else { settings.least_noise }
-}
-
-// Rounding never gives a larger noise a lower limit.
-pub proof fn limit_grows(height: F64, less: F64, more: F64) {
-  require 0.0 <= less <= more
-
-  claim if height <= 5.0 * less { height <= 5.0 * more }
 }
 
 pub spec fn window_on(frame: Frame, index: Int, size: WindowSize) -> Window {
@@ -139,4 +132,62 @@ pub spec fn has_rim_at(frame: Frame, x: Int, y: Int, median: F64) -> Bool {
 
 pub spec fn has_overflowed_pixel(pixels: [F16]) -> Bool {
   any each in pixels { each.bits() == 0x7c00 }
+}
+
+// Rounding never gives a larger noise a lower limit.
+pub proof fn limit_grows(height: F64, less: F64, more: F64) {
+  require 0.0 <= less <= more
+
+  claim if height <= 5.0 * less { height <= 5.0 * more }
+}
+
+pub proof fn more_noise_only_dims(frame: Frame, settings: Settings, more: Noise) {
+  require more >= settings.least_noise
+
+  spec noisier = Settings { ..settings, least_noise: more }
+  claim identical(verdict_for(frame, noisier), verdict_for(frame, settings))
+    or verdict_for(frame, noisier) is :faint
+
+  if peak_of(frame.pixels) is some(peak) {
+    (low, high) = (noise_for(frame, settings), noise_for(frame, noisier))
+    limit_grows(value_at(ordinal(frame.pixels[peak])) - median_of(frame.pixels), low, high)
+    search_ignores_noise(
+      frame,
+      low,
+      high,
+      window_on(frame, peak, settings.start_size),
+      settings.start_size,
+      100,
+    )
+  }
+}
+
+// The noise doesn't steer the search, and is only looked at once that has settled.
+proof fn search_ignores_noise(
+  frame: Frame,
+  less: F64,
+  more: F64,
+  area: Window,
+  start_size: WindowSize,
+  passes_left: Int,
+) {
+  require less <= more
+
+  spec after = verdict_from(frame, more, area, start_size, passes_left)
+  claim identical(after, verdict_from(frame, less, area, start_size, passes_left))
+    or after is :faint
+
+  if passes_left > 0
+      and is_window_inside(area, frame.side)
+      and area.light(frame, median_of(frame.pixels)) is some(light) {
+    size = max(7 * area.size / 8, max((start_size + 1) / 2, 3))
+    search_ignores_noise(
+      frame,
+      less,
+      more,
+      Window { center: light.centroid, size },
+      start_size,
+      passes_left - 1,
+    )
+  }
 }
