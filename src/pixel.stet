@@ -38,6 +38,7 @@ pub fn round_down(reading: F64) -> F16 {
 
   var low: Ordinal = 0, high: Ordinal = max_ordinal
   while low < high {
+    // The wanted half float is always from `low` to `high`.
     invariant low >= 0 and value_at(low) <= reading
     invariant high == max_ordinal or not (value_at(high + 1) <= reading)
 

@@ -141,6 +141,7 @@ pub proof fn limit_grows(height: F64, less: F64, more: F64) {
   claim if height <= 5.0 * less { height <= 5.0 * more }
 }
 
+// The rules give the same verdict with more noise, or else faint.
 pub proof fn more_noise_only_dims(frame: Frame, settings: Settings, more: Noise) {
   require more >= settings.least_noise
 
