@@ -5,13 +5,15 @@ None.
 
 ## Rules that must always hold
 1. A reported centroid lies inside its final window, and that window lies inside the cutout.
-2. A star with a pixel at or above the saturation level is reported as saturated, and never gets a centroid. So is any frame in which a reading reached the level and was saved as a finite pixel, whether rounded to the nearest or down.
+2. A star with a pixel at or above the saturation level is reported as saturated, and never gets a centroid. So is any frame in which a reading reached the level and was saved as a finite pixel, whether rounded to the nearest or down. The only exception is a listed pixel, which is then measured as +infinity. An unlisted finite one always makes the frame `saturated`, even if it looks like a spike.
 3. A star whose window would cross the cutout's edge is reported as clipped.
 4. NaN and infinite pixels are counted, and never reach the background median.
-5. Every frame gets one line, in order, and a damaged file is never passed off as a whole one.
+5. Every frame that's measured gets one line, in order, and a damaged file is never passed off as a whole one. `--find-bad` only prints a list when every file was read whole.
 6. Measuring a frame always ends, and never touches the heap.
-7. Giving a noise, or a larger one, only ever changes a line to `faint`. It never moves a centroid, and never hides a finite pixel at the level.
+7. Giving a noise, or a larger one, only ever changes a line to `faint`. It never moves a centroid, and never hides an unlisted finite pixel at the level.
 8. No star is `ok` unless its peak is more than five times the given noise above the background.
+9. What a listed pixel holds never moves a centroid. The status, centroid, flux and window are those that NaN there would give, or else the frame is `saturated`.
+10. No star is `ok` if any of its windows touched a pixel at or above the level, listed or not.
 
 ## Other rules
 - A frame gets the first status that applies: `blank`, `saturated` by a finite pixel or a burnt-out core, `faint` by its peak, and then at each pass `saturated` by +infinity, `clipped`, and `faint` by its flux. The flux is judged once the centroid has settled, against the noise times the window's side, but a window with no pixel above the background is `faint` at once.
@@ -27,3 +29,8 @@ None.
 - A star that's over about half as wide as its cutout, at half maximum, is `faint` however bright, because its light is taken for the sky's noise.
 - A named file is read up to the size that it had when it was opened. To follow a camera, use a pipe.
 - A damaged file's frames are printed up to the damage, which is reported with its frame and byte. The rest of that file is skipped, and later files are still read. An empty file has no frames, and isn't an error.
+- The rules above apply to a frame once its listed pixels and spikes are removed, but `excluded` counts the pixels as they were saved. A listed pixel is NaN, or +infinity if it's at or above the rounded level, as one that was saved as +infinity is. So it's never a burnt-out core's rim, and a frame whose finite pixels are all listed is `blank`.
+- Spikes are looked for after the list is applied, and not in a frame that's then `blank`, or `saturated` by a finite pixel or a burnt-out core. They're all found together, once, and the frame is measured afresh with them as NaN.
+- A spike is a finite, unlisted pixel whose height is more than HEIGHT, with at least four finite, unlisted pixels among the eight around it whose own heights are under a sixteenth of its height. Every height is taken from the median of the finite, unlisted pixels. Places beyond the edge don't count, so a corner is never a spike.
+- In a list, a number is decimal digits with no sign. A comment may be indented and in any encoding, but can't follow a pixel on its line. A byte-order mark is skipped. Lines count from 1, skipped ones included, and only the first wrong one is named. An empty list is allowed, and still adds `removed`.
+- For `--find-bad`, a frame's median is that of its finite pixels, and a pixel that's exactly HEIGHT from it is good. The frames of all files count together, and the first one sets the side. Each file that's damaged, unreadable or has another side is named. `--noise 0` is another option too, and is refused.
