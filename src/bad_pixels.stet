@@ -1,0 +1,46 @@
+// A camera's list of bad pixels. As a file it has a column and a row on each line, such as "2 8".
+import io
+import ./frames { max_side }
+
+pub type Coordinate = Int where 0 <= it < max_side
+pub data Place { x: Coordinate, y: Coordinate }
+
+pub fn Place.is_within(self, side: Int) -> Bool { @reach() < side }
+fn Place.reach(self) -> Int { max(@x, @y) }
+
+// A frame's own pixels come first, whatever its side, so a long list doesn't slow a small frame.
+pub type BadPixels { pub readonly places: List<Place> }
+
+pub fn BadPixels.of(places: [Place]) -> BadPixels {
+  BadPixels { places: Set.of(places).into_list().sorted_by(place => place.reach()) }
+}
+
+pub data WrongLine { number: Int }
+
+WrongLine is Shown {
+  fn text(self) -> LogLine {
+    "line {@number} isn't a column and a row, each from 0 to 65,534"
+  }
+}
+
+const blanks = ascii_set(" \t")
+
+pub fn read(take reader: io.Reader) -> BadPixels {
+  var places = List<Place>(), number = 0
+  reader.each_line(line => {
+    number += 1
+    words = line.split_in(blanks).filter(word => not word.is_empty())
+    if words.first() is some(first) and not first.starts_with("#") {
+      places.push(parse_place(words) else fail WrongLine { number })
+    }
+  })
+
+  BadPixels.of(places)
+}
+
+fn parse_place(words: [[u8]]) -> Place? {
+  [column, row] = words else return none
+  Place { x: try parse_coordinate(column), y: try parse_coordinate(row) }
+}
+
+fn parse_coordinate(word: [u8]) -> Coordinate? { Coordinate.of(try word.parse_digits(10)) }
