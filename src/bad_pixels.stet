@@ -1,11 +1,12 @@
 // A camera's list of bad pixels. As a file it has a column and a row on each line, such as "2 8".
+import half { F16 }
 import io
-import ./frames { max_side }
+import ./frames { Frame, max_side }
+import ./pixel
 
 pub type Coordinate = Int where 0 <= it < max_side
 pub data Place { x: Coordinate, y: Coordinate }
 
-pub fn Place.is_within(self, side: Int) -> Bool { @reach() < side }
 fn Place.reach(self) -> Int { max(@x, @y) }
 
 // A frame's own pixels come first, whatever its side, so a long list doesn't slow a small frame.
@@ -13,6 +14,19 @@ pub type BadPixels { pub readonly places: List<Place> }
 
 pub fn BadPixels.of(places: [Place]) -> BadPixels {
   BadPixels { places: Set.of(places).into_list().sorted_by(place => place.reach()) }
+}
+
+// Copies the frame to `masked`, with NaN for each listed pixel. One that's at the level becomes
+// +infinity, since it may be a star's light that put it there.
+pub fn BadPixels.mask(self, frame: Frame, level: F16, edit masked: [F16]) {
+  require masked.size == frame.pixels.size
+
+  masked.copy_from(frame.pixels)
+  for place in @places {
+    if place.reach() >= frame.side { break }
+    is_at_level = frame.pixel_at(place.x, place.y).to_f32() >= level.to_f32()
+    masked[place.y * frame.side + place.x] = if is_at_level { pixel.overflow } else { pixel.nan }
+  }
 }
 
 pub data WrongLine { number: Int }

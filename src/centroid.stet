@@ -29,8 +29,9 @@ pub data Settings { saturation: F16, start_size: WindowSize, least_noise: Noise 
 // Only `ok` holds a centroid. Each Window is the last one that was tried.
 pub type Verdict = ok(Light, Window) | saturated | clipped(Window) | faint | unsettled | blank
 
-// `excluded` counts the frame's NaN and infinite pixels.
-pub data Measurement { verdict: Verdict, excluded: Size }
+// `excluded` counts the frame's NaN and infinite pixels, as they were saved. If it was cleaned,
+// `removed` counts the finite ones that were left out too.
+pub data Measurement { verdict: Verdict, excluded: Size, removed: Size? = none }
 
 pub fn measure(frame: Frame, settings: Settings) -> Measurement {
   claim never allocates

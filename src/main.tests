@@ -133,10 +133,10 @@ test "the level is rounded down to a finite half float" with scenarios {
   })
 }
 
-// Puts a star of five pixels at column `x` of row 4.
-fn with_cross(sky: Cutout, core: F64, arms: F64, x: Int = 4) -> Cutout {
-  var cutout = sky.with_pixel(x, 4, core)
-  for (column, row) in [(x, 3), (x - 1, 4), (x + 1, 4), (x, 5)] {
+// Puts a star of five pixels at column `x` of row `y`.
+fn with_cross(sky: Cutout, core: F64, arms: F64, x: Int = 4, y: Int = 4) -> Cutout {
+  var cutout = sky.with_pixel(x, y, core)
+  for (column, row) in [(x, y - 1), (x - 1, y), (x + 1, y), (x, y + 1)] {
     cutout = cutout.with_pixel(column, row, arms)
   }
 
@@ -299,5 +299,82 @@ test "a frame is answered as it arrives, wherever the pipe splits the input" wit
       tool.close_input()
       expect tool.wait_for_exit(1s) == 0
     }
+  })
+}
+
+fn saved(cutouts: [Cutout]) -> List<u8> { cutouts.flat_map(cutout => cutout.saved()) }
+fn printed(lines: [Str]) -> CommandResult { CommandResult { stdout: lines.join("\n") + "\n" } }
+
+fn small_star(x: Int, y: Int, side: Int = 11) -> Cutout {
+  with_cross(flat(side, 100.0), 512.0, 200.0, x, y)
+}
+
+test "a listed pixel is measured as NaN" with scenarios {
+  night = saved([
+    small_star(7, 3).with_pixel(2, 8, 1024.0),
+    flat(11, 100.0).with_pixel(2, 8, 1024.0),
+    small_star(7, 3).with_pixel(0, 0, F64.nan()).with_pixel(2, 8, F64.nan()),
+    small_star(3, 3, side: 7),
+    small_star(7, 5).with_pixel(8, 5, 1024.0),
+  ])
+
+  with_tool(() => {
+    write_file("bad.txt", "# guide camera\n2 8\n\n8 5\r\n2 8\n40 1")
+    expect run_command("-s 60000 -w 5 --bad-pixels bad.txt", input: night) == printed([
+      "frame=1 status=ok x=7.000 y=3.000 flux=812 window=5 excluded=0 removed=2",
+      "frame=2 status=faint x=- y=- flux=- window=- excluded=0 removed=2",
+      "frame=3 status=ok x=7.000 y=3.000 flux=812 window=5 excluded=2 removed=1",
+      "frame=4 status=ok x=3.000 y=3.000 flux=812 window=5 excluded=0 removed=0",
+      "frame=5 status=ok x=6.860 y=5.000 flux=712 window=4 excluded=0 removed=2",
+    ])
+  })
+}
+
+test "a listed pixel at the level only saturates a star that it touches or is the core of"
+    with scenarios {
+  night = saved([
+    small_star(7, 5).with_pixel(0, 0, 60_000.0),
+    small_star(3, 6).with_pixel(2, 8, 60_000.0),
+    small_star(7, 5).with_pixel(10, 10, 60_000.0),
+    with_cross(flat(11, 100.0), 30_000.0, 1024.0, 7, 3)
+      .with_pixel(1, 8, 30_000.0)
+      .with_pixel(2, 8, 60_000.0),
+    flat(11, 100.0).with_pixel(0, 0, 60_000.0),
+    flat(1, 100.0),
+  ])
+
+  with_tool(() => {
+    write_file("bad.txt", "0 0\n2 8\n")
+    expect run_command("-s 60010 -w 5 --bad-pixels bad.txt", input: night) == printed([
+      "frame=1 status=ok x=7.000 y=5.000 flux=812 window=5 excluded=0 removed=2",
+      "frame=2 status=saturated x=- y=- flux=- window=- excluded=0 removed=2",
+      "frame=3 status=saturated x=- y=- flux=- window=- excluded=0 removed=2",
+      "frame=4 status=saturated x=- y=- flux=- window=- excluded=0 removed=2",
+      "frame=5 status=faint x=- y=- flux=- window=- excluded=0 removed=2",
+      "frame=6 status=blank x=- y=- flux=- window=- excluded=0 removed=1",
+    ])
+  })
+}
+
+test "a wrong or unreadable list is refused before any frame is read" with scenarios {
+  with_tool(() => {
+    write_file("bad.txt", "# guide camera\n2 8\n3 -1\n")
+    write_file("night.gsc", small_star(7, 5).saved())
+    for (list, message) in [
+      ("bad.txt", "bad.txt: line 3 isn't a column and a row, each from 0 to 65,534"),
+      ("night.gsc", "night.gsc: line 1 isn't a column and a row, each from 0 to 65,534"),
+      ("missing", "\"missing\": no such file or folder"),
+    ] {
+      expect centroider("--bad-pixels {list} night.gsc")
+        == CommandResult { exit_code: 2, stderr: "centroider: {message}\n" }
+    }
+  })
+}
+
+test "an empty list still adds its count to each line" with scenarios {
+  with_tool(() => {
+    write_file("empty", "")
+    expect centroider("--bad-pixels empty", input: two_frames())
+      == printed(["{first_line} removed=0", "{second_line} removed=0"])
   })
 }

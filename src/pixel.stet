@@ -6,6 +6,9 @@ const magnitude_mask = 0x7fff
 const infinity_bits = 0x7c00
 pub const max_ordinal = infinity_bits - 1
 
+pub const nan = F16.from_bits(0x7e00)
+pub const overflow = F16.from_bits(infinity_bits)
+
 // A finite half float's place among all of them. Both zeros are at 0, and a brighter pixel has a
 // larger ordinal. A NaN or an infinity has none.
 pub type Ordinal = Int where -max_ordinal <= it <= max_ordinal

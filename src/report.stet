@@ -2,8 +2,8 @@
 import ./centroid { Measurement, Verdict }
 import ./window { Position, pixel_width }
 
-// Every line has the same fields. A star that can't be trusted has a dash for each number of its
-// own.
+// Every line of a run has the same fields. A star that can't be trusted has a dash for each number
+// of its own.
 pub fn line(frame_number: Int, measurement: Measurement) -> Text {
   var text = "frame={frame_number} status={status(measurement.verdict)}"
   if measurement.verdict is :ok(light, last) {
@@ -14,6 +14,7 @@ pub fn line(frame_number: Int, measurement: Measurement) -> Text {
   }
 
   text.add(" excluded={measurement.excluded}")
+  if measurement.removed is some(count) { text.add(" removed={count}") }
   text
 }
 
