@@ -149,7 +149,7 @@ pub proof fn more_noise_only_flags(frame: Frame, settings: Settings, more: Noise
   rules.more_noise_only_dims(frame, settings, more)
 }
 
-simd fn reaches(pixels: [F16], level: F16) -> Bool {
+pub simd fn reaches(pixels: [F16], level: F16) -> Bool {
   pixels.any(each => is_finite(each) and each.to_f32() >= level.to_f32())
 }
 

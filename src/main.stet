@@ -8,7 +8,7 @@ import ./bad_pixels { BadPixels }
 import ./centroid { Noise, Settings }
 import ./cleaning { Filters, Workspace }
 import ./frames
-import ./pixel
+import ./pixel { Height }
 import ./report
 import ./window { WindowSize }
 
@@ -21,6 +21,7 @@ data Options {
   window: WindowSize,           // the side of the starting window, in pixels
   noise: Noise = 0.0,           // the least noise of one pixel, such as the camera's read noise
   bad_pixels: cli.File?,        // a file of pixels to leave out, with X Y on each line
+  spikes: Height?,              // leave out sharp pixels that are more than this above the median
   files: List<cli.FileOrDash>,  // files of cutouts, or standard input if there are none
 }
 
@@ -29,6 +30,7 @@ Options is cli.Cli {
   window as "-w --window SIZE",
   noise as "-n --noise COUNTS",
   bad_pixels as "--bad-pixels LIST",
+  spikes as "--spikes HEIGHT",
   files as "FILE"
 }
 
@@ -72,7 +74,7 @@ fn main() -> u8 {
     least_noise: options.noise,
   }
 
-  var filters: Filters? = none
+  var listed = BadPixels.of([])
   if options.bad_pixels is some(list) {
     listed = bad_pixels.read(io.reader(list.path())) catch e {
       return match e {
@@ -81,8 +83,13 @@ fn main() -> u8 {
         io.Error(error) => io.report(exit_bad_option, "centroider: {error}")
       }
     }
+  }
 
-    filters = Filters { listed }
+  is_filtered = options.bad_pixels is not none or options.spikes is not none
+  filters: Filters? = if is_filtered {
+    Filters { listed, spike_height: options.spikes }
+  } else {
+    none
   }
 
   if options.files.is_empty() { return report_file(none, "-", "", settings, filters) }

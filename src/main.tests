@@ -44,6 +44,10 @@ test "a missing or impossible setting is refused" with scenarios {
       ("-s 9 -w 5 -n inf", "--noise"),
       ("-s 9 -w 5 -n 1e309", "--noise"),
       ("-s 9 -w 5 -n ten", "--noise"),
+      ("-s 9 -w 5 --spikes 0", "--spikes"),
+      ("-s 9 -w 5 --spikes -1", "--spikes"),
+      ("-s 9 -w 5 --spikes nan", "--spikes"),
+      ("-s 9 -w 5 --spikes inf", "--spikes"),
     ] {
       outcome = run_command(arguments, input: two_frames())
       expect outcome.exit_code == 2 and outcome.stdout == ""
@@ -376,5 +380,80 @@ test "an empty list still adds its count to each line" with scenarios {
     write_file("empty", "")
     expect centroider("--bad-pixels empty", input: two_frames())
       == printed(["{first_line} removed=0", "{second_line} removed=0"])
+  })
+}
+
+// Puts a star of 3 × 3 pixels on a sky of 0.
+fn round_star(side: Int, x: Int, y: Int, core: F64, arms: F64, corners: F64) -> Cutout {
+  var cutout = with_cross(flat(side, 0.0), core, arms, x, y)
+  for (across, down) in [(-1, -1), (1, -1), (-1, 1), (1, 1)] {
+    cutout = cutout.with_pixel(x + across, y + down, corners)
+  }
+
+  cutout
+}
+
+fn soft_star() -> Cutout { round_star(11, 7, 5, 512.0, 256.0, 100.0) }
+
+fn with_hits(sky: Cutout, places: [(Int, Int)]) -> Cutout {
+  var cutout = sky
+  for (x, y) in places { cutout = cutout.with_pixel(x, y, 1024.0) }
+  cutout
+}
+
+const soft_star_fields = "status=ok x=7.000 y=5.000 flux=1936 window=5"
+
+test "spikes are removed, but not from a corner or a saturated frame" with scenarios {
+  night = saved([
+    with_hits(soft_star(), [(2, 8)]),
+    with_hits(soft_star(), [(1, 1), (2, 1), (2, 2), (3, 2)]),
+    with_hits(flat(11, 0.0), [(2, 8)]),
+    with_hits(soft_star(), [(0, 4)]),
+    with_hits(soft_star(), [(0, 0)]),
+    with_hits(soft_star(), [(2, 2)]).with_pixel(2, 8, 60_000.0),
+  ])
+
+  with_tool(() => {
+    expect run_command("-s 60000 -w 5 --spikes 100", input: night) == printed([
+      "frame=1 {soft_star_fields} excluded=0 removed=1",
+      "frame=2 {soft_star_fields} excluded=0 removed=4",
+      "frame=3 status=faint x=- y=- flux=- window=- excluded=0 removed=1",
+      "frame=4 {soft_star_fields} excluded=0 removed=1",
+      "frame=5 status=clipped x=- y=- flux=- window=- excluded=0 removed=0",
+      "frame=6 status=saturated x=- y=- flux=- window=- excluded=0 removed=0",
+    ])
+  })
+}
+
+test "a sharp star's core is a spike once four pixels around it are dim" with scenarios {
+  sharp = round_star(9, 4, 4, 1024.0, 100.0, 40.0)
+  night =
+    saved([round_star(9, 4, 4, 1024.0, 100.0, 64.0), sharp, sharp.with_pixel(3, 3, F64.nan())])
+  with_tool(() => {
+    expect run_command("-s 60000 -w 5 --spikes 100", input: night) == printed([
+      "frame=1 status=ok x=4.000 y=4.000 flux=1680 window=5 excluded=0 removed=0",
+      "frame=2 status=ok x=4.000 y=4.000 flux=560 window=4 excluded=0 removed=1",
+      "frame=3 status=ok x=4.026 y=4.026 flux=1544 window=4 excluded=1 removed=0",
+    ])
+  })
+}
+
+test "spikes come after the list, and both are counted before the file's name" with scenarios {
+  with_tool(() => {
+    write_file("bad.txt", "0 1\n2 8\n")
+    write_file(
+      "a.gsc",
+      with_hits(soft_star(), [(2, 2), (2, 8)]).with_pixel(10, 10, F64.nan()).saved(),
+    )
+    write_file("b.gsc", saved([
+      with_hits(soft_star(), [(0, 4)]),
+      with_hits(flat(11, 0.0), [(0, 2)]).with_pixel(0, 3, F64.nan()),
+    ]))
+
+    expect run_command("-s 60000 -w 5 --bad-pixels bad.txt --spikes 100 a.gsc b.gsc") == printed([
+      "frame=1 {soft_star_fields} excluded=1 removed=3 file=a.gsc",
+      "frame=1 {soft_star_fields} excluded=0 removed=3 file=b.gsc",
+      "frame=2 status=clipped x=- y=- flux=- window=- excluded=1 removed=2 file=b.gsc",
+    ])
   })
 }

@@ -13,6 +13,9 @@ pub const overflow = F16.from_bits(infinity_bits)
 // larger ordinal. A NaN or an infinity has none.
 pub type Ordinal = Int where -max_ordinal <= it <= max_ordinal
 
+// A distance from the background, in the pixels' own units.
+pub type Height = F64 where it.is_finite() and it > 0.0, "must be a finite number above 0"
+
 // Whether the pixel is neither a NaN nor an infinity, whose exponent bits are all ones.
 pub fn is_finite(pixel: F16) -> Bool { (pixel.bits() & magnitude_mask) < infinity_bits }
 
@@ -29,6 +32,8 @@ pub fn value_at(position: Ordinal) -> F64 {
   bits = if position >= 0 { position } else { sign_bit - position }
   F16.from_bits(u16(bits)).to_f32()
 }
+
+pub fn height_above(pixel: F16, median: F64) -> F64 { F64(pixel.to_f32()) - median }
 
 // Returns the largest finite half float that isn't above `reading`. Nothing from `reading` up is
 // saved as less, whether the camera rounds to the nearest or down.
