@@ -64,7 +64,7 @@ spec fn is_frame_at(contents: [u8], start: Int, side: Int, pixels: [F16]) -> Boo
 }
 
 // Passes each frame to `visit` as soon as it has arrived, with its number, counting from 1.
-pub fn each_frame(take reader: io.Reader, visit: fn(Int, Frame)) {
+pub fn each_frame<E>(take reader: io.Reader, visit: fn(Int, Frame) fails E) {
   proved require reader.position() == 0, reader.end == system.no_limit
 
   claim never uses files except [files.read, visit]
@@ -116,7 +116,7 @@ pub fn each_frame(take reader: io.Reader, visit: fn(Int, Frame)) {
 }
 
 // A claim can't name a callback's calls, so every call of `visit` has to go through here.
-fn hand_over(number: Int, frame: Frame, visit: fn(Int, Frame)) { visit(number, frame) }
+fn hand_over<E>(number: Int, frame: Frame, visit: fn(Int, Frame) fails E) { visit(number, frame) }
 
 // Leaves the pixels at the start of `buffer`, which only grows for the largest frame so far.
 fn read_frame(edit reader: io.Reader, edit buffer: List<F16>) -> Side {

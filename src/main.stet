@@ -1,4 +1,4 @@
-// The command: reads each file of cutouts, and prints a line for each frame.
+// The command: reads each file of cutouts, and prints a line for each frame, or the bad pixels.
 must only panic explicitly
 
 import cli
@@ -7,6 +7,7 @@ import printf
 import ./bad_pixels { BadPixels }
 import ./centroid { Noise, Settings }
 import ./cleaning { Filters, Workspace }
+import ./darks { Tally }
 import ./frames
 import ./pixel { Height }
 import ./report
@@ -15,13 +16,14 @@ import ./window { WindowSize }
 // A reading of the sensor. As an F32, one that's just under a half float would round up to it.
 type Level = F64 where it.is_finite() and it > 0.0, "must be a finite number above 0"
 
-// Finds the guide star in each frame of half-float cutouts.
+// Finds the guide star in each frame of half-float cutouts. That needs -s and -w.
 data Options {
-  saturation: Level,            // a star with a reading at or above this level is saturated
-  window: WindowSize,           // the side of the starting window, in pixels
-  noise: Noise = 0.0,           // the least noise of one pixel, such as the camera's read noise
+  saturation: Level?,           // a star with a reading at or above this level is saturated
+  window: WindowSize?,          // the side of the starting window, in pixels
+  noise: Noise?,                // the least noise of one pixel, such as the camera's read noise
   bad_pixels: cli.File?,        // a file of pixels to leave out, with X Y on each line
-  spikes: Height?,              // leave out sharp pixels that are more than this above the median
+  spikes: Height?,              // leave out sharp pixels that are over this far above the median
+  find_bad: Height?,            // only list the pixels over this far from the median in most darks
   files: List<cli.FileOrDash>,  // files of cutouts, or standard input if there are none
 }
 
@@ -31,8 +33,11 @@ Options is cli.Cli {
   noise as "-n --noise COUNTS",
   bad_pixels as "--bad-pixels LIST",
   spikes as "--spikes HEIGHT",
+  find_bad as "--find-bad HEIGHT",
   files as "FILE"
 }
+
+fn Options.is_filtered(self) -> Bool { @bad_pixels is not none or @spikes is not none }
 
 const exit_ok = 0
 const exit_bad_file = 1
@@ -66,12 +71,14 @@ fn report_file(path: Path?, name: Str, suffix: Str, settings: Settings, filters:
   exit_ok
 }
 
-fn main() -> u8 {
-  options = cli.read<Options>("centroider") catch e { return cli.report(e) }
+// Prints a line for each frame of every file, and returns an exit code.
+fn report_night(options: Options) -> u8 {
+  level = options.saturation else return refuse("--saturation is needed")
+  start_size = options.window else return refuse("--window is needed")
   settings = Settings {
-    saturation: pixel.round_down(options.saturation),
-    start_size: options.window,
-    least_noise: options.noise,
+    saturation: pixel.round_down(level),
+    start_size,
+    least_noise: options.noise else 0.0,
   }
 
   var listed = BadPixels.of([])
@@ -85,8 +92,7 @@ fn main() -> u8 {
     }
   }
 
-  is_filtered = options.bad_pixels is not none or options.spikes is not none
-  filters: Filters? = if is_filtered {
+  filters: Filters? = if options.is_filtered() {
     Filters { listed, spike_height: options.spikes }
   } else {
     none
@@ -103,4 +109,52 @@ fn main() -> u8 {
   }
 
   exit_code
+}
+
+// Adds a file's frames to the tally, and returns an exit code.
+fn tally_file(path: Path?, name: Str, edit tally: Tally) -> u8 {
+  frames.each_frame(io.reader_or_stdin(path), (number, frame) => {
+    if not tally.add(frame) {
+      fail darks.OtherSide { frame_number: number, side: frame.side, first_side: tally.side }
+    }
+  }) catch e {
+    return match e {
+      darks.OtherSide(other) => io.report(exit_bad_file, "centroider: {name}: {other}")
+      frames.Damaged(damage) => io.report(exit_bad_file, "centroider: {name}: {damage}")
+      io.Error(error) => io.report(exit_bad_file, "centroider: {error}")
+    }
+  }
+
+  exit_ok
+}
+
+// Prints the list of bad pixels, and returns an exit code.
+fn find_bad(files: [cli.FileOrDash], limit: Height) -> u8 {
+  var tally = Tally.new(limit), exit_code: u8 = exit_ok
+  if files.is_empty() { exit_code = tally_file(none, "-", edit tally) }
+
+  // Every bad file is named, so that one run shows all that's wrong.
+  for file in files {
+    exit_code = max(exit_code, tally_file(file.path(), file.text(), edit tally))
+  }
+
+  if exit_code != exit_ok { return exit_code }
+
+  for place in tally.bad_places() { Console.print("{place.x} {place.y}") }
+  exit_ok
+}
+
+fn refuse(message: LogLine) -> u8 { cli.report(cli.invalid("centroider", message)) }
+
+fn main() -> u8 {
+  options = cli.read<Options>("centroider") catch e { return cli.report(e) }
+  limit = options.find_bad else return report_night(options)
+  if options.saturation is not none
+      or options.window is not none
+      or options.noise is not none
+      or options.is_filtered() {
+    return refuse("--find-bad takes no other option")
+  }
+
+  find_bad(options.files, limit)
 }
