@@ -1,6 +1,6 @@
 // Finds a camera's bad pixels from dark frames. A cosmic ray only spoils one, so it's outvoted.
 import half { F16 }
-import ./background
+import ./background { median_of }
 import ./bad_pixels { Place }
 import ./frames { Frame, Side, max_side }
 import ./pixel { Height, height_above, is_finite }
@@ -9,11 +9,20 @@ import ./pixel { Height, height_above, is_finite }
 pub type Tally {
   pub readonly limit: Height,
   pub readonly side: Int where 0 <= it <= max_side = 0,
-  pub readonly frame_count: Size = 0,
-  pub readonly bad_counts: List<Size> = [],
+  pub readonly frame_count: Int = 0,
+  pub readonly bad_counts: List<Int> = [],
 }
+  claim @bad_counts.size == @side * @side
+  claim @frame_count >= 0 and (@frame_count == 0) == (@side == 0)
+  claim every count in @bad_counts { 0 <= count <= @frame_count }
 
 pub fn Tally.new(limit: Height) -> Tally { Tally { limit } }
+
+// This restates the rule for the claims, so that they share no slip with the code.
+spec fn is_bad_in(frame: Frame, pixel: F16, limit: Height) -> Bool {
+  distance = F64(pixel.to_f32()) - median_of(frame.pixels)
+  not is_finite(pixel) or distance > limit or distance < -limit
+}
 
 pub data OtherSide { frame_number: Int, side: Side, first_side: Int }
 
@@ -25,6 +34,18 @@ OtherSide is Shown {
 
 // Returns false, and counts nothing, if the frame's side isn't that of the frames before it.
 pub fn Tally.add(edit self, frame: Frame) -> Bool {
+  claim result == (old @frame_count == 0 or frame.side == old @side)
+  claim identical(@limit, old @limit)
+  claim if not result { identical(self, old self) }
+  claim if result { @side == frame.side and @frame_count == old @frame_count + 1 }
+  claim if result {
+    every index, each in frame.pixels {
+      @bad_counts[index]
+        == Int(is_bad_in(frame, each, @limit))
+          + if old @frame_count == 0 { 0 } else { (old @bad_counts)[index] }
+    }
+  }
+
   if @frame_count == 0 {
     @side = frame.side
     @bad_counts = List.filled(frame.pixels.size, 0)
@@ -38,8 +59,8 @@ pub fn Tally.add(edit self, frame: Frame) -> Bool {
     none => F64.nan()
   }
 
-  for index, each in frame.pixels { @bad_counts[index] += Int(is_bad(each, median, @limit)) }
   @frame_count += 1
+  for index, each in frame.pixels { @bad_counts[index] += Int(is_bad(each, median, @limit)) }
   true
 }
 
@@ -49,9 +70,13 @@ fn is_bad(pixel: F16, median: F64, limit: Height) -> Bool {
 
 // Returns the pixels that were bad in more than half of the frames, by row and then column.
 pub fn Tally.bad_places(self) -> List<Place> {
+  claim every place in result { place.x < @side }
+  claim result.map(place => place.y * @side + place.x)
+    == range_list(0, @bad_counts.size).filter(index => 2 * @bad_counts[index] > @frame_count)
+
   var places = List<Place>()
   for index, count in @bad_counts {
-    if 2 * count > @frame_count { places.push(Place { x: index % @side, y: index / @side }) }
+    if count > @frame_count / 2 { places.push(Place { x: index % @side, y: index / @side }) }
   }
 
   places

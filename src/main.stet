@@ -113,6 +113,14 @@ fn report_night(options: Options) -> u8 {
 
 // Adds a file's frames to the tally, and returns an exit code.
 fn tally_file(path: Path?, name: Str, edit tally: Tally) -> u8 {
+  // The exit code is only 0 if the whole file was read, and each of its frames was counted.
+  claim (result == 0) == (frames.each_frame returned _)
+  claim if result == 0 {
+    tally.frame_count == old tally.frame_count + frames.hand_over.calls.size
+  }
+
+  claim io.reader_or_stdin(path) called
+
   frames.each_frame(io.reader_or_stdin(path), (number, frame) => {
     if not tally.add(frame) {
       fail darks.OtherSide { frame_number: number, side: frame.side, first_side: tally.side }
@@ -130,6 +138,13 @@ fn tally_file(path: Path?, name: Str, edit tally: Tally) -> u8 {
 
 // Prints the list of bad pixels, and returns an exit code.
 fn find_bad(files: [cli.FileOrDash], limit: Height) -> u8 {
+  // Nothing is printed until every file has been read whole, and just then is the exit code 0.
+  claim before Console.print(_) {
+    tally_file.calls.size == max(files.size, 1) and every tally_file returned code { code == 0 }
+  }
+
+  claim (result == 0) == every tally_file returned code { code == 0 }
+
   var tally = Tally.new(limit), exit_code: u8 = exit_ok
   if files.is_empty() { exit_code = tally_file(none, "-", edit tally) }
 
