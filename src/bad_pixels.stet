@@ -1,8 +1,9 @@
 // A camera's list of bad pixels. As a file it has a column and a row on each line, such as "2 8".
 import half { F16 }
 import io
+import ./cleaning_rules
 import ./frames { Frame, max_side }
-import ./pixel
+import ./pixel { is_finite, is_overflow }
 
 pub type Coordinate = Int where 0 <= it < max_side
 pub data Place { x: Coordinate, y: Coordinate }
@@ -11,8 +12,13 @@ fn Place.reach(self) -> Int { max(@x, @y) }
 
 // A frame's own pixels come first, whatever its side, so a long list doesn't slow a small frame.
 pub type BadPixels { pub readonly places: List<Place> }
+  claim every i in 0..@places.size {
+    every j in 0..i { @places[j].reach() <= @places[i].reach() }
+  }
 
 pub fn BadPixels.of(places: [Place]) -> BadPixels {
+  claim every place: Place { result.places.has(place) == places.has(place) }
+
   BadPixels { places: Set.of(places).into_list().sorted_by(place => place.reach()) }
 }
 
@@ -21,10 +27,13 @@ pub fn BadPixels.of(places: [Place]) -> BadPixels {
 pub fn BadPixels.mask(self, frame: Frame, level: F16, edit masked: [F16]) {
   require masked.size == frame.pixels.size
 
+  claim cleaning_rules.is_masked(frame, @places, level, masked)
+
   masked.copy_from(frame.pixels)
   for place in @places {
     if place.reach() >= frame.side { break }
-    is_at_level = frame.pixel_at(place.x, place.y).to_f32() >= level.to_f32()
+    saved = frame.pixel_at(place.x, place.y)
+    is_at_level = is_overflow(saved) or (is_finite(saved) and saved.to_f32() >= level.to_f32())
     masked[place.y * frame.side + place.x] = if is_at_level { pixel.overflow } else { pixel.nan }
   }
 }

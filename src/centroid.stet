@@ -58,6 +58,7 @@ pub fn measure(frame: Frame, settings: Settings) -> Measurement {
   // found by way of one.
   claim before Window.light(area, measured, level) {
     identical(measured, frame)
+      and not has_saturated_pixel(frame.pixels, settings.saturation)
       and is_window_inside(area, frame.side)
       and not covers_infinity(area, frame)
       and identical(level, median_of(frame.pixels))

@@ -3,9 +3,12 @@ import half { F16 }
 import ./background
 import ./bad_pixels { BadPixels }
 import ./centroid { Measurement, Settings }
+import ./cleaning_rules { is_despiked, is_listed, is_masked }
 import ./frames { Frame }
-import ./pixel { Height }
+import ./pixel { Height, is_finite }
+import ./rules
 import ./spikes
+import ./window { Window, covers_level }
 
 // What's removed from every frame.
 pub data Filters { listed: BadPixels, spike_height: Height? }
@@ -40,6 +43,35 @@ fn measure(
   claim never frees
   claim terminates
 
+  // The verdict is the one that the rules give to the frame less its listed pixels and its spikes.
+  claim is_masked(frame, filters.listed.places, settings.saturation, masked)
+  claim is_despiked(
+    Frame { side: frame.side, pixels: masked },
+    settings.saturation,
+    filters.spike_height,
+    despiked,
+  )
+  claim identical(
+    result.verdict,
+    rules.verdict_for(Frame { side: frame.side, pixels: despiked }, settings),
+  )
+
+  // An unlisted finite pixel at the level saturates the frame, even if it looks like a spike.
+  claim every index, saved in frame.pixels {
+    if is_finite(saved)
+        and saved.to_f32() >= settings.saturation.to_f32()
+        and not is_listed(filters.listed.places, frame.side, index) {
+      result.verdict is :saturated
+    }
+  }
+
+  // No light is taken from a window that touches a pixel at the level, listed or not, at any pass.
+  claim before Window.light(area, _, _) { not covers_level(area, frame, settings.saturation) }
+
+  claim result.excluded == frame.pixels.count(each => not is_finite(each))
+  claim result.removed is some(count)
+    and count == cleaning_rules.removed_count(frame.pixels, despiked)
+
   filters.listed.mask(frame, settings.saturation, edit masked)
   unlisted = Frame { side: frame.side, pixels: masked }
   match filters.spike_height {
@@ -47,9 +79,14 @@ fn measure(
     none => despiked.copy_from(masked)
   }
 
-  found = centroid.measure(Frame { side: frame.side, pixels: despiked }, settings)
+  cleaned = Frame { side: frame.side, pixels: despiked }
+  proof cleaning_rules.level_is_kept(
+    frame, filters.listed.places, settings.saturation, filters.spike_height, unlisted, cleaned,
+  )
+  found = centroid.measure(cleaned, settings)
 
   // Cleaning never makes a pixel finite, so any more that are excluded now were removed.
+  proof cleaning_rules.removals_add_up(frame.pixels, despiked)
   excluded = frame.pixels.size - (background.take_census(frame.pixels)?.finite else 0)
   Measurement { verdict: found.verdict, excluded, removed: found.excluded - excluded }
 }

@@ -108,6 +108,10 @@ pub spec fn has_saturated_pixel(pixels: [F16], level: F16) -> Bool {
   any each in pixels { is_finite(each) and each.to_f32() >= level.to_f32() }
 }
 
+pub spec fn is_at_level(pixel: F16, level: F16) -> Bool {
+  pixel.bits() == 0x7c00 or (is_finite(pixel) and pixel.to_f32() >= level.to_f32())
+}
+
 // Whether a +infinity has a rim, on a side or at a corner.
 pub spec fn has_burnt_core(frame: Frame, median: F64) -> Bool {
   any y in 0..frame.side {

@@ -1,10 +1,13 @@
 // Finds hot pixels and cosmic rays, which are sharper than the optics let any star be.
 import half { F16 }
-import ./background
+import ./background { median_of }
 import ./centroid
+import ./cleaning_rules
 import ./frames { Frame }
 import ./overflow
 import ./pixel { Height, height_above, is_finite }
+
+const neighbors = [(-1, -1), (0, -1), (1, -1), (-1, 0), (1, 0), (-1, 1), (0, 1), (1, 1)]
 
 // A spike has at least this many dim pixels among the eight around it.
 const min_dim_neighbors = 4
@@ -16,17 +19,20 @@ const dim_share = 1.0 / 16.0
 pub fn remove(frame: Frame, level: F16, limit: Height, edit despiked: [F16]) {
   require despiked.size == frame.pixels.size
 
+  claim cleaning_rules.is_despiked(frame, level, limit, despiked)
+
   despiked.copy_from(frame.pixels)
   median = median_unless_flagged(frame, level) else return
-  for y in 0..frame.side {
-    for x in 0..frame.side {
-      if is_spike(frame, x, y, median, limit) { despiked[y * frame.side + x] = pixel.nan }
-    }
+  for index in 0..frame.pixels.size {
+    if is_spike(frame, index, median, limit) { despiked[index] = pixel.nan }
   }
 }
 
 // Returns none if the frame is already blank or saturated. Removing its spikes could hide that.
 fn median_unless_flagged(frame: Frame, level: F16) -> F64? {
+  claim (result is none) == cleaning_rules.is_flagged(frame, level)
+  claim if result is some(median) { identical(median, median_of(frame.pixels)) }
+
   census = try background.take_census(frame.pixels)
   if centroid.reaches(frame.pixels, level) { return none }
   median = background.estimate(frame.pixels, census).median
@@ -34,21 +40,28 @@ fn median_unless_flagged(frame: Frame, level: F16) -> F64? {
   median
 }
 
-fn is_spike(frame: Frame, x: Int, y: Int, median: F64, limit: Height) -> Bool {
-  require 0 <= x < frame.side, 0 <= y < frame.side
+fn is_spike(frame: Frame, index: Int, median: F64, limit: Height) -> Bool {
+  require 0 <= index < frame.pixels.size
 
-  center = frame.pixel_at(x, y)
-  height = height_above(center, median)
-  if not (is_finite(center) and height > limit) { return false }
+  claim result
+    == cleaning_rules.is_spike_at(frame, index % frame.side, index / frame.side, median, limit)
 
-  // The center is never under a share of its own height, so it needn't be skipped.
+  height = height_above(frame.pixels[index], median)
+  if not (is_finite(frame.pixels[index]) and height > limit) { return false }
+
+  (x, y) = (index % frame.side, index / frame.side)
   var dim = 0
-  for row in max(y - 1, 0)..min(y + 2, frame.side) {
-    for column in max(x - 1, 0)..min(x + 2, frame.side) {
-      neighbor = frame.pixel_at(column, row)
-      if is_finite(neighbor) and height_above(neighbor, median) < dim_share * height { dim += 1 }
-    }
+  for (across, down) in neighbors {
+    dim += Int(is_under(frame, x + across, y + down, median, dim_share * height))
   }
 
   dim >= min_dim_neighbors
+}
+
+// Only a finite pixel inside the cutout counts.
+fn is_under(frame: Frame, x: Int, y: Int, median: F64, height: F64) -> Bool {
+  0 <= x < frame.side
+    and 0 <= y < frame.side
+    and is_finite(frame.pixel_at(x, y))
+    and height_above(frame.pixel_at(x, y), median) < height
 }

@@ -5,6 +5,7 @@
 import half { F16 }
 import ./frames { Frame, Side, max_side }
 import ./pixel { is_finite, is_overflow }
+import ./rules
 
 // Positions are in thousandths of a pixel, as they're printed. The first pixel's center is at 0.
 pub const pixel_width = 1000
@@ -73,6 +74,14 @@ pub spec fn covers_infinity(area: Window, frame: Frame) -> Bool {
   any y in 0..frame.side {
     any x in 0..frame.side {
       covers(area, x, y) and frame.pixels[y * frame.side + x].bits() == 0x7c00
+    }
+  }
+}
+
+pub spec fn covers_level(area: Window, frame: Frame, level: F16) -> Bool {
+  any y in 0..frame.side {
+    any x in 0..frame.side {
+      covers(area, x, y) and rules.is_at_level(frame.pixels[y * frame.side + x], level)
     }
   }
 }
