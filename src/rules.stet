@@ -7,7 +7,7 @@ import ./background { has_floor, median_of, noise_of }
 import ./centroid { Noise, Settings, Verdict }
 import ./frames { Frame }
 import ./pixel { is_finite, ordinal, value_at }
-import ./window { Point, Window, WindowSize, count_beyond, covers_infinity }
+import ./window { Point, Window, WindowSize, count_beyond, covers_infinity, light_in }
 
 // The first verdict that applies to a frame.
 pub spec fn verdict_for(frame: Frame, settings: Settings) -> Verdict {
@@ -42,7 +42,7 @@ pub spec fn verdict_from(
   if passes_left <= 0 { return :unsettled }
   if covers_infinity(area, frame) { return :saturated }
   if not is_window_inside(area, frame.side) { return :clipped(area) }
-  light = area.light(frame, median_of(frame.pixels)) else return :faint
+  light = light_in(area, frame, median_of(frame.pixels)) else return :faint
   if is_centered(area, light.centroid) {
     if light.flux / (5.0 * F64(area.size)) <= noise { return :faint }
     floored_limit = F64(area.size) * (5.0 + 0.4 * F64(area.size))
@@ -184,7 +184,7 @@ proof fn search_ignores_noise(
 
   if passes_left > 0
       and is_window_inside(area, frame.side)
-      and area.light(frame, median_of(frame.pixels)) is some(light) {
+      and light_in(area, frame, median_of(frame.pixels)) is some(light) {
     size = max(7 * area.size / 8, max((start_size + 1) / 2, 3))
     search_ignores_noise(
       frame,

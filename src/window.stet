@@ -7,6 +7,8 @@ import ./frames { Frame, Side, max_side }
 import ./pixel { is_finite, is_overflow }
 import ./rules
 
+part proofs/window
+
 // Positions are in thousandths of a pixel, as they're printed. The first pixel's center is at 0.
 pub const pixel_width = 1000
 const half_pixel = pixel_width / 2
@@ -134,13 +136,27 @@ pub fn Window.count_outside(self, frame: Frame, level: F64) -> Size {
 pub simd fn Window.light(self, frame: Frame, background: F64) -> Light? {
   require @fits(frame.side)
 
+  claim identical(result, light_in(self, frame, background))
+
   (left, right) = @across().pixels(frame.side)
   (top, bottom) = @down().pixels(frame.side)
   var flux = 0.0, weight = 0.0, moment_x = 0.0, moment_y = 0.0
   for first in left..right by lanes {
+    invariant identical(
+      Sums { flux, weight, moment_x, moment_y },
+      window_sums(self, frame, background, first),
+    )
+
     // Each lane adds up one column. Those past the window's right side are never read back.
     var fluxes = [0.0; lanes], weights = [0.0; lanes], moments = [0.0; lanes]
     for y in top..bottom {
+      invariant every lane in 0..min(lanes, right - first) {
+        identical(
+          (fluxes[lane], weights[lane], moments[lane]),
+          column_sums(self, frame, background, first + lane, y),
+        )
+      }
+
       (height, offset_y) = @down().cover(y)
       row = load_lanes(frame.pixels, y * frame.side + first)
       for lane in 0..lanes {
@@ -154,6 +170,11 @@ pub simd fn Window.light(self, frame: Frame, background: F64) -> Light? {
     }
 
     for lane in 0..min(lanes, right - first) {
+      invariant identical(
+        Sums { flux, weight, moment_x, moment_y },
+        window_sums(self, frame, background, first + lane),
+      )
+
       (width, offset_x) = @across().cover(first + lane)
       flux += fluxes[lane] * width
       weight += weights[lane] * width
