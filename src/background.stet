@@ -66,6 +66,26 @@ pub spec fn has_floor(pixels: [F16]) -> Bool {
   percentile == median_of(pixels) or percentile == ranked(pixels, 0)
 }
 
+pub spec fn is_same_sky(first: [F16], second: [F16]) -> Bool {
+  finite_count(first) == finite_count(second)
+    and identical(median_of(first), median_of(second))
+    and identical(noise_of(first), noise_of(second))
+    and has_floor(first) == has_floor(second)
+}
+
+pub proof fn only_finite_pixels_count(first: [F16], second: [F16]) {
+  require first.size == second.size
+  require every index, each in first {
+    each.bits() == second[index].bits() or not (is_finite(each) or is_finite(second[index]))
+  }
+
+  claim is_same_sky(first, second)
+
+  prove finite_count(first) == finite_count(second)
+  prove every limit: Int { finite_up_to(first, limit) == finite_up_to(second, limit) }
+  prove every rank: Int { identical(ranked(first, rank), ranked(second, rank)) }
+}
+
 pub spec fn describes(census: Census, pixels: [F16]) -> Bool {
   census.finite == finite_count(pixels)
     and census.finite > 0

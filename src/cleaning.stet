@@ -1,14 +1,16 @@
 // Measures a frame without the pixels that could be taken for its star.
 import half { F16 }
-import ./background
+import ./background { finite_count, median_of }
 import ./bad_pixels { BadPixels }
 import ./centroid { Measurement, Settings }
-import ./cleaning_rules { is_despiked, is_listed, is_masked }
+import ./cleaning_rules { is_despiked, is_flagged, is_listed, is_masked, is_removed }
 import ./frames { Frame }
-import ./pixel { Height, is_finite }
+import ./pixel { Height, is_finite, ordinal, value_at }
 import ./rules
 import ./spikes
-import ./window { Window, covers_level }
+import ./window { Window, WindowSize, covers_infinity, covers_level, is_alike, light_in }
+
+part proofs/cleaning
 
 // What's removed from every frame.
 pub data Filters { listed: BadPixels, spike_height: Height? }

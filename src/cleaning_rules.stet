@@ -7,7 +7,7 @@ import ./bad_pixels { Place }
 import ./frames { Frame }
 import ./pixel { is_finite }
 import ./rules
-import ./window { Window, covers_infinity, covers_level }
+import ./window { Window, covers_infinity, covers_level, is_alike }
 
 pub spec fn is_listed(places: [Place], side: Int, index: Int) -> Bool {
   any place in places {
@@ -119,5 +119,15 @@ pub proof fn level_is_kept(
     if rules.is_at_level(saved, level) {
       despiked.pixels[index].bits() == 0x7c00 or rules.has_saturated_pixel(despiked.pixels, level)
     }
+  }
+}
+
+pub proof fn spikes_are_alike(hot: Frame, cold: Frame, x: Int, y: Int, median: F64, limit: F64) {
+  require is_alike(hot, cold)
+
+  claim is_spike_at(hot, x, y, median, limit) == is_spike_at(cold, x, y, median, limit)
+
+  prove every column: Int, row: Int {
+    identical(height_at(hot, column, row, median), height_at(cold, column, row, median))
   }
 }

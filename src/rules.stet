@@ -69,7 +69,7 @@ pub spec fn is_dim(frame: Frame, index: Int, settings: Settings) -> Bool {
 }
 
 // Whether the sky has a floor, and over 16% of it outside `area` is `noise` above the median.
-spec fn has_floored_noise(frame: Frame, area: Window, noise: F64) -> Bool {
+pub spec fn has_floored_noise(frame: Frame, area: Window, noise: F64) -> Bool {
   has_floor(frame.pixels)
     and 100 * count_beyond(area, frame, median_of(frame.pixels) + noise)
       > 16 * count_beyond(area, frame, -F64.infinity())

@@ -1,0 +1,151 @@
+// Shows that what a listed pixel holds never moves a centroid.
+part of cleaning
+
+// This only exists to be proved. `blanked` has NaN at the listed pixels, and is given no list.
+pub fn listed_pixels_act_as_nan(
+  frame: Frame,
+  blanked: Frame,
+  settings: Settings,
+  filters: Filters,
+) -> ProofOnly<Bool> {
+  proved require blanked.side == frame.side
+  proved require every index, saved in frame.pixels {
+    blanked.pixels[index].bits()
+      == if is_listed(filters.listed.places, frame.side, index) { 0x7e00 } else { saved.bits() }
+  }
+
+  claim result
+
+  var hot = copy frame.pixels, hot_left = copy frame.pixels
+  var cold = copy frame.pixels, cold_left = copy frame.pixels
+  with_list = measure(frame, settings, filters, edit hot, edit hot_left).verdict
+  no_list = Filters { listed: BadPixels.of([]), spike_height: filters.spike_height }
+  with_nan = measure(blanked, settings, no_list, edit cold, edit cold_left).verdict
+
+  spec side = frame.side
+  proof despiking_is_alike(
+    Frame { side, pixels: hot },
+    Frame { side, pixels: hot_left },
+    Frame { side, pixels: cold },
+    Frame { side, pixels: cold_left },
+    settings,
+    filters.spike_height,
+  )
+
+  proof_only(identical(with_list, with_nan) or with_list is :saturated)
+}
+
+// The same spikes go from both frames, unless a +infinity is a burnt-out core.
+proof fn despiking_is_alike(
+  hot: Frame,
+  hot_left: Frame,
+  cold: Frame,
+  cold_left: Frame,
+  settings: Settings,
+  limit: F64?,
+) {
+  require is_alike(hot, cold), hot_left.side == hot.side, cold_left.side == hot.side
+  require is_despiked(hot, settings.saturation, limit, hot_left.pixels)
+  require is_despiked(cold, settings.saturation, limit, cold_left.pixels)
+
+  spec verdict = rules.verdict_for(hot_left, settings)
+  claim identical(verdict, rules.verdict_for(cold_left, settings)) or verdict is :saturated
+
+  frames_are_alike(hot, cold, settings.saturation)
+  if is_flagged(hot, settings.saturation) == is_flagged(cold, settings.saturation) {
+    prove every index in 0..hot.pixels.size {
+      is_removed(hot, settings.saturation, limit, index)
+        == is_removed(cold, settings.saturation, limit, index)
+    } by {
+      cleaning_rules.spikes_are_alike(
+        hot,
+        cold,
+        index % hot.side,
+        index / hot.side,
+        median_of(hot.pixels),
+        limit else 0.0,
+      )
+    }
+
+    verdicts_are_alike(hot_left, cold_left, settings)
+  } else {
+    prove identical(hot_left.pixels, hot.pixels)
+    prove identical(hot_left, hot)
+    has_peak(hot.pixels)
+  }
+}
+
+proof fn has_peak(pixels: [F16]) {
+  require finite_count(pixels) > 0
+  claim rules.peak_of(pixels) is not none
+}
+
+// All that's judged of a whole frame comes from its finite pixels, but for a burnt-out core.
+proof fn frames_are_alike(hot: Frame, cold: Frame, level: F16) {
+  require is_alike(hot, cold)
+
+  claim background.is_same_sky(hot.pixels, cold.pixels)
+  claim rules.peak_of(hot.pixels) == rules.peak_of(cold.pixels)
+  claim rules.has_saturated_pixel(hot.pixels, level)
+    == rules.has_saturated_pixel(cold.pixels, level)
+  claim if rules.has_burnt_core(cold, median_of(cold.pixels)) {
+    rules.has_burnt_core(hot, median_of(hot.pixels))
+  }
+
+  background.only_finite_pixels_count(hot.pixels, cold.pixels)
+  prove every index in 0..hot.pixels.size {
+    rules.is_peak(hot.pixels, index) == rules.is_peak(cold.pixels, index)
+  }
+}
+
+proof fn verdicts_are_alike(hot: Frame, cold: Frame, settings: Settings) {
+  require is_alike(hot, cold)
+
+  spec verdict = rules.verdict_for(hot, settings)
+  claim identical(verdict, rules.verdict_for(cold, settings)) or verdict is :saturated
+
+  frames_are_alike(hot, cold, settings.saturation)
+  if rules.peak_of(hot.pixels) is some(peak) {
+    start = rules.window_on(hot, peak, settings.start_size)
+    height = value_at(ordinal(hot.pixels[peak])) - median_of(hot.pixels)
+    floors_are_alike(hot, cold, start, height / 5.0)
+    searches_are_alike(hot, cold, rules.noise_for(hot, settings), start, settings.start_size, 100)
+  }
+}
+
+proof fn floors_are_alike(hot: Frame, cold: Frame, area: Window, noise: F64) {
+  require is_alike(hot, cold), background.is_same_sky(hot.pixels, cold.pixels)
+
+  claim rules.has_floored_noise(hot, area, noise) == rules.has_floored_noise(cold, area, noise)
+}
+
+// The search takes the same steps in both frames, until a window touches a +infinity.
+proof fn searches_are_alike(
+  hot: Frame,
+  cold: Frame,
+  noise: F64,
+  area: Window,
+  start_size: WindowSize,
+  passes_left: Int,
+) {
+  require is_alike(hot, cold), background.is_same_sky(hot.pixels, cold.pixels)
+
+  spec verdict = rules.verdict_from(hot, noise, area, start_size, passes_left)
+  claim identical(verdict, rules.verdict_from(cold, noise, area, start_size, passes_left))
+    or verdict is :saturated
+
+  prove if covers_infinity(area, cold) { covers_infinity(area, hot) }
+  window.light_is_alike(area, hot, cold, median_of(hot.pixels))
+  if passes_left > 0 and light_in(area, hot, median_of(hot.pixels)) is some(light) {
+    floors_are_alike(hot, cold, area, light.flux / (F64(area.size) * (5.0 + 0.4 * F64(area.size))))
+    size = max(7 * area.size / 8, max((start_size + 1) / 2, 3))
+    searches_are_alike(
+      hot,
+      cold,
+      noise,
+      Window { center: light.centroid, size },
+      start_size,
+      passes_left - 1,
+    )
+  }
+}
