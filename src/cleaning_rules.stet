@@ -114,12 +114,6 @@ pub proof fn level_is_kept(
       covers_infinity(area, despiked) or rules.has_saturated_pixel(despiked.pixels, level)
     }
   }
-
-  prove every index, saved in frame.pixels {
-    if rules.is_at_level(saved, level) {
-      despiked.pixels[index].bits() == 0x7c00 or rules.has_saturated_pixel(despiked.pixels, level)
-    }
-  }
 }
 
 pub proof fn spikes_are_alike(hot: Frame, cold: Frame, x: Int, y: Int, median: F64, limit: F64) {

@@ -142,6 +142,7 @@ pub simd fn Window.light(self, frame: Frame, background: F64) -> Light? {
   (top, bottom) = @down().pixels(frame.side)
   var flux = 0.0, weight = 0.0, moment_x = 0.0, moment_y = 0.0
   for first in left..right by lanes {
+    // The sums take the columns from left to right, as `light_in` does, so they round alike.
     invariant identical(
       Sums { flux, weight, moment_x, moment_y },
       window_sums(self, frame, background, first),

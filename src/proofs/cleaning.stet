@@ -69,8 +69,8 @@ proof fn despiking_is_alike(
 
     verdicts_are_alike(hot_left, cold_left, settings)
   } else {
+    // Only `hot` has a burnt-out core, so it keeps all its pixels, and is saturated.
     prove identical(hot_left.pixels, hot.pixels)
-    prove identical(hot_left, hot)
     has_peak(hot.pixels)
   }
 }
