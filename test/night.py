@@ -12,7 +12,8 @@ FRAMES_IN_A_NIGHT = 360_000  # ten hours, at ten frames a second
 rng = random.Random(1)
 
 
-def frame(x, y, height, bad_pixels):
+def frame(x, y, height, bad_pixels, hits=()):
+    """Each of the hits is a column, a row and what it adds to that pixel."""
     pixels = [
         round(
             rng.gauss(200, 8)
@@ -21,6 +22,8 @@ def frame(x, y, height, bad_pixels):
         for row in range(SIDE)
         for column in range(SIDE)
     ]
+    for column, row, added in hits:
+        pixels[row * SIDE + column] += added
     pixels[:bad_pixels] = [math.nan, math.inf, -math.inf][:bad_pixels]
     return b"GSC1" + struct.pack(f"<H{SIDE * SIDE}e", SIDE, *pixels)
 
@@ -38,9 +41,9 @@ def sample(index):
     return frame(x, y, height, bad_pixels), status, x, y, bad_pixels
 
 
-def run(pieces):
+def run(pieces, *options):
     """Pipes the pieces through the program, and yields the fields of each line."""
-    command = [os.environ["PROGRAM"], "--saturation", "4000", "--window", "15"]
+    command = [os.environ["PROGRAM"], "--saturation", "4000", "--window", "15", *options]
     with subprocess.Popen(command, stdin=subprocess.PIPE, stdout=subprocess.PIPE) as program:
 
         def feed():
@@ -71,11 +74,62 @@ def test_a_large_frame(side):
     sky = struct.pack("<e", 200)
     star_row = sky * (side - 11) + struct.pack("<2e", 500, 300) + sky * 9
     rows = [sky * side] * (side - 10) + [star_row] + [sky * side] * 9
-    [fields] = run([b"GSC1" + struct.pack("<H", side)] + rows)
+    header = [b"GSC1" + struct.pack("<H", side)]
+    [fields] = run(header + rows)
     expected = (f"{side - 10.75:.3f}", f"{side - 10:.3f}", "400")
     assert (fields["x"], fields["y"], fields["flux"]) == expected, fields
+
+    # The star's two pixels are bad in a dark, and are spikes if they aren't listed.
+    assert find_bad(header + rows, 50) == f"{side - 11} {side - 10}\n{side - 10} {side - 10}\n"
+    with open("bad.txt", "w") as file:
+        file.write(f"{side - 10} {side - 10}\n")
+    [fields] = run(header + rows, "--bad-pixels", "bad.txt", "--spikes", "50")
+    assert (fields["status"], fields["removed"]) == ("faint", "2"), fields
+
+
+def find_bad(darks, height):
+    command = [os.environ["PROGRAM"], "--find-bad", str(height)]
+    return subprocess.check_output(command, input=b"".join(darks)).decode()
+
+
+def cosmic_ray(x, y):
+    """Returns a track of one to three pixels that misses the star at x, y."""
+    while True:
+        column, row = rng.randrange(2, SIDE - 4), rng.randrange(2, SIDE - 2)
+        if math.hypot(column + 1 - x, row - y) > 7:
+            length = rng.randint(1, 3)
+            return [(column + step, row, rng.uniform(500, 1500)) for step in range(length)]
+
+
+def test_from_darks_to_a_night():
+    """Does the job as README.md says to, with five and ten times the noise of 8 for heights."""
+    # One is stuck above the level, two are side by side, and one is dead.
+    defects = [(1, 0, 5000), (8, 8, 1500), (9, 8, 1500), (25, 30, -200)]
+    darks = [frame(0, 0, 0, 0, defects + cosmic_ray(0, 0)) for _ in range(10)]
+    listed = find_bad(darks, 40)
+    assert listed == "1 0\n8 8\n9 8\n25 30\n", listed
+
+    # A million pixels beyond the frame's side would take minutes if each frame went through them.
+    with open("bad.txt", "w") as file:
+        file.writelines(f"{SIDE + index % 1000} {index // 1000}\n" for index in range(1_000_000))
+        file.write(listed)
+
+    stars = [(rng.uniform(14, 18), rng.uniform(14, 18), height) for height in [1000, 0] * 300]
+    night = [frame(x, y, height, 0, defects + cosmic_ray(x, y)) for x, y, height in stars]
+    assert {fields["status"] for fields in run(night)} == {"saturated"}
+
+    repeats = 60  # which makes an hour
+    count = 0
+    for fields in run(night * repeats, "--noise", "8", "--bad-pixels", "bad.txt", "--spikes", "80"):
+        x, y, height = stars[count % len(stars)]
+        count += 1
+        assert fields["status"] == ("ok" if height else "faint"), fields
+        if height:
+            assert math.hypot(float(fields["x"]) - x, float(fields["y"]) - y) < 0.08, (fields, x, y)
+    assert count == repeats * len(night), count
 
 
 if __name__ == "__main__":
     test_a_night()
+    test_from_darks_to_a_night()
     test_a_large_frame(4096)

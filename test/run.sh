@@ -17,6 +17,15 @@ cat short.gsc | "$PROGRAM" -s 4000 -w 3 2> err || code=$?
 test "$code" = 1
 grep -q 'is cut short' err
 
+# A list can come from a pipe, but not from a folder.
+printf 'GSC1\001\000\000\074' > one.gsc
+"$PROGRAM" --find-bad 1 blank.gsc | "$PROGRAM" -s 4000 -w 3 --bad-pixels /dev/stdin one.gsc > lines
+test "$(cat lines)" = 'frame=1 status=blank x=- y=- flux=- window=- excluded=0 removed=1'
+code=0
+"$PROGRAM" -s 4000 -w 3 --bad-pixels . one.gsc > lines 2> err || code=$?
+test "$code" = 2
+test ! -s lines
+
 # A frame's line comes out while the camera's pipe is still open.
 mkfifo camera guider
 "$PROGRAM" -s 4000 -w 3 < camera > guider &
