@@ -24,29 +24,69 @@ It prints:
 
 `--noise` (`-n`) is the least noise of one pixel, in the pixels' own units, and may be a fraction. Give the camera's read noise, and at least 1 for whole-number pixels. A frame is judged against the larger of this and its own noise. Without it, or with 0, **a cloud can still pass for a star** if the frame hides its noise, as when a dark-subtracted sky is nearly all 0, or whole-number pixels have a noise under three counts.
 
-**Hot pixels and cosmic rays aren't removed.** One that outshines the star can be measured in its place, and one in a clouded frame can be `ok`.
-
-With no file, or `-`, it reads standard input, and answers each frame as it arrives. With several files, each line ends in `file=NAME`, and each file's frames count from 1. It exits with 1 if a file is damaged or can't be read, with 2 for a wrong option, with 101 if its output can't be written, and with 141 if that's a pipe that has closed. A flagged star isn't an error.
+With no file, or `-`, it reads standard input, and answers each frame as it arrives. With several files, each line ends in `file=NAME`, and each file's frames count from 1. It exits with 1 if a file is damaged or can't be read, with 2 for a wrong option or list, with 101 if its output can't be written, and with 141 if that's a pipe that has closed. A flagged star isn't an error.
 
 | Field | Meaning |
 |-|-|
 | `x`, `y` | The centroid's column and row. The center of the cutout's first pixel is at 0, 0. |
 | `flux` | The sum over the final window, less the background |
 | `window` | The final window's side. It's centered within 0.005 pixels of the centroid, in x and in y. |
-| `excluded` | How many of the cutout's pixels are NaN or infinite |
+| `excluded` | How many of the cutout's pixels were saved as NaN or infinite, listed or not |
+| `removed` | With `--bad-pixels` or `--spikes`, how many that were saved as finite were listed or were spikes |
 
 | Status | Meaning |
 |-|-|
 | `ok` | The centroid can be used. No other status has one. |
-| `saturated` | A pixel is at or above the rounded level, or one that overflowed to +infinity has a star's light beside it or touches the window. |
+| `saturated` | An unlisted pixel is at or above the rounded level. Or a listed one is, or one overflowed to +infinity, and it has a star's light beside it or touches the window. |
 | `clipped` | The window would cross the cutout's edge. |
 | `faint` | The peak or the flux is no more than five times its noise, as under a cloud. |
 | `unsettled` | The centroid was still moving after 100 passes. |
-| `blank` | No pixel is finite. |
+| `blank` | No unlisted pixel is finite. |
 
 The background is the median of the finite pixels. The window starts on the brightest one. At each pass it moves onto the centroid of the light that it holds, and shrinks by an eighth, down to half its starting size. It stops when the centroid moves by 0.005 pixels or less.
 
 Ten hours of 32 × 32 cutouts at ten frames a second (360,000 frames, 740 MB) take about 1.3 s and 13 MB on one x86-64 core, or about twice as long if the sky is clipped to 0. Memory grows with the largest frame, at about twice its size. A damaged header can make it hold as much of the file as it promises, up to 8.6 GB.
+
+## Hot pixels and cosmic rays
+Left in, one that outshines the star is measured in its place, and one in a clouded frame can be `ok`. So list the camera's bad pixels from darks, and have the rest removed as spikes. Take ten or more darks with the lens covered, at the night's exposure and temperature, and with the cutout at the same place on the sensor.
+
+This makes darks and a night for a camera with a noise of 8, a hot pixel, and another that's stuck at the level. Each frame has a cosmic ray too, and the night's second is clouded:
+
+    python3 - <<'END'
+    import math, random, struct
+    random.seed(1)
+    def frame(height):
+        pixels = [random.gauss(100, 8) + height * math.exp(-((x - 15.3)**2 + (y - 16.6)**2) / 4.5)
+                  for y in range(32) for x in range(32)]
+        pixels[2 * 32 + 29], pixels[9 * 32 + 8] = 4000, 1500
+        pixels[24 * 32 + random.randrange(8, 24)] += 2000
+        return b"GSC1" + struct.pack("<H1024e", 32, *pixels)
+    open("darks.gsc", "wb").write(b"".join(frame(0) for _ in range(10)))
+    open("night.gsc", "wb").write(frame(1000) + frame(0))
+    END
+    out/centroider --find-bad 40 darks.gsc > bad.txt
+    out/centroider -s 4000 -w 15 -n 8 --bad-pixels bad.txt --spikes 80 night.gsc
+
+bad.txt then has the lines `29 2` and `8 9`, and the night's lines are:
+
+    frame=1 status=ok x=15.293 y=16.619 flux=13799.935 window=9 excluded=0 removed=3
+    frame=2 status=faint x=- y=- flux=- window=- excluded=0 removed=3
+
+Each HEIGHT is in the pixels' own units, finite and above 0.
+
+`--find-bad HEIGHT` prints the list in place of the usual lines, and takes no other option. A pixel is bad in a frame if it isn't finite, or is more than HEIGHT above or below that frame's median. Those that are bad in more than half of all the frames are printed, by row and then column. **Give about five times the darks' noise.** If a file is damaged or unreadable, or the frames differ in side, it names the file, prints no list and exits with 1.
+
+`--bad-pixels LIST` reads a pixel from each line as `X Y`, its column and row from 0 to 65,534, and skips blank lines and those that begin with `#`. Pixels beyond a frame's side are ignored there. A listed pixel is measured as NaN, or as +infinity if it's at or above the rounded level. So a stuck pixel only makes a frame `saturated` if it's a burnt-out core or a window touches it.
+
+`--spikes HEIGHT` then removes each pixel that's more than HEIGHT above the median, if at least four of the eight around it are finite, unlisted and under a sixteenth as far above it. The frame is measured afresh without them. A frame that's already `blank`, or `saturated` by a finite pixel or a burnt-out core, is left alone. **Give about ten times the night sky's noise.** At five times, it nibbles at faint stars. At twenty, a weak hit in a clouded frame can be `ok`.
+
+The limits:
+- **A thick hit, or one on the star, can pass,** and so can one in a corner of the cutout. It can then move the centroid, or be taken for the star.
+- **`--spikes` eats into stars under two pixels wide at half maximum.** They can still be `ok`, and off by a pixel or more. Defocus a little, or use the list alone.
+- A removed pixel isn't filled in, so one on the star shifts its centroid. Keep the star off the listed pixels.
+- A hit that reaches the level makes its frame `saturated`.
+
+The ten hours above take about half as long again with a list, and three times as long with `--spikes` too. Memory is about four times the largest frame's size with either option, and six times with `--find-bad`.
 
 ## The file format
 A file is any number of frames, end to end, so whole files can be joined with `cat`. Numbers are little-endian, and there's no checksum.
@@ -58,7 +98,7 @@ A file is any number of frames, end to end, so whole files can be joined with `c
 | 2 × side² | The pixels as IEEE 754 half floats, row by row |
 
 ## What's proved
-These hold for the measurement of any frame, with any settings:
+These hold for the measurement of any frame, with any settings. With `--bad-pixels` or `--spikes`, they're about the frame that's left once those pixels are removed:
 - A centroid lies inside its final window, and that window lies inside the cutout. The window is centered on it to 0.005 pixels in x and in y, and is from half to all of its starting size.
 - The level is rounded down to a finite half float that isn't above it, and the next finite one, if there is one, is above it.
 - A frame with a finite pixel at or above the rounded level is saturated, and so has no centroid. So is one with a burnt-out core, as NOTES.md defines it. Any other frame is saturated just when its search reaches a window that touches +infinity, at any pass.
@@ -68,18 +108,26 @@ These hold for the measurement of any frame, with any settings:
 - A frame whose peak is no more than five times the given noise above the background is faint or saturated, and so never `ok`.
 - Giving a noise, or a larger one, leaves a frame's status, centroid, flux and window as they were, or else makes it faint. It never hides a finite pixel at the level, or a burnt-out core.
 - Each frame gets the first status that applies, in the order that NOTES.md gives, and by the limits above: five times the noise, 0.005 pixels, 100 passes and an eighth of the window at each. So a star that passes them all is `ok`. src/rules.stet states this in full.
-- Measuring a frame always ends, and neither it nor decoding the pixels allocates or frees memory. Reading files and printing lines do.
+- Measuring a frame always ends, and neither it nor decoding the pixels allocates or frees memory. Nor does removing its listed pixels and spikes. Reading files, making room for a larger frame and printing lines do.
+
+These hold for any frame, list and height:
+- Just the listed pixels and the spikes are removed, by the rules above, and `excluded` and `removed` are exact. src/cleaning_rules.stet states this in full.
+- What a listed pixel holds never moves a centroid. The status, centroid, flux and window are those that NaN there would give with no list, or else the frame is `saturated`.
+- No light is taken from a window that touches a pixel at or above the rounded level, listed or not, at any pass. So no such star is `ok`. An unlisted finite one always makes the frame `saturated`, even if it looks like a spike.
+- Each dark adds one to the count of just the pixels that are bad in it, and one of another side is refused. The list has just those that were bad in more than half, by row and then column.
+- `--find-bad` prints nothing until it has read as many files as it was given, each of them whole and with every frame counted. It exits with 0 just then.
 
 These hold for any file or pipe, if nothing changes the file while it's read:
-- Frames are read in order and numbered from 1. Each is whole, has the file's own side and pixels, and gets one line.
+- Frames are read in order and numbered from 1. Each is whole, has the file's own side and pixels, and gets one line if it's measured.
 - A file only counts as read if its frames account for every byte. Damage is only reported where no whole frame starts, and with the right frame and byte.
 
 ## Where the proofs stop
-- **Adding up a window is only tested.** The proofs say which window and which background go into that sum, and what's done with the centroid and the flux that come out, but not that those two are right. They're compared with a plain version, on random bit patterns and on windows of up to 290 pixels.
+- **That a window's sums are its centroid and flux is only tested.** The proofs say which window and which background go into them, that they're added up as src/proofs/window.stet says, and what's done with what comes out. But that shares the code's formulas, and its share of each pixel on the rim. The answers are compared with a plain version, on random bit patterns and on windows of up to 290 pixels.
 - **Accuracy is only tested,** on synthetic stars. A noiseless star of 1.9 to 4.7 pixels at half maximum is found to 0.01 pixels with a window of 15. No real camera's frames were tried.
 - **That a cloud is flagged is only tested,** on synthetic skies with normal noise, some of them clipped near their median or coarsely counted. With `--noise`, that includes skies that are up to 39 parts in 40 at 0, and whole-number pixels with a noise of 0.2 to 2. The proofs say that the limits are applied, and not that they tell a star from noise.
+- **That the filters tell a hit from a star is only tested,** with the heights above, on synthetic frames with hot, stuck and dead pixels, tracks of up to three pixels, and stars 3.5 pixels wide at half maximum.
 - **That a burnt-out star has such a core is only tested,** on synthetic stars of 1.6 to 9.4 pixels at half maximum, overexposed by up to 15 times.
 - **The proofs go by bit patterns** to tell which pixels are finite, which is brighter and what each rank's value is. That this agrees with the pixels' values is tested on all 65,536 patterns. That a reading at the level is never saved below the rounded level rests on this too, and is tested through the command on drawn readings.
-- **The command is only tested:** reading the options, passing the level through its rounding, opening each file, passing the settings and each frame to the measurement, wording each line and message, and the exit code for several files.
+- **The command is only tested:** reading the options and the list, passing the level through its rounding, opening each file, passing the settings and each frame to the measurement or the darks' counts, wording each line and message, and the exit code for several files.
 - **The format can't show all damage.** A changed pixel, or a file that's cut exactly between two frames, reads as a whole file. If more data follows a frame that was cut short, that frame is filled out from it and gets a line, which may be `ok` and wrong, and the damage only shows at the next one.
 - **Two things are checked as it runs.** Each pass checks that its centroid is inside its window, and each frame that its peak is found. A failure there would be a bug, and would stop the program. The proofs are about runs that don't stop.
