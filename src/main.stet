@@ -143,6 +143,7 @@ fn find_bad(files: [cli.FileOrDash], limit: Height) -> u8 {
     tally_file.calls.size == max(files.size, 1) and every tally_file returned code { code == 0 }
   }
 
+  claim tally_file.calls.size == max(files.size, 1)
   claim (result == 0) == every tally_file returned code { code == 0 }
 
   var tally = Tally.new(limit), exit_code: u8 = exit_ok
