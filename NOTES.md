@@ -1,11 +1,11 @@
 # Notes
 
 ## Open questions
-None.
+- **Should a saturated neighbor outside the box of `--near` cost the frame?** It was asked that nothing elsewhere in the cutout compete with the chosen star, "however bright", and that a frame with no finite pixel in the box be `lost`. But rule 2 flags the whole frame, and wasn't lifted. So a finite pixel at the level, or a burnt-out core, still makes the frame `saturated` wherever it is, even if the box has no finite pixel. Guiding beside a saturated star would need rules 2 and 7 narrowed to the box and the windows.
 
 ## Rules that must always hold
 1. A reported centroid lies inside its final window, and that window lies inside the cutout.
-2. A star with a pixel at or above the saturation level is reported as saturated, and never gets a centroid. So is any frame in which a reading reached the level and was saved as a finite pixel, whether rounded to the nearest or down. The only exception is a listed pixel, which is then measured as +infinity. An unlisted finite one always makes the frame `saturated`, even if it looks like a spike.
+2. A star with a pixel at or above the saturation level is reported as saturated, and never gets a centroid. So is any frame in which a reading reached the level and was saved as a finite pixel, whether rounded to the nearest or down. The only exception is a listed pixel, which is then measured as +infinity. An unlisted finite one always makes the frame `saturated`, even if it looks like a spike or is outside the box of `--near`.
 3. A star whose window would cross the cutout's edge is reported as clipped.
 4. NaN and infinite pixels are counted, and never reach the background median.
 5. Every frame that's measured gets one line, in order, and a damaged file is never passed off as a whole one. `--find-bad` only prints a list when every file was read whole.
@@ -14,17 +14,20 @@ None.
 8. No star is `ok` unless its peak is more than five times the given noise above the background.
 9. What a listed pixel holds never moves a centroid. The status, centroid, flux and window are those that NaN there would give, or else the frame is `saturated`.
 10. No star is `ok` if any of its windows touched a pixel at or above the level, listed or not.
+11. With `--near`, every printed centroid lies in the box, or on its outer edge.
+12. A box that covers the whole cutout gives the same line as no box.
 
 ## Other rules
-- A frame gets the first status that applies: `blank`, `saturated` by a finite pixel or a burnt-out core, `faint` by its peak, and then at each pass `saturated` by +infinity, `clipped`, and `faint` by its flux. The flux is judged once the centroid has settled, against the noise times the window's side, but a window with no pixel above the background is `faint` at once.
+- A frame gets the first status that applies: `blank`, `saturated` by a finite pixel or a burnt-out core, `lost` if the box has no finite pixel, `faint` by its peak, then at each pass `saturated` by +infinity, `clipped`, and `faint` by its flux, and last `lost` by its centroid. The flux is judged once the centroid has settled, against the noise times the window's side, but a window with no pixel above the background is `faint` at once.
 - The saturation level applies to the whole cutout, before the background is subtracted. It has to be finite and above 0 as given, before it's rounded down. It's read as a 64-bit float, so to about 16 digits, from 5e-324 to 1e308. One under the least half float, 6e-8, acts as 0.
 - A +infinity is a burnt-out core, anywhere in the cutout, if one of the eight pixels around it is finite and at least a sixteenth of the way from the background to 65,520. A cutout that's all +infinity is `blank`.
 - Any other +infinity is a stray. It's counted and excluded, and only makes the frame `saturated` if a window touches it. The core of a star under 1.6 pixels wide at half maximum can be taken for one.
-- If pixels tie for brightest, the window starts on the first, row by row.
+- The peak is the brightest finite pixel in the box, or in the cutout if there's no box. If pixels tie for brightest, the window starts on the first, row by row.
+- Only the final centroid is held to the box, so a window may leave it and come back. A box that's wholly beyond the cutout, or has only NaN, −infinity and stray +infinity, is `lost`. The numbers of `--near` take no sign, and may have leading zeros.
 - A window may touch the cutout's edge. The eighth that it loses and the half that it keeps are both rounded up. It never shrinks below 3 pixels, and it counts the covered part of each pixel on its rim.
 - A pixel below the background lowers the flux, but has no weight in the centroid.
 - A NaN or −infinity in the window adds no light, and is counted. The star can still be `ok`, even with one in its core, which shifts the centroid: by 0.13 pixels on a star 1.9 pixels wide. A guider that minds can skip lines whose `excluded` isn't 0.
-- The noise is the larger of `--noise` and the frame's own, which is the median less the 16th percentile. A peak or a flux of exactly five times its noise is `faint`. Since a faint peak comes first, a given noise can also turn `clipped`, `unsettled` or a stray +infinity's `saturated` into `faint`.
+- The noise is the larger of `--noise` and the frame's own, which is the median less the 16th percentile. A peak or a flux of exactly five times its noise is `faint`. Since a faint peak comes first, a given noise can also turn `clipped`, `unsettled`, a centroid's `lost` or a stray +infinity's `saturated` into `faint`.
 - Whatever noise is given, if the 16th percentile equals the median or the dimmest pixel, as when the camera clips the sky to 0, the sky is *floored*, and the peak and the flux are also judged against its bright side, whose noise is the height above the median that over 16% of the finite pixels outside the window reach. There the flux needs a further 0.4 times that noise for each pixel of the window, which is what clipping adds. On a floored sky, a window much narrower than its star can take the star's wings for noise.
 - A star that's over about half as wide as its cutout, at half maximum, is `faint` however bright, because its light is taken for the sky's noise.
 - A named file is read up to the size that it had when it was opened. To follow a camera, use a pipe.
