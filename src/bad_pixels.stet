@@ -2,10 +2,9 @@
 import half { F16 }
 import io
 import ./cleaning_rules
-import ./frames { Frame, max_side }
+import ./frames { Coordinate, Frame, parse_coordinate }
 import ./pixel { is_finite, is_overflow }
 
-pub type Coordinate = Int where 0 <= it < max_side
 pub data Place { x: Coordinate, y: Coordinate }
 
 fn Place.reach(self) -> Int { max(@x, @y) }
@@ -65,5 +64,3 @@ fn parse_place(words: [[u8]]) -> Place? {
   [column, row] = words else return none
   Place { x: try parse_coordinate(column), y: try parse_coordinate(row) }
 }
-
-fn parse_coordinate(word: [u8]) -> Coordinate? { Coordinate.of(try word.parse_digits(10)) }

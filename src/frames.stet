@@ -23,6 +23,11 @@ pub fn Frame.pixel_at(self, x: Int, y: Int) -> F16 {
   @pixels[y * @side + x]
 }
 
+// A column or a row of the largest frame.
+pub type Coordinate = Int where 0 <= it < max_side
+
+pub fn parse_coordinate(word: [u8]) -> Coordinate? { Coordinate.of(try word.parse_digits(10)) }
+
 pub table Problem | message: LogLine {
   bad_magic       | "doesn't start with GSC1"
   no_pixels       | "has a side of 0"
