@@ -8,6 +8,7 @@ import ./rules {
   has_overflowed_pixel, has_room_at, has_saturated_pixel, is_centered, is_dim, is_inside_window,
   is_peak, is_window_inside,
 }
+import ./search_box { SearchBox }
 import ./window { Light, Point, Window, WindowSize, covers_infinity, min_size, pixel_width }
 
 // The centroid has settled when it's this near its window's center, in thousandths of a pixel.
@@ -24,10 +25,22 @@ const floored_sky_excess = 0.4
 pub type Noise = F64 where it.is_finite() and it >= 0.0, "must be a finite number, 0 or more"
 
 // `saturation` is the dimmest pixel that a reading at the level can be saved as.
-pub data Settings { saturation: F16, start_size: WindowSize, least_noise: Noise = 0.0 }
+pub data Settings {
+  saturation: F16,
+  start_size: WindowSize,
+  least_noise: Noise = 0.0,
+  near: SearchBox? = none,
+}
 
 // Only `ok` holds a centroid. Each Window is the last one that was tried.
-pub type Verdict = ok(Light, Window) | saturated | clipped(Window) | faint | unsettled | blank
+pub type Verdict =
+  | ok(Light, Window)
+  | saturated
+  | clipped(Window)
+  | faint
+  | unsettled
+  | lost
+  | blank
 
 // `excluded` counts the frame's NaN and infinite pixels, as they were saved. If it was cleaned,
 // `removed` counts the finite ones that were left out too.
@@ -77,7 +90,7 @@ pub fn measure(frame: Frame, settings: Settings) -> Measurement {
 
   // Whatever noise the frame shows, no speck of the camera's own noise is taken for a star.
   claim every index in 0..frame.pixels.size {
-    if is_peak(frame.pixels, index)
+    if is_peak(frame, settings.near, index)
         and value_at(ordinal(frame.pixels[index])) - median_of(frame.pixels)
           <= 5.0 * settings.least_noise {
       result.verdict is :faint | :saturated
@@ -87,7 +100,8 @@ pub fn measure(frame: Frame, settings: Settings) -> Measurement {
   // A star with no room for its starting window is clipped, unless it's saturated or its peak is
   // lost in the noise.
   claim every index in 0..frame.pixels.size {
-    if is_peak(frame.pixels, index) and not has_room_at(index, settings.start_size, frame.side) {
+    if is_peak(frame, settings.near, index)
+        and not has_room_at(index, settings.start_size, frame.side) {
       result.verdict is :clipped(_) | :saturated
         or (result.verdict is :faint and is_dim(frame, index, settings))
     }
@@ -102,10 +116,6 @@ pub fn measure(frame: Frame, settings: Settings) -> Measurement {
     else return Measurement { verdict: :blank, excluded: frame.pixels.size }
   excluded = frame.pixels.size - census.finite
 
-  // The rules don't call this frame blank either, since it has a peak.
-  spec _peak_center = find_peak(frame, census)
-  prove rules.peak_of(frame.pixels) is not none
-
   if reaches(frame.pixels, settings.saturation) {
     return Measurement { verdict: :saturated, excluded }
   }
@@ -116,20 +126,19 @@ pub fn measure(frame: Frame, settings: Settings) -> Measurement {
     return Measurement { verdict: :saturated, excluded }
   }
 
-  start = Window { center: find_peak(frame, census), size: settings.start_size }
-  height = value_at(census.brightest) - sky.median
+  peak = find_peak(frame, census, settings.near)
+    else return Measurement { verdict: :lost, excluded }
+  center = Point { x: peak % frame.side * pixel_width, y: peak / frame.side * pixel_width }
+  start = Window { center, size: settings.start_size }
+  height = value_at(ordinal(frame.pixels[peak])) - sky.median
   noise = if sky.noise > settings.least_noise { sky.noise } else { settings.least_noise }
   is_peak_faint =
     is_faint(height, noise) or hides_noise(frame, sky, start, height / min_signal_to_noise)
 
   // The rules get this far too, start on the same peak, and judge it alike.
   proof {
-    peak = rules.peak_of(frame.pixels) else 0
-    prove is_peak(frame.pixels, peak)
-    prove rules.peak_of(frame.pixels) == peak
     prove not rules.has_burnt_core(frame, median_of(frame.pixels))
     prove start == rules.window_on(frame, peak, settings.start_size)
-    prove ordinal(frame.pixels[peak]) == census.brightest
     prove is_dim(frame, peak, settings) == is_peak_faint
     rules.limit_grows(height, settings.least_noise, noise)
   }
@@ -175,22 +184,18 @@ fn noise_to_drown(flux: F64, size: WindowSize) -> F64 {
   flux / (F64(size) * (min_signal_to_noise + floored_sky_excess * F64(size)))
 }
 
-// Of pixels that tie, this takes the first.
-fn find_peak(frame: Frame, census: Census) -> Point {
+// Of pixels that tie, this takes the first. It returns none if there's a box with no finite pixel.
+fn find_peak(frame: Frame, census: Census, near: SearchBox?) -> Size? {
   proved require background.describes(census, frame.pixels)
 
-  claim rules.peak_of(frame.pixels) is some(at) and is_peak(frame.pixels, at)
-  claim every at in 0..frame.pixels.size {
-    if is_peak(frame.pixels, at) {
-      result.x == 1000 * (at % frame.side) and result.y == 1000 * (at / frame.side)
-    }
-  }
+  claim result == rules.peak_of(frame, near)
 
+  if near is some(box) { return box.find_peak(frame) }
   index = find_ordinal(frame.pixels, i16(census.brightest))
     else panic("the census took its brightest pixel from this frame")
 
   prove range_list(0, frame.pixels.size)[index] == index
-  Point { x: index % frame.side * pixel_width, y: index / frame.side * pixel_width }
+  index
 }
 
 simd fn find_ordinal(pixels: [F16], wanted: i16) -> Size? {
@@ -219,7 +224,7 @@ fn settle(frame: Frame, sky: Background, noise: F64, start: Window, has_excluded
     :clipped(last) => not is_window_inside(last, frame.side)
     :saturated => has_overflowed_pixel(frame.pixels)
     :faint | :unsettled => true
-    :blank => false
+    :lost | :blank => false
   }
 
   var current = start

@@ -8,8 +8,10 @@ fn measured(
   saturation: F64 = 60_000.0,
   start_size: Int = 15,
   least_noise: F64 = 0.0,
+  near: SearchBox? = none,
 ) -> Measurement {
-  measure(cutout.frame(), Settings { saturation: round_down(saturation), start_size, least_noise })
+  settings = Settings { saturation: round_down(saturation), start_size, least_noise, near }
+  measure(cutout.frame(), settings)
 }
 
 // Returns how far the centroid is from where the star was put, in pixels.
@@ -421,4 +423,28 @@ test "no noise hides a pixel at the level, or a burnt-out core" {
   expect measured(star, 4095.0, least_noise: noise).verdict is :saturated
   expect measured(burnt, least_noise: noise).verdict is :saturated
   expect measured(star, least_noise: noise).verdict is :faint
+}
+
+test "a pixel at the level or a burnt-out core saturates a frame, wherever its box is" {
+  near = SearchBox { x: each(4, 100), y: 4, reach: 1 }
+  star = flat(16, 0.0).with_pixel(4, 4, 100.0).with_pixel(12, 12, 30_000.0)
+  expect measured(star, start_size: 3, near: near).verdict is :ok(_, _) | :lost
+  expect measured(star, 30_000.0, 3, near: near).verdict is :saturated
+  expect measured(star.with_pixel(13, 12, F64.infinity()), start_size: 3, near: near).verdict
+    is :saturated
+}
+
+test "a box with only a +infinity is lost, unless that's a burnt-out core" {
+  near = SearchBox { x: 4, y: 4, reach: 0 }
+  stray = flat(9, 0.0).with_pixel(4, 4, F64.infinity())
+  expect measured(stray, near: near).verdict is :lost
+  expect measured(stray.with_pixel(5, 4, 30_000.0), near: near).verdict is :saturated
+}
+
+test "the background and the noise come from the whole cutout, and not from the box" {
+  near = SearchBox { x: 10, y: 10, reach: 0 }
+  sky = sky_with_noise_of_10()
+  expect measured(sky.with_pixel(10, 10, 250.0), start_size: 3, near: near).verdict is :faint
+  expect measured(sky.with_pixel(10, 10, 251.0), start_size: 3, near: near).verdict is :ok(light, _)
+    and light.flux == 151.0
 }

@@ -11,6 +11,7 @@ import ./darks { Tally }
 import ./frames
 import ./pixel { Height }
 import ./report
+import ./search_box { SearchBox }
 import ./window { WindowSize }
 
 // A reading of the sensor. As an F32, one that's just under a half float would round up to it.
@@ -21,6 +22,7 @@ data Options {
   saturation: Level?,           // a star with a reading at or above this level is saturated
   window: WindowSize?,          // the side of the starting window, in pixels
   noise: Noise?,                // the least noise of one pixel, such as the camera's read noise
+  near: SearchBox?,             // only take a star within REACH pixels of column X and row Y
   bad_pixels: cli.File?,        // a file of pixels to leave out, with X Y on each line
   spikes: Height?,              // leave out sharp pixels that are over this far above the median
   find_bad: Height?,            // only list the pixels over this far from the median in most darks
@@ -31,6 +33,7 @@ Options is cli.Cli {
   saturation as "-s --saturation LEVEL",
   window as "-w --window SIZE",
   noise as "-n --noise COUNTS",
+  near as "--near X,Y,REACH",
   bad_pixels as "--bad-pixels LIST",
   spikes as "--spikes HEIGHT",
   find_bad as "--find-bad HEIGHT",
@@ -79,6 +82,7 @@ fn report_night(options: Options) -> u8 {
     saturation: pixel.round_down(level),
     start_size,
     least_noise: options.noise else 0.0,
+    near: options.near,
   }
 
   var listed = BadPixels.of([])
@@ -168,6 +172,7 @@ fn main() -> u8 {
   if options.saturation is not none
       or options.window is not none
       or options.noise is not none
+      or options.near is not none
       or options.is_filtered() {
     return refuse("--find-bad takes no other option")
   }

@@ -48,6 +48,11 @@ test "a missing or impossible setting is refused" with scenarios {
       ("-s 9 -w 5 --spikes -1", "--spikes"),
       ("-s 9 -w 5 --spikes nan", "--spikes"),
       ("-s 9 -w 5 --spikes inf", "--spikes"),
+      ("-s 9 -w 5 --near 3,8", "--near"),
+      ("-s 9 -w 5 --near ''", "--near"),
+      ("-s 9 -w 5 --near -3,8,2", "--near"),
+      ("-s 9 -w 5 --near '3, 8, 2'", "--near"),
+      ("-s 9 -w 5 --near 3,8,65535", "--near"),
       ("--find-bad 0", "--find-bad"),
       ("--find-bad -1", "--find-bad"),
       ("--find-bad nan", "--find-bad"),
@@ -522,7 +527,9 @@ test "no list is printed if any dark is damaged, unreadable or of another side" 
 test "finding bad pixels takes no other option, and measuring still needs its own" with scenarios {
   with_tool(() => {
     write_file("empty", "")
-    for option in ["-s 4000", "-w 5", "-n 0", "--noise 3", "--bad-pixels empty", "--spikes 9"] {
+    for option in [
+      "-s 4000", "-w 5", "-n 0", "--noise 3", "--bad-pixels empty", "--spikes 9", "--near 0,0,0",
+    ] {
       expect run_command("--find-bad 36 {option}", input: first_darks()) == CommandResult {
         exit_code: 2,
         stderr: "centroider: --find-bad takes no other option (see --help)\n",
@@ -533,5 +540,112 @@ test "finding bad pixels takes no other option, and measuring still needs its ow
       expect run_command(options, input: first_darks())
         == CommandResult { exit_code: 2, stderr: "centroider: {needed} is needed (see --help)\n" }
     }
+  })
+}
+
+fn bright_neighbor() -> Cutout { with_cross(flat(12, 0.0), 1024.0, 256.0, 8, 3) }
+
+// The dimmer star moves, and then goes behind a cloud.
+fn two_stars() -> List<u8> {
+  saved([
+    with_cross(bright_neighbor(), 200.0, 64.0, 3, 8),
+    with_cross(bright_neighbor(), 200.0, 64.0, 4, 7).with_pixel(5, 7, 100.0),
+    bright_neighbor(),
+  ])
+}
+
+test "the star in the box is measured, and never its brighter neighbor" with scenarios {
+  with_tool(() => {
+    write_file("night.gsc", two_stars())
+    expect run_command("-s 60000 -w 5 --near 3,8,2 night.gsc") == printed([
+      "frame=1 status=ok x=3.000 y=8.000 flux=456 window=5 excluded=0",
+      "frame=2 status=ok x=4.073 y=7.000 flux=492 window=4 excluded=0",
+      "frame=3 status=faint x=- y=- flux=- window=- excluded=0",
+    ])
+  })
+}
+
+test "a box that covers the cutout gives the brighter star, as no box does" with scenarios {
+  fields = "status=ok x=8.000 y=3.000 flux=2048 window=5 excluded=0"
+  with_tool(() => {
+    for option in ["--near 0,0,65534", "--near 65534,65534,65534", "--near 5,6,6", ""] {
+      expect run_command("-s 60000 -w 5 {option}", input: two_stars())
+        == printed(["frame=1 {fields}", "frame=2 {fields}", "frame=3 {fields}"])
+    }
+  })
+}
+
+test "a box has its corners and nothing beyond them, and the first of a tie wins" with scenarios {
+  dark = flat(14, 0.0)
+  night = saved([
+    with_hits(dark, [(2, 6), (5, 9)]).with_pixel(7, 8, 100.0),
+    with_hits(dark, [(7, 3), (8, 4)]).with_pixel(3, 8, 100.0),
+    dark.with_pixel(1, 1, 100.0).with_pixel(7, 4, 100.0).with_pixel(3, 8, 100.0),
+  ])
+
+  with_tool(() => {
+    expect run_command("-s 60000 -w 3 --near 5,6,2", input: night) == printed([
+      "frame=1 status=ok x=7.000 y=8.000 flux=100 window=3 excluded=0",
+      "frame=2 status=ok x=3.000 y=8.000 flux=100 window=3 excluded=0",
+      "frame=3 status=ok x=7.000 y=4.000 flux=100 window=3 excluded=0",
+    ])
+  })
+}
+
+test "a frame with no finite pixel in the box is lost, unless it's blank" with scenarios {
+  var holed = with_cross(flat(12, 0.0), 200.0, 64.0, 3, 3)
+  for index in 0..9 {
+    holed = holed.with_pixel(7 + index % 3, 5 + index / 3, F64.nan())
+  }
+
+  night = saved([
+    holed,
+    with_cross(flat(7, 0.0), 200.0, 64.0, 3, 3),
+    flat(2, F64.nan()),
+    with_cross(with_cross(flat(9, 0.0), 1024.0, 256.0, 3, 3), 200.0, 64.0, 7, 6),
+  ])
+
+  with_tool(() => {
+    expect run_command("-s 60000 -w 5 --near 8,6,1", input: night) == printed([
+      "frame=1 status=lost x=- y=- flux=- window=- excluded=9",
+      "frame=2 status=lost x=- y=- flux=- window=- excluded=0",
+      "frame=3 status=blank x=- y=- flux=- window=- excluded=4",
+      "frame=4 status=clipped x=- y=- flux=- window=- excluded=0",
+    ])
+  })
+}
+
+test "it's the box's peak that's judged against the noise" with scenarios {
+  night = saved([40.0, 41.0].map(core => with_cross(bright_neighbor(), core, 40.0, 3, 8)))
+  with_tool(() => {
+    expect run_command("-s 60000 -w 3 --noise 8 --near 3,8,2", input: night) == printed([
+      "frame=1 status=faint x=- y=- flux=- window=- excluded=0",
+      "frame=2 status=ok x=3.000 y=8.000 flux=201 window=3 excluded=0",
+    ])
+  })
+}
+
+test "the box's peak is found once listed pixels and spikes are removed" with scenarios {
+  var stars = round_star(12, 3, 8, 200.0, 64.0, 64.0)
+  for index in 0..9 {
+    stars = stars.with_pixel(8 + index % 3, 1 + index / 3, 100.0)
+  }
+
+  stars = stars.with_pixel(9, 2, 1024.0)
+  fields = "status=ok x=3.000 y=8.000 flux=712 window=5 excluded=0"
+  with_tool(() => {
+    write_file("bad.txt", "6 5\n")
+    write_file("a.gsc", stars.with_pixel(6, 5, 30_000.0).saved())
+    write_file("b.gsc", saved([
+      stars.with_pixel(6, 5, 64.0).with_pixel(6, 9, 1024.0),
+      flat(4, 0.0).with_pixel(1, 1, 100.0),
+    ]))
+
+    options = "-s 60000 -w 5 --bad-pixels bad.txt --spikes 100 --near 4,7,2"
+    expect run_command("{options} a.gsc b.gsc") == printed([
+      "frame=1 {fields} removed=1 file=a.gsc",
+      "frame=1 {fields} removed=2 file=b.gsc",
+      "frame=2 status=lost x=- y=- flux=- window=- excluded=0 removed=0 file=b.gsc",
+    ])
   })
 }

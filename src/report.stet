@@ -25,6 +25,7 @@ fn status(verdict: Verdict) -> Str {
     :clipped(_) => "clipped"
     :faint => "faint"
     :unsettled => "unsettled"
+    :lost => "lost"
     :blank => "blank"
   }
 }

@@ -23,6 +23,7 @@ test "a flagged star's line has the reason and no centroid" {
     (Verdict.clipped(last), "clipped"),
     (Verdict.faint, "faint"),
     (Verdict.unsettled, "unsettled"),
+    (Verdict.lost, "lost"),
     (Verdict.blank, "blank"),
   ] {
     expect line(1, Measurement { verdict, excluded: 4 })

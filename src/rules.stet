@@ -3,17 +3,19 @@
 // These restate the geometry and the limits, so that they share no slip with the code. Don't
 // replace a number here by the code's constant. Lengths are in thousandths of a pixel.
 import half { F16 }
-import ./background { has_floor, median_of, noise_of }
+import ./background { finite_count, has_floor, median_of, noise_of }
 import ./centroid { Noise, Settings, Verdict }
 import ./frames { Frame }
 import ./pixel { is_finite, ordinal, value_at }
+import ./search_box { SearchBox }
 import ./window { Point, Window, WindowSize, count_beyond, covers_infinity, light_in }
 
 // The first verdict that applies to a frame.
 pub spec fn verdict_for(frame: Frame, settings: Settings) -> Verdict {
-  peak = peak_of(frame.pixels) else return :blank
+  if finite_count(frame.pixels) == 0 { return :blank }
   if has_saturated_pixel(frame.pixels, settings.saturation) { return :saturated }
   if has_burnt_core(frame, median_of(frame.pixels)) { return :saturated }
+  peak = peak_of(frame, settings.near) else return :lost
   if is_dim(frame, peak, settings) { return :faint }
   start = window_on(frame, peak, settings.start_size)
   verdict_from(frame, noise_for(frame, settings), start, settings.start_size, 100)
@@ -75,8 +77,8 @@ pub spec fn has_floored_noise(frame: Frame, area: Window, noise: F64) -> Bool {
       > 16 * count_beyond(area, frame, -F64.infinity())
 }
 
-pub spec fn peak_of(pixels: [F16]) -> Int? {
-  range_list(0, pixels.size).first_where(index => is_peak(pixels, index))
+pub spec fn peak_of(frame: Frame, near: SearchBox?) -> Int? {
+  range_list(0, frame.pixels.size).first_where(index => is_peak(frame, near, index))
 }
 
 pub spec fn is_inside_window(point: Point, area: Window) -> Bool {
@@ -97,11 +99,23 @@ pub spec fn has_room_at(index: Int, size: Int, side: Int) -> Bool {
   side > 0 and is_inside_cutout(1000 * (index % side), 1000 * (index / side), size, side)
 }
 
-// Whether `index` is the first of the brightest finite pixels.
-pub spec fn is_peak(pixels: [F16], index: Int) -> Bool {
-  0 <= index < pixels.size and is_finite(pixels[index]) and every at, other in pixels {
-    if is_finite(other) { ordinal(other) + Int(at < index) <= ordinal(pixels[index]) }
+// Whether `index` is the first of the brightest candidates.
+pub spec fn is_peak(frame: Frame, near: SearchBox?, index: Int) -> Bool {
+  is_candidate(frame, near, index) and every at, other in frame.pixels {
+    if is_candidate(frame, near, at) {
+      ordinal(other) + Int(at < index) <= ordinal(frame.pixels[index])
+    }
   }
+}
+
+// Whether the pixel at `index` is finite, and in the box if there is one.
+pub spec fn is_candidate(frame: Frame, near: SearchBox?, index: Int) -> Bool {
+  0 <= index < frame.pixels.size
+    and is_finite(frame.pixels[index])
+    and if near is some(box) {
+      (index % frame.side - box.x).abs() <= box.reach
+        and (index / frame.side - box.y).abs() <= box.reach
+    }
 }
 
 pub spec fn has_saturated_pixel(pixels: [F16], level: F16) -> Bool {
@@ -153,7 +167,7 @@ pub proof fn more_noise_only_dims(frame: Frame, settings: Settings, more: Noise)
   claim identical(verdict_for(frame, noisier), verdict_for(frame, settings))
     or verdict_for(frame, noisier) is :faint
 
-  if peak_of(frame.pixels) is some(peak) {
+  if peak_of(frame, settings.near) is some(peak) {
     (low, high) = (noise_for(frame, settings), noise_for(frame, noisier))
     limit_grows(value_at(ordinal(frame.pixels[peak])) - median_of(frame.pixels), low, high)
     search_ignores_noise(

@@ -1,5 +1,7 @@
 // The part of each cutout where the user's own star is. It's written as X,Y,REACH, such as "3,8,2".
-import ./frames { Coordinate, parse_coordinate }
+import ./frames { Coordinate, Frame, parse_coordinate }
+import ./pixel { is_finite, max_ordinal, ordinal }
+import ./rules
 
 // The pixels whose column is within `reach` of `x`, and whose row is within `reach` of `y`. It may
 // reach beyond a cutout, or miss it altogether.
@@ -20,4 +22,22 @@ pub SearchBox is FromText {
       reach: try parse_coordinate(reach),
     }
   }
+}
+
+// Returns the index of the first of the box's brightest finite pixels, or none if it has none.
+pub fn SearchBox.find_peak(self, frame: Frame) -> Size? {
+  claim result == rules.peak_of(frame, self)
+
+  var peak: Size? = none, brightest = -max_ordinal - 1
+  for y in max(@y - @reach, 0)..min(@y + @reach + 1, frame.side) {
+    for x in max(@x - @reach, 0)..min(@x + @reach + 1, frame.side) {
+      each = frame.pixel_at(x, y)
+      if is_finite(each) and ordinal(each) > brightest {
+        peak = y * frame.side + x
+        brightest = ordinal(each)
+      }
+    }
+  }
+
+  peak
 }

@@ -51,7 +51,7 @@ proof fn despiking_is_alike(
   spec verdict = rules.verdict_for(hot_left, settings)
   claim identical(verdict, rules.verdict_for(cold_left, settings)) or verdict is :saturated
 
-  frames_are_alike(hot, cold, settings.saturation)
+  frames_are_alike(hot, cold, settings)
   if is_flagged(hot, settings.saturation) == is_flagged(cold, settings.saturation) {
     prove every index in 0..hot.pixels.size {
       is_removed(hot, settings.saturation, limit, index)
@@ -71,30 +71,24 @@ proof fn despiking_is_alike(
   } else {
     // Only `hot` has a burnt-out core, so it keeps all its pixels, and is saturated.
     prove identical(hot_left.pixels, hot.pixels)
-    has_peak(hot.pixels)
   }
 }
 
-proof fn has_peak(pixels: [F16]) {
-  require finite_count(pixels) > 0
-  claim rules.peak_of(pixels) is not none
-}
-
 // All that's judged of a whole frame comes from its finite pixels, but for a burnt-out core.
-proof fn frames_are_alike(hot: Frame, cold: Frame, level: F16) {
+proof fn frames_are_alike(hot: Frame, cold: Frame, settings: Settings) {
   require is_alike(hot, cold)
 
   claim background.is_same_sky(hot.pixels, cold.pixels)
-  claim rules.peak_of(hot.pixels) == rules.peak_of(cold.pixels)
-  claim rules.has_saturated_pixel(hot.pixels, level)
-    == rules.has_saturated_pixel(cold.pixels, level)
+  claim rules.peak_of(hot, settings.near) == rules.peak_of(cold, settings.near)
+  claim rules.has_saturated_pixel(hot.pixels, settings.saturation)
+    == rules.has_saturated_pixel(cold.pixels, settings.saturation)
   claim if rules.has_burnt_core(cold, median_of(cold.pixels)) {
     rules.has_burnt_core(hot, median_of(hot.pixels))
   }
 
   background.only_finite_pixels_count(hot.pixels, cold.pixels)
   prove every index in 0..hot.pixels.size {
-    rules.is_peak(hot.pixels, index) == rules.is_peak(cold.pixels, index)
+    rules.is_peak(hot, settings.near, index) == rules.is_peak(cold, settings.near, index)
   }
 }
 
@@ -104,8 +98,8 @@ proof fn verdicts_are_alike(hot: Frame, cold: Frame, settings: Settings) {
   spec verdict = rules.verdict_for(hot, settings)
   claim identical(verdict, rules.verdict_for(cold, settings)) or verdict is :saturated
 
-  frames_are_alike(hot, cold, settings.saturation)
-  if rules.peak_of(hot.pixels) is some(peak) {
+  frames_are_alike(hot, cold, settings)
+  if rules.peak_of(hot, settings.near) is some(peak) {
     start = rules.window_on(hot, peak, settings.start_size)
     height = value_at(ordinal(hot.pixels[peak])) - median_of(hot.pixels)
     floors_are_alike(hot, cold, start, height / 5.0)
