@@ -144,7 +144,14 @@ pub fn measure(frame: Frame, settings: Settings) -> Measurement {
   }
 
   if is_peak_faint { return Measurement { verdict: :faint, excluded } }
-  Measurement { verdict: settle(frame, sky, noise, start, has_excluded: excluded > 0), excluded }
+  verdict = settle(frame, sky, noise, start, has_excluded: excluded > 0)
+
+  // A window that settled outside the box has slid onto something else.
+  if verdict is :ok(light, _) and settings.near is some(box) and not box.has(light.centroid) {
+    return Measurement { verdict: :lost, excluded }
+  }
+
+  Measurement { verdict, excluded }
 }
 
 // Giving a noise, or a larger one, only ever changes a verdict to faint.

@@ -649,3 +649,24 @@ test "the box's peak is found once listed pixels and spikes are removed" with sc
     ])
   })
 }
+
+test "a centroid on the box's edge is ok, and one beyond it is lost" with scenarios {
+  dark = flat(12, 0.0)
+  night = saved([
+    dark.with_pixel(5, 5, 64.0).with_pixel(6, 5, 64.0),
+    dark.with_pixel(5, 5, 64.0).with_pixel(6, 5, 65.0),
+    dark.with_pixel(4, 4, 64.0).with_pixel(4, 3, 64.0),
+    dark.with_pixel(4, 4, 64.0).with_pixel(4, 3, 65.0),
+    with_cross(dark, 1024.0, 256.0, 6, 5),
+  ])
+
+  with_tool(() => {
+    expect run_command("-s 60000 -w 5 --near 4,5,1", input: night) == printed([
+      "frame=1 status=ok x=5.500 y=5.000 flux=128 window=4 excluded=0",
+      "frame=2 status=lost x=- y=- flux=- window=- excluded=0",
+      "frame=3 status=ok x=4.000 y=3.500 flux=128 window=4 excluded=0",
+      "frame=4 status=lost x=- y=- flux=- window=- excluded=0",
+      "frame=5 status=lost x=- y=- flux=- window=- excluded=0",
+    ])
+  })
+}

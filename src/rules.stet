@@ -18,7 +18,14 @@ pub spec fn verdict_for(frame: Frame, settings: Settings) -> Verdict {
   peak = peak_of(frame, settings.near) else return :lost
   if is_dim(frame, peak, settings) { return :faint }
   start = window_on(frame, peak, settings.start_size)
-  verdict_from(frame, noise_for(frame, settings), start, settings.start_size, 100)
+  found = verdict_from(frame, noise_for(frame, settings), start, settings.start_size, 100)
+  if found is :ok(light, _) and is_astray(light.centroid, settings.near) { :lost } else { found }
+}
+
+// Whether there's a box, and the point is more than its reach and half a pixel from its center.
+pub spec fn is_astray(point: Point, near: SearchBox?) -> Bool {
+  near is some(box)
+    and max((point.x - 1000 * box.x).abs(), (point.y - 1000 * box.y).abs()) > 1000 * box.reach + 500
 }
 
 // The larger of the frame's own noise and the one that was given.

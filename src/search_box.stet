@@ -2,6 +2,7 @@
 import ./frames { Coordinate, Frame, parse_coordinate }
 import ./pixel { is_finite, max_ordinal, ordinal }
 import ./rules
+import ./window { Point, half_pixel, pixel_width }
 
 // The pixels whose column is within `reach` of `x`, and whose row is within `reach` of `y`. It may
 // reach beyond a cutout, or miss it altogether.
@@ -22,6 +23,12 @@ pub SearchBox is FromText {
       reach: try parse_coordinate(reach),
     }
   }
+}
+
+// The box's outer edge is half a pixel beyond its outer centers, and a point on it counts.
+pub fn SearchBox.has(self, point: Point) -> Bool {
+  limit = @reach * pixel_width + half_pixel
+  (point.x - @x * pixel_width).abs() <= limit and (point.y - @y * pixel_width).abs() <= limit
 }
 
 // Returns the index of the first of the box's brightest finite pixels, or none if it has none.

@@ -11,7 +11,7 @@ part proofs/window
 
 // Positions are in thousandths of a pixel, as they're printed. The first pixel's center is at 0.
 pub const pixel_width = 1000
-const half_pixel = pixel_width / 2
+pub const half_pixel = pixel_width / 2
 
 pub type Position = Int where -half_pixel <= it <= max_side * pixel_width
 pub data Point { x: Position, y: Position }
