@@ -37,7 +37,11 @@ pub fn SearchBox.find_peak(self, frame: Frame) -> Size? {
 
   var peak: Size? = none, brightest = -max_ordinal - 1
   for y in max(@y - @reach, 0)..min(@y + @reach + 1, frame.side) {
+    invariant is_peak_so_far(frame, self, 0, y, peak, brightest)
+
     for x in max(@x - @reach, 0)..min(@x + @reach + 1, frame.side) {
+      invariant is_peak_so_far(frame, self, x, y, peak, brightest)
+
       each = frame.pixel_at(x, y)
       if is_finite(each) and ordinal(each) > brightest {
         peak = y * frame.side + x
@@ -46,5 +50,37 @@ pub fn SearchBox.find_peak(self, frame: Frame) -> Size? {
     }
   }
 
+  prove if peak is some(index) {
+    rules.is_peak(frame, self, index) and range_list(0, frame.pixels.size)[index] == index
+  }
+
   peak
+}
+
+// Whether `peak` is the box's, among the pixels that come before column `x` of row `y`.
+spec fn is_peak_so_far(
+  frame: Frame,
+  box: SearchBox,
+  x: Int,
+  y: Int,
+  peak: Int?,
+  brightest: Int,
+) -> Bool {
+  match peak {
+    some(index) => rules.is_candidate(frame, box, index)
+      and comes_before(frame, index, x, y)
+      and brightest == ordinal(frame.pixels[index])
+      and every at, other in frame.pixels {
+        if rules.is_candidate(frame, box, at) and comes_before(frame, at, x, y) {
+          ordinal(other) + Int(at < index) <= brightest
+        }
+      }
+    none => brightest < -max_ordinal and every at in 0..frame.pixels.size {
+      not (rules.is_candidate(frame, box, at) and comes_before(frame, at, x, y))
+    }
+  }
+}
+
+spec fn comes_before(frame: Frame, index: Int, x: Int, y: Int) -> Bool {
+  index / frame.side < y or (index / frame.side == y and index % frame.side < x)
 }
