@@ -59,6 +59,14 @@ pub fn measure(frame: Frame, settings: Settings) -> Measurement {
     is_inside_window(light.centroid, last) and is_window_inside(last, frame.side)
   }
 
+  // It's also in the box or on its outer edge, so a guider never chases a star that's elsewhere.
+  claim if result.verdict is :ok(light, _) and settings.near is some(box) {
+    1000 * (box.x - box.reach) - 500 <= light.centroid.x <= 1000 * (box.x + box.reach) + 500
+      and 1000 * (box.y - box.reach) - 500 <= light.centroid.y <= 1000 * (box.y + box.reach) + 500
+  }
+
+  claim if result.verdict is :lost { settings.near is not none }
+
   // A guider is only given the light of that window, above the true median, once it has settled.
   claim if result.verdict is :ok(light, last) {
     identical(last.light(frame, median_of(frame.pixels)), some(light))
@@ -164,6 +172,18 @@ pub proof fn more_noise_only_flags(frame: Frame, settings: Settings, more: Noise
   }
 
   rules.more_noise_only_dims(frame, settings, more)
+}
+
+// A box that covers the whole cutout gives the same measurement as no box.
+pub proof fn whole_box_changes_nothing(frame: Frame, settings: Settings, box: SearchBox) {
+  require settings.near is none, rules.covers_cutout(box, frame.side)
+
+  spec boxed = Settings { ..settings, near: box }
+  claim if measure(frame, settings) returns first and measure(frame, boxed) returns second {
+    identical(second, first)
+  }
+
+  rules.whole_box_is_no_box(frame, settings, box)
 }
 
 pub simd fn reaches(pixels: [F16], level: F16) -> Bool {

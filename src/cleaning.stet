@@ -7,6 +7,7 @@ import ./cleaning_rules { is_despiked, is_flagged, is_listed, is_masked, is_remo
 import ./frames { Frame }
 import ./pixel { Height, is_finite, ordinal, value_at }
 import ./rules
+import ./search_box { SearchBox }
 import ./spikes
 import ./window { Window, WindowSize, covers_infinity, covers_level, is_alike, light_in }
 

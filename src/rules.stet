@@ -125,6 +125,10 @@ pub spec fn is_candidate(frame: Frame, near: SearchBox?, index: Int) -> Bool {
     }
 }
 
+pub spec fn covers_cutout(box: SearchBox, side: Int) -> Bool {
+  max(box.x, box.y) - box.reach <= 0 and min(box.x, box.y) + box.reach >= side - 1
+}
+
 pub spec fn has_saturated_pixel(pixels: [F16], level: F16) -> Bool {
   any each in pixels { is_finite(each) and each.to_f32() >= level.to_f32() }
 }
@@ -215,5 +219,48 @@ proof fn search_ignores_noise(
       start_size,
       passes_left - 1,
     )
+  }
+}
+
+// The rules give the same verdict with a box that covers the cutout as with none.
+pub proof fn whole_box_is_no_box(frame: Frame, settings: Settings, box: SearchBox) {
+  require settings.near is none, covers_cutout(box, frame.side)
+
+  spec boxed = Settings { ..settings, near: box }
+  claim identical(verdict_for(frame, boxed), verdict_for(frame, settings))
+
+  prove every index in 0..frame.pixels.size {
+    is_candidate(frame, box, index) == is_candidate(frame, none, index)
+  }
+
+  prove every index in 0..frame.pixels.size {
+    is_peak(frame, box, index) == is_peak(frame, none, index)
+  }
+
+  prove peak_of(frame, box) == peak_of(frame, none)
+  if peak_of(frame, none) is some(peak) {
+    start = window_on(frame, peak, settings.start_size)
+    search_ends_inside(frame, noise_for(frame, settings), start, settings.start_size, 100)
+  }
+}
+
+proof fn search_ends_inside(
+  frame: Frame,
+  noise: F64,
+  area: Window,
+  start_size: WindowSize,
+  passes_left: Int,
+) {
+  claim if verdict_from(frame, noise, area, start_size, passes_left) is :ok(light, last) {
+    is_centered(last, light.centroid) and is_window_inside(last, frame.side)
+  }
+
+  if passes_left > 0 and light_in(area, frame, median_of(frame.pixels)) is some(light) {
+    next = Window {
+      center: light.centroid,
+      size: max(7 * area.size / 8, max((start_size + 1) / 2, 3)),
+    }
+
+    search_ends_inside(frame, noise, next, start_size, passes_left - 1)
   }
 }

@@ -1,4 +1,4 @@
-// Shows that what a listed pixel holds never moves a centroid.
+// Shows that neither what a listed pixel holds nor a box around the whole cutout moves a centroid.
 part of cleaning
 
 // This only exists to be proved. `blanked` has NaN at the listed pixels, and is given no list.
@@ -142,4 +142,27 @@ proof fn searches_are_alike(
       passes_left - 1,
     )
   }
+}
+
+// This only exists to be proved. It covers the counts as well as the verdict.
+pub fn whole_box_changes_nothing(
+  frame: Frame,
+  settings: Settings,
+  filters: Filters,
+  box: SearchBox,
+) -> ProofOnly<Bool> {
+  proved require settings.near is none and rules.covers_cutout(box, frame.side)
+
+  claim result
+
+  var masked = copy frame.pixels, left = copy frame.pixels
+  var boxed_masked = copy frame.pixels, boxed_left = copy frame.pixels
+  without_box = measure(frame, settings, filters, edit masked, edit left)
+  boxed = Settings { ..settings, near: box }
+  with_box = measure(frame, boxed, filters, edit boxed_masked, edit boxed_left)
+
+  prove identical(boxed_masked, masked)
+  prove identical(boxed_left, left)
+  proof rules.whole_box_is_no_box(Frame { side: frame.side, pixels: left }, settings, box)
+  proof_only(identical(with_box, without_box))
 }
