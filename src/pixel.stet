@@ -48,6 +48,8 @@ pub fn round_down(reading: F64) -> F16 {
   while low < high {
     // The wanted half float is always from `low` to `high`.
     invariant low >= 0 and value_at(low) <= reading
+
+    // Nothing above `high` could be it.
     invariant high == max_ordinal or not (value_at(high + 1) <= reading)
 
     middle = high - (high - low) / 2

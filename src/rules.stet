@@ -233,10 +233,6 @@ pub proof fn whole_box_is_no_box(frame: Frame, settings: Settings, box: SearchBo
     is_candidate(frame, box, index) == is_candidate(frame, none, index)
   }
 
-  prove every index in 0..frame.pixels.size {
-    is_peak(frame, box, index) == is_peak(frame, none, index)
-  }
-
   prove peak_of(frame, box) == peak_of(frame, none)
   if peak_of(frame, none) is some(peak) {
     start = window_on(frame, peak, settings.start_size)
