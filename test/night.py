@@ -41,9 +41,9 @@ def sample(index):
     return frame(x, y, height, bad_pixels), status, x, y, bad_pixels
 
 
-def run(pieces, *options):
+def run(pieces, *options, window=15):
     """Pipes the pieces through the program, and yields the fields of each line."""
-    command = [os.environ["PROGRAM"], "--saturation", "4000", "--window", "15", *options]
+    command = [os.environ["PROGRAM"], "--saturation", "4000", "--window", str(window), *options]
     with subprocess.Popen(command, stdin=subprocess.PIPE, stdout=subprocess.PIPE) as program:
 
         def feed():
@@ -78,6 +78,11 @@ def test_a_large_frame(side):
     [fields] = run(header + rows)
     expected = (f"{side - 10.75:.3f}", f"{side - 10:.3f}", "400")
     assert (fields["x"], fields["y"], fields["flux"]) == expected, fields
+
+    assert list(run(header + rows, "--near", "65534,65534,65534")) == [fields]
+    assert list(run(header + rows, "--near", f"{side - 11},{side - 10},0")) == [fields]
+    [beside] = run(header + rows, "--near", f"{side - 10},{side - 10},0")
+    assert beside["status"] == "lost", beside
 
     # The star's two pixels are bad in a dark, and are spikes if they aren't listed.
     assert find_bad(header + rows, 50) == f"{side - 11} {side - 10}\n{side - 10} {side - 10}\n"
@@ -129,7 +134,40 @@ def test_from_darks_to_a_night():
     assert count == repeats * len(night), count
 
 
+def test_a_star_and_its_neighbor():
+    """The neighbor is about nine pixels away, and is by turns 95% as bright and twice as bright."""
+
+    def neighbor_at(x, y, height):
+        return [
+            (column, row, height * math.exp(-((column - x) ** 2 + (row - y) ** 2) / (2 * 1.5**2)))
+            for row in range(SIDE)
+            for column in range(SIDE)
+        ]
+
+    stars = [(rng.uniform(11, 13), rng.uniform(15, 17)) for _ in range(300)]
+    night = [
+        frame(x, y, 1000, 0, neighbor_at(x + rng.uniform(8.5, 9.5), y + rng.uniform(-1, 1), height))
+        for (x, y), height in zip(stars, [950, 2000] * 150)
+    ]
+    unboxed = list(run(night, window=9))
+    is_neighbor = [float(fields["x"]) > 18 for fields in unboxed]
+    assert any(is_neighbor[0::2]) and all(is_neighbor[1::2])
+    assert list(run(night, "--near", "16,16,16", window=9)) == unboxed
+
+    boxed = list(run(night, "--near", "12,16,2", window=9))
+    assert len(boxed) == len(stars), len(boxed)
+    for fields, (x, y) in zip(boxed, stars):
+        assert fields["status"] == "ok", fields
+        assert math.hypot(float(fields["x"]) - x, float(fields["y"]) - y) < 0.08, (fields, x, y)
+
+    # With the star gone, the box has only the sky and the neighbor's wing.
+    gone = [frame(x, y, 0, 0, neighbor_at(x + 6, y, 950)) for x, y in stars]
+    statuses = {fields["status"] for fields in run(gone, "--near", "12,16,2", window=9)}
+    assert statuses == {"faint", "lost"}, statuses
+
+
 if __name__ == "__main__":
     test_a_night()
     test_from_darks_to_a_night()
+    test_a_star_and_its_neighbor()
     test_a_large_frame(4096)
