@@ -18,7 +18,7 @@ It prints:
     frame=1 status=ok x=15.300 y=16.600 flux=14135.981 window=13 excluded=0
     frame=2 status=saturated x=- y=- flux=- window=- excluded=0
 
-`--window` is the side of the starting window in pixels, from 3 up. About four times the star's full width at half maximum works well.
+`--window` is the side of the starting window in pixels, from 3 up. About four times the star's full width at half maximum works well, unless it has a close neighbor.
 
 `--saturation` is a reading, such as the sensor's ceiling. Half floats are coarse, so it's rounded down to a finite one before the saved pixels are compared with it: 60010 and 60031 act as 60,000, 4095 as 4,094, and anything above 65,504 as 65,504. A few readings just under the level are flagged too.
 
@@ -41,11 +41,25 @@ With no file, or `-`, it reads standard input, and answers each frame as it arri
 | `clipped` | The window would cross the cutout's edge. |
 | `faint` | The peak or the flux is no more than five times its noise, as under a cloud. |
 | `unsettled` | The centroid was still moving after 100 passes. |
+| `lost` | With `--near`, the box has no finite pixel, or a star that would be `ok` has its centroid outside the box. |
 | `blank` | No unlisted pixel is finite. |
 
-The background is the median of the finite pixels. The window starts on the brightest one. At each pass it moves onto the centroid of the light that it holds, and shrinks by an eighth, down to half its starting size. It stops when the centroid moves by 0.005 pixels or less.
+The background is the median of the finite pixels. The window starts on the *peak*, which is the brightest of them, or the brightest in the box of `--near`. At each pass it moves onto the centroid of the light that it holds, and shrinks by an eighth, down to half its starting size. It stops when the centroid moves by 0.005 pixels or less.
 
 Ten hours of 32 × 32 cutouts at ten frames a second (360,000 frames, 740 MB) take about 1.3 s and 13 MB on one x86-64 core, or about twice as long if the sky is clipped to 0. Memory grows with the largest frame, at about twice its size. A damaged header can make it hold as much of the file as it promises, up to 8.6 GB.
+
+## Two stars in a cutout
+`--near X,Y,REACH` says where your star is, so that a brighter one isn't measured in its place. It takes three whole numbers from 0 to 65,534, with commas and no spaces:
+
+    out/centroider -s 4000 -w 9 --near 15,17,2 night.gsc
+
+The *box* is the pixels whose column is within REACH of X and whose row is within REACH of Y. It serves every frame, and may reach beyond the cutout. Make it large enough for your star's drift, and keep the neighbor out of it.
+
+The peak is the brightest finite pixel in the box, once listed pixels and spikes are removed. The background and the noise still come from the whole cutout, and the window may leave the box. A frame is `lost` if the box has no finite pixel, or if it would be `ok` with its `x` more than REACH + 0.5 from X, or its `y` from Y. The window has then slid onto something else.
+
+The limits:
+- **A close neighbor calls for a smaller window.** Its light pulls on any window that it reaches, and the star is then `lost`, or `ok` and off by as much as the box allows. Keep `--window` no larger than the distance between the stars, and smaller if the neighbor is much brighter. On stars 3.5 pixels wide and nine apart, a neighbor 95% as bright moved the centroid by up to 0.55 pixels at `-w 15`. At `-w 9`, even one fifty times as bright left it within 0.05.
+- **A saturated neighbor still makes the frame `saturated`,** even outside the box, and that comes before `lost`. Shorten the exposure, or move the cutout off it.
 
 ## Hot pixels and cosmic rays
 Left in, one that outshines the star is measured in its place, and one in a clouded frame can be `ok`. So list the camera's bad pixels from darks, and have the rest removed as spikes. Take ten or more darks with the lens covered, at the night's exposure and temperature, and with the cutout at the same place on the sensor.
@@ -100,6 +114,8 @@ A file is any number of frames, end to end, so whole files can be joined with `c
 ## What's proved
 These hold for the measurement of any frame, with any settings. With `--bad-pixels` or `--spikes`, they're about the frame that's left once those pixels are removed:
 - A centroid lies inside its final window, and that window lies inside the cutout. The window is centered on it to 0.005 pixels in x and in y, and is from half to all of its starting size.
+- With `--near`, a centroid lies in the box or on its outer edge, and the search starts on the first of the box's brightest finite pixels. Without it, no frame is `lost`.
+- A box that covers the whole cutout gives the same status, centroid, flux, window and counts as no box, with or without the filters.
 - The level is rounded down to a finite half float that isn't above it, and the next finite one, if there is one, is above it.
 - A frame with a finite pixel at or above the rounded level is saturated, and so has no centroid. So is one with a burnt-out core, as NOTES.md defines it. Any other frame is saturated just when its search reaches a window that touches +infinity, at any pass.
 - A star whose search reaches a window that crosses the edge, at any pass, is clipped, unless that window touches +infinity. No other star is. One with no room for its starting window can only be faint if its peak is.
@@ -107,7 +123,7 @@ These hold for the measurement of any frame, with any settings. With `--bad-pixe
 - What's subtracted at every pass is the median of the finite pixels alone, and the count of the others is exact. The noise is that median less their 16th percentile, or the given noise if that's larger, and a floored sky is also judged by its bright side, as NOTES.md says.
 - A frame whose peak is no more than five times the given noise above the background is faint or saturated, and so never `ok`.
 - Giving a noise, or a larger one, leaves a frame's status, centroid, flux and window as they were, or else makes it faint. It never hides a finite pixel at the level, or a burnt-out core.
-- Each frame gets the first status that applies, in the order that NOTES.md gives, and by the limits above: five times the noise, 0.005 pixels, 100 passes and an eighth of the window at each. So a star that passes them all is `ok`. src/rules.stet states this in full.
+- Each frame gets the first status that applies, in the order that NOTES.md gives, and by the limits above: five times the noise, 0.005 pixels, 100 passes, an eighth of the window at each, and REACH + 0.5. So a star that passes them all is `ok`. src/rules.stet states this in full.
 - Measuring a frame always ends, and neither it nor decoding the pixels allocates or frees memory. Nor does removing its listed pixels and spikes. Reading files, making room for a larger frame and printing lines do.
 
 These hold for any frame, list and height:
@@ -126,8 +142,9 @@ These hold for any file or pipe, if nothing changes the file while it's read:
 - **Accuracy is only tested,** on synthetic stars. A noiseless star of 1.9 to 4.7 pixels at half maximum is found to 0.01 pixels with a window of 15. No real camera's frames were tried.
 - **That a cloud is flagged is only tested,** on synthetic skies with normal noise, some of them clipped near their median or coarsely counted. With `--noise`, that includes skies that are up to 39 parts in 40 at 0, and whole-number pixels with a noise of 0.2 to 2. The proofs say that the limits are applied, and not that they tell a star from noise.
 - **That the filters tell a hit from a star is only tested,** with the heights above, on synthetic frames with hot, stuck and dead pixels, tracks of up to three pixels, and stars 3.5 pixels wide at half maximum.
+- **That a star is measured well beside a neighbor is only tested,** on synthetic stars 3.5 pixels wide and about nine apart, with a neighbor up to about fifty times as bright. The proofs say that the centroid is in the box, and not whose light it is.
 - **That a burnt-out star has such a core is only tested,** on synthetic stars of 1.6 to 9.4 pixels at half maximum, overexposed by up to 15 times.
 - **The proofs go by bit patterns** to tell which pixels are finite, which is brighter and what each rank's value is. That this agrees with the pixels' values is tested on all 65,536 patterns. That a reading at the level is never saved below the rounded level rests on this too, and is tested through the command on drawn readings.
 - **The command is only tested:** reading the options and the list, passing the level through its rounding, opening each file, passing the settings and each frame to the measurement or the darks' counts, wording each line and message, and the exit code for several files.
 - **The format can't show all damage.** A changed pixel, or a file that's cut exactly between two frames, reads as a whole file. If more data follows a frame that was cut short, that frame is filled out from it and gets a line, which may be `ok` and wrong, and the damage only shows at the next one.
-- **Two things are checked as it runs.** Each pass checks that its centroid is inside its window, and each frame that its peak is found. A failure there would be a bug, and would stop the program. The proofs are about runs that don't stop.
+- **Two things are checked as it runs.** Each pass checks that its centroid is inside its window, and each frame with no box that its peak is found. A failure there would be a bug, and would stop the program. The proofs are about runs that don't stop.

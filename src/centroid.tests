@@ -480,7 +480,7 @@ test "a window may leave its box and come back" {
 }
 
 // The stars are 3.5 pixels wide at half maximum, and nine pixels apart.
-test "the star in the box is found beside a neighbor that's up to fifty times as bright" (
+test "the star in the box is found beside a neighbor that's up to about fifty times as bright" (
   seed: u32,
 ) {
   var rng = random.new(seed)
