@@ -112,39 +112,42 @@ A file is any number of frames, end to end, so whole files can be joined with `c
 | 2 × side² | The pixels as IEEE 754 half floats, row by row |
 
 ## What's proved
-These hold for the measurement of any frame, with any settings. With `--bad-pixels` or `--spikes`, they're about the frame that's left once those pixels are removed:
+The proofs cover reading frames, removing pixels, measuring and counting darks. Reading the options, printing the answers and accuracy are only tested, as the next section says. Here, "the level" is the rounded one.
+
+**Measuring,** for any frame and settings. With `--bad-pixels` or `--spikes`, these are about the frame that's left once those pixels are removed:
 - A centroid lies inside its final window, and that window lies inside the cutout. The window is centered on it to 0.005 pixels in x and in y, and is from half to all of its starting size.
-- With `--near`, a centroid lies in the box or on its outer edge, and the search starts on the first of the box's brightest finite pixels. Without it, no frame is `lost`.
-- A box that covers the whole cutout gives the same status, centroid, flux, window and counts as no box, with or without the filters.
-- The level is rounded down to a finite half float that isn't above it, and the next finite one, if there is one, is above it.
-- A frame with a finite pixel at or above the rounded level is saturated, and so has no centroid. So is one with a burnt-out core, as NOTES.md defines it. Any other frame is saturated just when its search reaches a window that touches +infinity, at any pass.
-- A star whose search reaches a window that crosses the edge, at any pass, is clipped, unless that window touches +infinity. No other star is. One with no room for its starting window can only be faint if its peak is.
-- No light is ever taken from a window that crosses the edge or touches +infinity.
-- What's subtracted at every pass is the median of the finite pixels alone, and the count of the others is exact. The noise is that median less their 16th percentile, or the given noise if that's larger, and a floored sky is also judged by its bright side, as NOTES.md says.
-- A frame whose peak is no more than five times the given noise above the background is faint or saturated, and so never `ok`.
-- Giving a noise, or a larger one, leaves a frame's status, centroid, flux and window as they were, or else makes it faint. It never hides a finite pixel at the level, or a burnt-out core.
-- Each frame gets the first status that applies, in the order that NOTES.md gives, and by the limits above: five times the noise, 0.005 pixels, 100 passes, an eighth of the window at each, and REACH + 0.5. So a star that passes them all is `ok`. src/rules.stet states this in full.
-- Measuring a frame always ends, and neither it nor decoding the pixels allocates or frees memory. Nor does removing its listed pixels and spikes. Reading files, making room for a larger frame and printing lines do.
+- With `--near`, a centroid lies in the box or on its outer edge, and the window starts on the first of the box's brightest finite pixels. Without it, no frame is `lost`.
+- A box that covers the whole cutout gives the same status, centroid, flux, window and counts as no box.
+- The level is the largest finite half float that isn't above the one you gave.
+- A frame is `saturated`, and has no centroid, just when it has a finite pixel at or above the level, or a burnt-out core (a +infinity with a star's light beside it), or a window touches +infinity. A lone +infinity that no window touches is only counted.
+- A star is `clipped` just when its window crosses the edge, at any pass, without touching +infinity. A frame whose peak is `faint` gets no window, so it's never `clipped`.
+- The background is the median of the finite pixels alone, and the count of the others is exact.
+- The noise is that median less the 16th percentile, or `--noise` if that's larger. A sky that's clipped or coarsely counted can also be judged by its brighter pixels, as NOTES.md says.
+- A frame whose peak is no more than five times `--noise` above the background is `faint` or `saturated`.
+- Giving `--noise`, or raising it, either changes nothing or makes the frame `faint`. It never hides a finite pixel at the level, or a burnt-out core.
+- Each frame gets the first status that applies, in the order that NOTES.md gives and by the limits on this page, and a star that passes every check is `ok`. src/rules.stet states this in full.
+- Measuring a frame always ends. Decoding, removing and measuring its pixels never allocate or free memory. Reading files, making room for a larger frame and printing lines do.
 
-These hold for any frame, list and height:
+**Bad pixels and spikes,** for any frame, list and height:
 - Just the listed pixels and the spikes are removed, by the rules above, and `excluded` and `removed` are exact. src/cleaning_rules.stet states this in full.
-- What a listed pixel holds never moves a centroid. The status, centroid, flux and window are those that NaN there would give with no list, or else the frame is `saturated`.
-- No light is taken from a window that touches a pixel at or above the rounded level, listed or not, at any pass. So no such star is `ok`. An unlisted finite one always makes the frame `saturated`, even if it looks like a spike.
-- Each dark adds one to the count of just the pixels that are bad in it, and one of another side is refused. The list has just those that were bad in more than half, by row and then column.
-- `--find-bad` prints nothing until it has read as many files as it was given, each of them whole and with every frame counted. It exits with 0 just then.
+- Whatever a listed pixel holds, the status, centroid, flux and window are those that NaN there would give, or else the frame is `saturated`.
+- No star is `ok` if any of its windows touched a pixel at or above the level, listed or not. An unlisted finite one makes the frame `saturated` wherever it is, even if it looks like a spike.
+- `--find-bad` finds just the pixels that were bad in more than half of the darks, by row and then column. A dark whose side differs from the first one's is refused.
+- It only prints once it has read as many files as it was given, each of them whole and with every frame counted. It exits with 0 just then.
 
-These hold for any file or pipe, if nothing changes the file while it's read:
-- Frames are read in order and numbered from 1. Each is whole, has the file's own side and pixels, and gets one line if it's measured.
+**Reading,** for any file or pipe, if nothing changes the file or adds to it meanwhile:
+- Frames are read in order and numbered from 1, each with the file's own side and pixels. When they're measured, there are as many lines as frames.
 - A file only counts as read if its frames account for every byte. Damage is only reported where no whole frame starts, and with the right frame and byte.
 
 ## Where the proofs stop
-- **That a window's sums are its centroid and flux is only tested.** The proofs say which window and which background go into them, that they're added up as src/proofs/window.stet says, and what's done with what comes out. But that shares the code's formulas, and its share of each pixel on the rim. The answers are compared with a plain version, on random bit patterns and on windows of up to 290 pixels.
-- **Accuracy is only tested,** on synthetic stars. A noiseless star of 1.9 to 4.7 pixels at half maximum is found to 0.01 pixels with a window of 15. No real camera's frames were tried.
-- **That a cloud is flagged is only tested,** on synthetic skies with normal noise, some of them clipped near their median or coarsely counted. With `--noise`, that includes skies that are up to 39 parts in 40 at 0, and whole-number pixels with a noise of 0.2 to 2. The proofs say that the limits are applied, and not that they tell a star from noise.
-- **That the filters tell a hit from a star is only tested,** with the heights above, on synthetic frames with hot, stuck and dead pixels, tracks of up to three pixels, and stars 3.5 pixels wide at half maximum.
-- **That a star is measured well beside a neighbor is only tested,** on synthetic stars 3.5 pixels wide and about nine apart, with a neighbor up to about fifty times as bright. The proofs say that the centroid is in the box, and not whose light it is.
-- **That a burnt-out star has such a core is only tested,** on synthetic stars of 1.6 to 9.4 pixels at half maximum, overexposed by up to 15 times.
-- **The proofs go by bit patterns** to tell which pixels are finite, which is brighter and what each rank's value is. That this agrees with the pixels' values is tested on all 65,536 patterns. That a reading at the level is never saved below the rounded level rests on this too, and is tested through the command on drawn readings.
-- **The command is only tested:** reading the options and the list, passing the level through its rounding, opening each file, passing the settings and each frame to the measurement or the darks' counts, wording each line and message, and the exit code for several files.
-- **The format can't show all damage.** A changed pixel, or a file that's cut exactly between two frames, reads as a whole file. If more data follows a frame that was cut short, that frame is filled out from it and gets a line, which may be `ok` and wrong, and the damage only shows at the next one.
-- **Two things are checked as it runs.** Each pass checks that its centroid is inside its window, and each frame with no box that its peak is found. A failure there would be a bug, and would stop the program. The proofs are about runs that don't stop.
+- **The command is only tested:** reading the options and the list, opening each file, handing the rounded level, the other settings and each frame to the proved code, what each line and message says, printing the list of `--find-bad`, and the exit code for several files.
+- **The arithmetic of the centroid and the flux is only tested.** The proofs say which window and background go in, and what's done with the answer. But they use the code's own formulas, so they wouldn't catch a wrong one. Tests compare the answers with a plain version, on random pixels and on windows of up to 290 pixels.
+- **That the rules give the right answer for a real sky is only tested,** and only on synthetic frames. No real camera's were tried. The tests cover:
+  - **Accuracy.** A noiseless star of 1.9 to 4.7 pixels at half maximum is found to 0.01 pixels with a window of 15.
+  - **Flagging a cloud,** on skies with normal noise, some of them clipped near their median or coarsely counted. With `--noise`, that includes skies that are up to 39 parts in 40 at 0, and whole-number pixels with a noise of 0.2 to 2.
+  - **Telling a hit from a star,** with the heights advised above, on hot, stuck and dead pixels, tracks of up to three pixels, and stars 3.5 pixels wide.
+  - **Noticing a burnt-out core,** on stars 1.6 to 9.4 pixels wide, overexposed by up to 15 times.
+  - **Measuring a star beside a neighbor** up to about fifty times as bright, on stars 3.5 pixels wide and about nine apart, and on a sky that isn't clipped. On one that's clipped to 0, a bright neighbor can make a good star `faint` (see REVIEWS.md). A centroid is proved to be in the box, but its light may be the neighbor's.
+- **The proofs go by bit patterns** to tell which pixels are finite and which are brighter. That this agrees with the pixels' values is tested on all 65,536 patterns. That a reading at the level you gave is never saved below the rounded one is also only tested.
+- **The format can't show all damage.** A changed pixel, or a file that's cut exactly between two frames, reads as a whole file. If more data follows a frame that was cut short, that frame is filled out from it and gets a line, which may be `ok` and wrong. The damage only shows at the next frame.
+- **Two things are checked as it runs.** Each pass checks that its centroid is inside its window, and each frame with no box checks that its peak is found. A failure there would be a bug, and would stop the program. The proofs are about runs that don't stop.
