@@ -97,6 +97,13 @@ test "a window that fits at first is clipped if the centroid draws it over the e
     == :clipped(Window { center: Point { x: 625, y: 4000 }, size: 3 })
 }
 
+test "a star that's cut off by padding is clipped" {
+  for seed in 0..100 {
+    cutout = Sky { x: 15.0, noise: 8.0, seed }.cutout().with_columns(0, 16, F64.nan())
+    expect measured(cutout, least_noise: 8.0).verdict is :clipped(_)
+  }
+}
+
 test "a clouded frame never gets a centroid" {
   for seed in 0..500 {
     expect measured(Sky { height: 0.0, noise: 10.0, seed }.cutout()).verdict is :faint

@@ -670,3 +670,52 @@ test "a centroid on the box's edge is ok, and one beyond it is lost" with scenar
     ])
   })
 }
+
+test "a window may touch padding but not cross it, and any other NaN is only counted"
+    with scenarios {
+  dark = flat(10, 0.0)
+  padded = dark.with_columns(0, 2, F64.nan())
+  night = saved([
+    with_cross(padded, 200.0, 100.0, 3, 5),
+    with_cross(padded, 200.0, 100.0, 4, 5),
+    with_cross(dark.with_rows(7, 10, F64.nan()), 200.0, 100.0, 4, 5),
+    with_cross(padded.with_pixel(0, 9, 0.0), 200.0, 100.0, 3, 5),
+    with_cross(dark, 200.0, 100.0, 4, 5).with_columns(5, 6, F64.nan()),
+    padded.with_pixel(3, 5, 100.0).with_pixel(4, 5, 200.0),
+    with_cross(padded, 32.0, 16.0, 3, 5),
+  ])
+
+  with_tool(() => {
+    expect run_command("-s 60000 -w 5 -n 8", input: night) == printed([
+      "frame=1 status=clipped x=- y=- flux=- window=- excluded=20",
+      "frame=2 status=ok x=4.000 y=5.000 flux=600 window=5 excluded=20",
+      "frame=3 status=clipped x=- y=- flux=- window=- excluded=30",
+      "frame=4 status=ok x=3.000 y=5.000 flux=600 window=5 excluded=19",
+      "frame=5 status=ok x=3.800 y=5.000 flux=500 window=4 excluded=10",
+      "frame=6 status=ok x=3.667 y=5.000 flux=300 window=4 excluded=20",
+      "frame=7 status=faint x=- y=- flux=- window=- excluded=20",
+    ])
+  })
+}
+
+test "listed columns at the edge are padding, and one's pixel at the level still comes first"
+    with scenarios {
+  sky = flat(10, 100.0).with_columns(8, 10, 0.0)
+  cut_off = with_cross(sky, 512.0, 200.0, 6, 5)
+  night = saved([
+    cut_off,
+    with_cross(sky, 512.0, 200.0, 5, 5),
+    cut_off.with_pixel(8, 0, 60_000.0),
+    cut_off.with_pixel(8, 3, 60_000.0),
+  ])
+
+  with_tool(() => {
+    write_file("bad.txt", List.filled_by(10, y => "8 {y}\n9 {y}\n").join(""))
+    expect run_command("-s 60000 -w 5 --bad-pixels bad.txt", input: night) == printed([
+      "frame=1 status=clipped x=- y=- flux=- window=- excluded=0 removed=20",
+      "frame=2 status=ok x=5.000 y=5.000 flux=812 window=5 excluded=0 removed=20",
+      "frame=3 status=clipped x=- y=- flux=- window=- excluded=0 removed=20",
+      "frame=4 status=saturated x=- y=- flux=- window=- excluded=0 removed=20",
+    ])
+  })
+}

@@ -41,6 +41,20 @@ pub fn Cutout.with_pixel(take self, x: Int, y: Int, value: F64) -> Cutout {
   self
 }
 
+// Fills the columns from `first` up to `end`, which is left out.
+pub fn Cutout.with_columns(take self, first: Int, end: Int, value: F64) -> Cutout {
+  for index in 0..@pixels.size {
+    if first <= index % @side < end { @pixels[index] = F16.from_f64(value) }
+  }
+
+  self
+}
+
+pub fn Cutout.with_rows(take self, first: Int, end: Int, value: F64) -> Cutout {
+  for index in first * @side..end * @side { @pixels[index] = F16.from_f64(value) }
+  self
+}
+
 pub fn Cutout.frame(self) -> Frame { Frame { side: @side, pixels: @pixels } }
 
 // Returns the cutout as the camera software would save it.
