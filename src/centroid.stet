@@ -5,11 +5,13 @@ import ./frames { Frame }
 import ./overflow
 import ./pixel { Ordinal, is_finite, ordinal, value_at }
 import ./rules {
-  has_overflowed_pixel, has_room_at, has_saturated_pixel, is_centered, is_dim, is_inside_window,
-  is_peak, is_window_inside,
+  has_overflowed_pixel, has_room_at, has_saturated_pixel, is_centered, is_cut_off, is_dim,
+  is_inside_window, is_peak, is_window_inside,
 }
 import ./search_box { SearchBox }
-import ./window { Light, Point, Window, WindowSize, covers_infinity, min_size, pixel_width }
+import ./window {
+  Light, Point, Window, WindowSize, covers_infinity, covers_padding, min_size, pixel_width,
+}
 
 // The centroid has settled when it's this near its window's center, in thousandths of a pixel.
 const settled_distance = 5
@@ -81,6 +83,7 @@ pub fn measure(frame: Frame, settings: Settings) -> Measurement {
     identical(measured, frame)
       and not has_saturated_pixel(frame.pixels, settings.saturation)
       and is_window_inside(area, frame.side)
+      and not covers_padding(area, frame)
       and not covers_infinity(area, frame)
       and identical(level, median_of(frame.pixels))
   }
@@ -115,7 +118,7 @@ pub fn measure(frame: Frame, settings: Settings) -> Measurement {
     }
   }
 
-  claim if result.verdict is :clipped(last) { not is_window_inside(last, frame.side) }
+  claim if result.verdict is :clipped(last) { is_cut_off(last, frame) }
 
   claim result.excluded == frame.pixels.count(each => not is_finite(each))
   claim (result.verdict is :blank) == (result.excluded == frame.pixels.size)
@@ -248,7 +251,7 @@ fn settle(frame: Frame, sky: Background, noise: F64, start: Window, has_excluded
       and is_centered(last, light.centroid)
       and start.size <= 2 * last.size
       and last.size <= start.size
-    :clipped(last) => not is_window_inside(last, frame.side)
+    :clipped(last) => is_cut_off(last, frame)
     :saturated => has_overflowed_pixel(frame.pixels)
     :faint | :unsettled => true
     :lost | :blank => false

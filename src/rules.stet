@@ -8,7 +8,9 @@ import ./centroid { Noise, Settings, Verdict }
 import ./frames { Frame }
 import ./pixel { is_finite, ordinal, value_at }
 import ./search_box { SearchBox }
-import ./window { Point, Window, WindowSize, count_beyond, covers_infinity, light_in }
+import ./window {
+  Point, Window, WindowSize, count_beyond, covers_infinity, covers_padding, light_in,
+}
 
 // The first verdict that applies to a frame.
 pub spec fn verdict_for(frame: Frame, settings: Settings) -> Verdict {
@@ -50,7 +52,7 @@ pub spec fn verdict_from(
 ) -> Verdict {
   if passes_left <= 0 { return :unsettled }
   if covers_infinity(area, frame) { return :saturated }
-  if not is_window_inside(area, frame.side) { return :clipped(area) }
+  if is_cut_off(area, frame) { return :clipped(area) }
   light = light_in(area, frame, median_of(frame.pixels)) else return :faint
   if is_centered(area, light.centroid) {
     if light.flux / (5.0 * F64(area.size)) <= noise { return :faint }
@@ -100,6 +102,27 @@ spec fn is_inside_cutout(x: Int, y: Int, size: Int, side: Int) -> Bool {
 
 pub spec fn is_window_inside(area: Window, side: Int) -> Bool {
   is_inside_cutout(area.center.x, area.center.y, area.size, side)
+}
+
+// Whether the window crosses the cutout's edge, or the inner border of its padding.
+pub spec fn is_cut_off(area: Window, frame: Frame) -> Bool {
+  not is_window_inside(area, frame.side) or covers_padding(area, frame)
+}
+
+// Whether there's no finite pixel in this one's column or row, nor from there to one of the edges.
+pub spec fn is_padding(frame: Frame, x: Int, y: Int) -> Bool {
+  are_columns_blank(frame, 0, x + 1)
+    or are_columns_blank(frame, x, frame.side)
+    or are_rows_blank(frame, 0, y + 1)
+    or are_rows_blank(frame, y, frame.side)
+}
+
+pub spec fn are_columns_blank(frame: Frame, first: Int, end: Int) -> Bool {
+  every index, each in frame.pixels { not (is_finite(each) and first <= index % frame.side < end) }
+}
+
+pub spec fn are_rows_blank(frame: Frame, first: Int, end: Int) -> Bool {
+  every index, each in frame.pixels { not (is_finite(each) and first <= index / frame.side < end) }
 }
 
 pub spec fn has_room_at(index: Int, size: Int, side: Int) -> Bool {

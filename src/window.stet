@@ -88,6 +88,12 @@ pub spec fn covers_level(area: Window, frame: Frame, level: F16) -> Bool {
   }
 }
 
+pub spec fn covers_padding(area: Window, frame: Frame) -> Bool {
+  any y in 0..frame.side {
+    any x in 0..frame.side { covers(area, x, y) and rules.is_padding(frame, x, y) }
+  }
+}
+
 // Whether the window covers any part of a pixel that's +infinity. It may cross the cutout's edge.
 pub fn Window.touches_overflow(self, frame: Frame) -> Bool {
   claim result == covers_infinity(self, frame)
