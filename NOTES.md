@@ -6,7 +6,7 @@
 ## Rules that must always hold
 1. A reported centroid lies inside its final window, and that window lies inside the cutout.
 2. A star with a pixel at or above the saturation level is reported as saturated, and never gets a centroid. So is any frame in which a reading reached the level and was saved as a finite pixel, whether rounded to the nearest or down. The only exception is a listed pixel, which is then measured as +infinity. An unlisted finite one always makes the frame `saturated`, even if it looks like a spike or is outside the box of `--near`.
-3. A star whose window would cross the cutout's edge is reported as clipped.
+3. A star whose window would cross the cutout's edge, or into its padding, is reported as clipped. No star is `ok` if any of its windows crossed into padding.
 4. NaN and infinite pixels are counted, and never reach the background median.
 5. Every frame that's measured gets one line, in order, and a damaged file is never passed off as a whole one. `--find-bad` only prints a list when every file was read whole.
 6. Measuring a frame always ends, and never touches the heap.
@@ -24,9 +24,10 @@
 - Any other +infinity is a stray. It's counted and excluded, and only makes the frame `saturated` if a window touches it. The core of a star under 1.6 pixels wide at half maximum can be taken for one.
 - The peak is the brightest finite pixel in the box, or in the cutout if there's no box. If pixels tie for brightest, the window starts on the first, row by row.
 - Only the final centroid is held to the box, so a window may leave it and come back. A box that's wholly beyond the cutout, or has only NaN, −infinity and stray +infinity, is `lost`. The numbers of `--near` take no sign, and may have leading zeros.
+- Padding may be any mix of NaN and infinities, and is found afresh in each frame. A window that crosses into it and touches a +infinity is `saturated`. One finite pixel keeps its row and its column from being padding, and so all those further in.
 - A window may touch the cutout's edge. The eighth that it loses and the half that it keeps are both rounded up. It never shrinks below 3 pixels, and it counts the covered part of each pixel on its rim.
 - A pixel below the background lowers the flux, but has no weight in the centroid.
-- A NaN or −infinity in the window adds no light, and is counted. The star can still be `ok`, even with one in its core, which shifts the centroid: by 0.13 pixels on a star 1.9 pixels wide. A guider that minds can skip lines whose `excluded` isn't 0.
+- A NaN or −infinity in the window that isn't padding adds no light, and is counted. The star can still be `ok`, even with one in its core, which shifts the centroid: by 0.13 pixels on a star 1.9 pixels wide. A guider that minds can skip lines whose `excluded` isn't 0.
 - The noise is the larger of `--noise` and the frame's own, which is the median less the 16th percentile. A peak or a flux of exactly five times its noise is `faint`. Since a faint peak comes first, a given noise can also turn `clipped`, `unsettled`, a centroid's `lost` or a stray +infinity's `saturated` into `faint`.
 - Whatever noise is given, if the 16th percentile equals the median or the dimmest pixel, as when the camera clips the sky to 0, the sky is *floored*, and the peak and the flux are also judged against its bright side, whose noise is the height above the median that over 16% of the finite pixels outside the window reach. There the flux needs a further 0.4 times that noise for each pixel of the window, which is what clipping adds. On a floored sky, a window much narrower than its star can take the star's wings for noise.
 - A star that's over about half as wide as its cutout, at half maximum, is `faint` however bright, because its light is taken for the sky's noise.

@@ -38,13 +38,15 @@ With no file, or `-`, it reads standard input, and answers each frame as it arri
 |-|-|
 | `ok` | The centroid can be used. No other status has one. |
 | `saturated` | An unlisted pixel is at or above the rounded level. Or a listed one is, or one overflowed to +infinity, and it has a star's light beside it or touches the window. |
-| `clipped` | The window would cross the cutout's edge. |
+| `clipped` | The window would cross the cutout's edge, or into its padding. |
 | `faint` | The peak or the flux is no more than five times its noise, as under a cloud. |
 | `unsettled` | The centroid was still moving after 100 passes. |
 | `lost` | With `--near`, the box has no finite pixel, or a star that would be `ok` has its centroid outside the box. |
 | `blank` | No unlisted pixel is finite. |
 
 The background is the median of the finite pixels. The window starts on the *peak*, which is the brightest of them, or the brightest in the box of `--near`. At each pass it moves onto the centroid of the light that it holds, and shrinks by an eighth, down to half its starting size. It stops when the centroid moves by 0.005 pixels or less.
+
+*Padding* is the whole rows and columns that have no finite pixel, running unbroken from an edge, once listed pixels and spikes are removed. A camera may add it at the sensor's edge. Its inner border counts as the cutout's edge at each pass: a window may touch it, but not cross it. The coordinates and the counts are still those of the whole cutout. Any other NaN, even a whole column across the star, only adds no light, so **the star can be `ok` and shifted by it.**
 
 Ten hours of 32 × 32 cutouts at ten frames a second (360,000 frames, 740 MB) take about 1.3 s and 13 MB on one x86-64 core, or about twice as long if the sky is clipped to 0. Memory grows with the largest frame, at about twice its size. A damaged header can make it hold as much of the file as it promises, up to 8.6 GB.
 
@@ -120,7 +122,7 @@ The proofs cover reading frames, removing pixels, measuring and counting darks. 
 - A box that covers the whole cutout gives the same status, centroid, flux, window and counts as no box.
 - The level is the largest finite half float that isn't above the one you gave.
 - A frame is `saturated`, and has no centroid, just when it has a finite pixel at or above the level, or a burnt-out core (a +infinity with a star's light beside it), or a window touches +infinity. A lone +infinity that no window touches is only counted.
-- A star is `clipped` just when its window crosses the edge, at any pass, without touching +infinity. A frame whose peak is `faint` gets no window, so it's never `clipped`.
+- A star is `clipped` just when its window crosses the edge or into padding, at any pass, without touching +infinity. So no star is `ok` if any of its windows did. A frame whose peak is `faint` gets no window, so it's never `clipped`.
 - The background is the median of the finite pixels alone, and the count of the others is exact.
 - The noise is that median less the 16th percentile, or `--noise` if that's larger. A sky that's clipped or coarsely counted can also be judged by its brighter pixels, as NOTES.md says.
 - A frame whose peak is no more than five times `--noise` above the background is `faint` or `saturated`.

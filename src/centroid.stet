@@ -3,6 +3,7 @@ import half { F16 }
 import ./background { Background, Census, has_floor, median_of, percent_beyond_one_sigma }
 import ./frames { Frame }
 import ./overflow
+import ./padding
 import ./pixel { Ordinal, is_finite, ordinal, value_at }
 import ./rules {
   has_overflowed_pixel, has_room_at, has_saturated_pixel, is_centered, is_cut_off, is_dim,
@@ -257,6 +258,7 @@ fn settle(frame: Frame, sky: Background, noise: F64, start: Window, has_excluded
     :lost | :blank => false
   }
 
+  interior = padding.find_interior(frame)
   var current = start
   for pass in 0..max_passes {
     invariant if pass == 0 { current == start } else { is_window_inside(start, frame.side) }
@@ -267,7 +269,8 @@ fn settle(frame: Frame, sky: Background, noise: F64, start: Window, has_excluded
     )
 
     if has_excluded and current.touches_overflow(frame) { return :saturated }
-    if not current.fits(frame.side) { return :clipped(current) }
+    proof window.interior_decides(current, frame, interior)
+    if not current.is_within(interior) { return :clipped(current) }
     light = current.light(frame, sky.median) else return :faint
     if has_settled(light.centroid, current.center) {
       if is_flux_faint(light.flux, current.size, noise) { return :faint }

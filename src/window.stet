@@ -4,6 +4,7 @@
 // can center on a star exactly, and doesn't pull the centroid toward the middle of a pixel.
 import half { F16 }
 import ./frames { Frame, Side, max_side }
+import ./padding { Border, Interior }
 import ./pixel { is_finite, is_overflow }
 import ./rules
 
@@ -34,8 +35,8 @@ fn Window.down(self) -> Span { Span { center: @center.y, size: @size } }
 fn Span.low(self) -> Int { @center - @size * half_pixel }
 fn Span.high(self) -> Int { @center + @size * half_pixel }
 
-fn Span.fits(self, side: Side) -> Bool {
-  -half_pixel <= @low() and @high() <= side * pixel_width - half_pixel
+fn Span.is_between(self, first: Border, end: Border) -> Bool {
+  first * pixel_width - half_pixel <= @low() and @high() <= end * pixel_width - half_pixel
 }
 
 // Returns the range of the cutout's columns or rows that the span covers any part of.
@@ -63,7 +64,15 @@ fn Span.position_at(self, offset: F64) -> Position {
 }
 
 // A window that touches the cutout's edge still fits.
-pub fn Window.fits(self, side: Side) -> Bool { @across().fits(side) and @down().fits(side) }
+pub fn Window.fits(self, side: Side) -> Bool {
+  @across().is_between(0, side) and @down().is_between(0, side)
+}
+
+// Whether it crosses neither the cutout's edge nor its padding, though it may touch them.
+pub fn Window.is_within(self, interior: Interior) -> Bool {
+  @across().is_between(interior.left, interior.right)
+    and @down().is_between(interior.top, interior.bottom)
+}
 
 // A window covers part of a pixel if their centers are nearer than half the sum of their sides.
 // This restates the geometry for the claims, so that they share no slip with the code.

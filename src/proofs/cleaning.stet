@@ -113,6 +113,14 @@ proof fn floors_are_alike(hot: Frame, cold: Frame, area: Window, noise: F64) {
   claim rules.has_floored_noise(hot, area, noise) == rules.has_floored_noise(cold, area, noise)
 }
 
+proof fn edges_are_alike(hot: Frame, cold: Frame, area: Window) {
+  require is_alike(hot, cold)
+
+  claim rules.is_cut_off(area, hot) == rules.is_cut_off(area, cold)
+
+  prove every x: Int, y: Int { rules.is_padding(hot, x, y) == rules.is_padding(cold, x, y) }
+}
+
 // The search takes the same steps in both frames, until a window touches a +infinity.
 proof fn searches_are_alike(
   hot: Frame,
@@ -129,6 +137,7 @@ proof fn searches_are_alike(
     or verdict is :saturated
 
   prove if covers_infinity(area, cold) { covers_infinity(area, hot) }
+  edges_are_alike(hot, cold, area)
   window.light_is_alike(area, hot, cold, median_of(hot.pixels))
   if passes_left > 0 and light_in(area, hot, median_of(hot.pixels)) is some(light) {
     floors_are_alike(hot, cold, area, light.flux / (F64(area.size) * (5.0 + 0.4 * F64(area.size))))

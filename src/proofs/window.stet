@@ -119,3 +119,19 @@ proof fn excess_is_alike(hot: F16, cold: F16, background: F64, height: F64) {
 
   claim identical(excess_of(hot, background, height), excess_of(cold, background, height))
 }
+
+// A window that leaves the interior covers a pixel of padding at one of its own corners.
+pub proof fn interior_decides(area: Window, frame: Frame, interior: Interior) {
+  require padding.describes(interior, frame)
+
+  claim area.is_within(interior) == not rules.is_cut_off(area, frame)
+
+  if area.fits(frame.side) {
+    (left, right) = area.across().pixels(frame.side)
+    (top, bottom) = area.down().pixels(frame.side)
+    prove covers(area, left, top) and covers(area, right - 1, bottom - 1)
+    prove area.is_within(interior)
+      or rules.is_padding(frame, left, top)
+      or rules.is_padding(frame, right - 1, bottom - 1)
+  }
+}
