@@ -65,6 +65,41 @@ test "a missing or impossible setting is refused" with scenarios {
   })
 }
 
+// Returns each way to write an option that has a long name, and perhaps a letter.
+fn spellings(name: Str, letter: Str, value: Str) -> List<Text> {
+  var ways: List<Text> = ["--{name} {value}", "--{name}={value}"]
+  if not letter.is_empty() { ways += ["-{letter} {value}", "-{letter}{value}"] }
+  ways
+}
+
+test "an option that's given twice is refused, in any spelling, even with the same value"
+    with scenarios {
+  (others, name, letter, value, other_value) = each(
+    ("-w 5", "saturation", "s", "60000", "4000"),
+    ("-s 4000", "window", "w", "5", "7"),
+    ("-s 4000 -w 5", "noise", "n", "0", "8"),
+    ("-s 4000 -w 5", "near", "", "15,16,2", "rubbish"),
+    ("-s 4000 -w 5", "bad-pixels", "", "b.txt", "a.txt"),
+    ("-s 4000 -w 5", "spikes", "", "80", "100"),
+    ("", "find-bad", "", "16", "40"),
+  )
+
+  with_tool(() => {
+    write_file("a.txt", "7 7\n")
+    write_file("b.txt", "0 0\n")
+    write_file("night.gsc", with_hits(with_cross(flat(10, 0.0), 200.0, 100.0), [(7, 7)]).saved())
+    for last in spellings(name, letter, value) {
+      expect run_command("{others} night.gsc night.gsc {last}").exit_code == 0
+      for first in spellings(name, letter, value) + spellings(name, letter, other_value) {
+        expect run_command("{first} {others} night.gsc {last}") == CommandResult {
+          exit_code: 2,
+          stderr: "centroider: --{name} was given twice (see --help)\n",
+        }
+      }
+    }
+  })
+}
+
 test "each frame gets a line, from a file or standard input" with scenarios {
   with_tool(() => {
     write_file("night", two_frames())
