@@ -16,6 +16,7 @@
 10. No star is `ok` if any of its windows touched a pixel at or above the level, listed or not.
 11. With `--near`, every printed centroid lies in the box, or on its outer edge.
 12. A box that covers the whole cutout gives the same line as no box.
+13. No option that's given is silently dropped. One that's given twice, or that can't be used with `--find-bad`, is refused.
 
 ## Other rules
 - A frame gets the first status that applies: `blank`, `saturated` by a finite pixel or a burnt-out core, `lost` if the box has no finite pixel, `faint` by its peak, then at each pass `saturated` by +infinity, `clipped`, and `faint` by its flux, and last `lost` by its centroid. The flux is judged once the centroid has settled, against the noise times the window's side, but a window with no pixel above the background is `faint` at once.

@@ -26,6 +26,8 @@ It prints:
 
 With no file, or `-`, it reads standard input, and answers each frame as it arrives. With several files, each line ends in `file=NAME`, and each file's frames count from 1. It exits with 1 if a file is damaged or can't be read, with 2 for a wrong option or list, with 101 if its output can't be written, and with 141 if that's a pipe that has closed. A flagged star isn't an error.
 
+An option that's given twice is wrong, in either spelling and even with the same value. To use two lists of bad pixels, join them into one file. A file of frames may be named twice.
+
 | Field | Meaning |
 |-|-|
 | `x`, `y` | The centroid's column and row. The center of the cutout's first pixel is at 0, 0. |

@@ -167,7 +167,7 @@ fn find_bad(files: [cli.FileOrDash], limit: Height) -> u8 {
 fn refuse(message: LogLine) -> u8 { cli.report(cli.invalid("centroider", message)) }
 
 fn main() -> u8 {
-  options = cli.read<Options>("centroider") catch e { return cli.report(e) }
+  options = cli.read<Options>("centroider", reject_repeats: true) catch e { return cli.report(e) }
   limit = options.find_bad else return report_night(options)
   if options.saturation is not none
       or options.window is not none
