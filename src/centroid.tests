@@ -14,10 +14,15 @@ fn measured(
   measure(cutout.frame(), settings)
 }
 
+// In pixels.
+fn distance(point: Point, x: F64, y: F64) -> F64 {
+  (F64(point.x) / 1000.0 - x).hypot(F64(point.y) / 1000.0 - y)
+}
+
 // Returns how far the centroid is from where the star was put, in pixels.
 fn error_in(sky: Sky, start_size: Int = 15) -> F64? {
   :ok(light, _) = measured(sky.cutout(), start_size: start_size).verdict else return none
-  (F64(light.centroid.x) / 1000.0 - sky.x).hypot(F64(light.centroid.y) / 1000.0 - sky.y)
+  distance(light.centroid, sky.x, sky.y)
 }
 
 test "a clean star is found to a hundredth of a pixel, wherever it is in its pixel" {
@@ -381,7 +386,7 @@ test "those cameras' stars are still found, even wide ones in a small cutout" (s
   (sigma, height) = (1.0 + 1.5 * rng.float(), 400.0 * 100.0.pow(rng.float()))
   for star in from_floored_cameras(Sky { side, x, y, sigma, height, noise: 8.0, seed }.cutout()) {
     expect measured(star, start_size: 7 + rng.below(3)).verdict is :ok(light, _)
-      and (F64(light.centroid.x) / 1000.0 - x).hypot(F64(light.centroid.y) / 1000.0 - y) < 0.25
+      and distance(light.centroid, x, y) < 0.25
   }
 }
 
@@ -541,6 +546,16 @@ test "the star in the box is found beside a neighbor that's up to about fifty ti
     neighbor = Sky { x: x + 9.0, y, height: 950.0 * 50.0.pow(rng.float()) }
     cutout = Sky { x, y, noise: 8.0, seed }.cutout([neighbor])
     expect measured(cutout, start_size: 6, near: near).verdict is :ok(light, _)
-      and (F64(light.centroid.x) / 1000.0 - x).hypot(F64(light.centroid.y) / 1000.0 - y) < 0.1
+      and distance(light.centroid, x, y) < 0.1
+  }
+}
+
+test "a bright neighbor doesn't make the star in the box faint on a sky that's clipped to 0" {
+  near = SearchBox { x: 5, y: 10, reach: 2 }
+  neighbor = Sky { side: 20, x: 14.0, y: 10.0, height: 20_000.0 }
+  for seed in 0..100 {
+    cutout = Sky { side: 20, x: 5.0, y: 10.0, noise: 8.0, seed }.cutout([neighbor])
+    found = measured(clipped_at_zero(cutout, 100.0), start_size: 9, least_noise: 8.0, near: near)
+    expect found.verdict is :ok(light, _) and distance(light.centroid, 5.0, 10.0) < 0.05
   }
 }

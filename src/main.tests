@@ -754,3 +754,64 @@ test "listed columns at the edge are padding, and one's pixel at the level still
     ])
   })
 }
+
+// Returns a star at 2, 2 on a sky of 0, and a neighbor at 8, 8 whose square rings have these values
+// from the outside in. It reaches the cutout's last row and column.
+fn beside_rings(core: F64, rings: [F64; 4]) -> Cutout {
+  var cutout = with_cross(flat(12, 0.0), core, core / 2.0, 2, 2)
+  for y in 5..12 {
+    for x in 5..12 {
+      cutout = cutout.with_pixel(x, y, rings[3 - max((x - 8).abs(), (y - 8).abs())])
+    }
+  }
+
+  cutout
+}
+
+test "outside the box, only bright pixels beside the sky's floor are its noise" with scenarios {
+  var speckled = with_cross(flat(12, 0.0), 200.0, 100.0, 2, 2)
+  for index in 5 * 12..12 * 12 {
+    if (index % 12 + index / 12) % 2 == 0 { speckled.pixels[index] = F16.from_f64(64.0) }
+  }
+
+  saturating = beside_rings(200.0, [8.0, 256.0, 1024.0, 60_000.0])
+  var blank_box = copy saturating
+  for index in 0..16 {
+    blank_box = blank_box.with_pixel(index % 4, index / 4, F64.nan())
+  }
+
+  night = saved([
+    beside_rings(200.0, [8.0, 256.0, 1024.0, 30_000.0]),
+    beside_rings(200.0, [64.0, 256.0, 1024.0, 30_000.0]),
+    speckled,
+    beside_rings(32.0, [8.0, 256.0, 1024.0, 30_000.0]),
+    saturating,
+    blank_box,
+  ])
+
+  with_tool(() => {
+    expect run_command("-s 60000 -w 5 -n 8 --near 2,2,1", input: night) == printed([
+      "frame=1 status=ok x=2.000 y=2.000 flux=600 window=5 excluded=0",
+      "frame=2 status=ok x=2.000 y=2.000 flux=600 window=5 excluded=0",
+      "frame=3 status=faint x=- y=- flux=- window=- excluded=0",
+      "frame=4 status=faint x=- y=- flux=- window=- excluded=0",
+      "frame=5 status=saturated x=- y=- flux=- window=- excluded=0",
+      "frame=6 status=saturated x=- y=- flux=- window=- excluded=16",
+    ])
+  })
+}
+
+test "inside the box, or with none, every bright pixel is a floored sky's noise" with scenarios {
+  star_line = "frame=1 status=ok x=2.000 y=2.000 flux=600 window=5 excluded=0 file=night.gsc"
+  faint_line = "frame=1 status=faint x=- y=- flux=- window=- excluded=0 file=night.gsc"
+  with_tool(() => {
+    write_file("night.gsc", beside_rings(200.0, [8.0, 64.0, 64.0, 100.0]).saved())
+    for (option, line) in [
+      ("--near 2,2,2", star_line),
+      ("--near 2,2,9", faint_line),
+      ("", faint_line),
+    ] {
+      expect run_command("-s 60000 -w 5 {option} night.gsc night.gsc") == printed([line, line])
+    }
+  })
+}
