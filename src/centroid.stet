@@ -156,7 +156,7 @@ pub fn measure(frame: Frame, settings: Settings) -> Measurement {
   }
 
   if is_peak_faint { return Measurement { verdict: :faint, excluded } }
-  verdict = settle(frame, sky, noise, start, has_excluded: excluded > 0)
+  verdict = settle(frame, sky, settings.near, noise, start, has_excluded: excluded > 0)
 
   // A window that settled outside the box has slid onto something else.
   if verdict is :ok(light, _) and settings.near is some(box) and not box.has(light.centroid) {
@@ -238,12 +238,19 @@ simd fn find_ordinal(pixels: [F16], wanted: i16) -> Size? {
 }
 
 // Centers the window on its centroid and shrinks it, until the centroid stays where it is.
-fn settle(frame: Frame, sky: Background, noise: F64, start: Window, has_excluded: Bool) -> Verdict {
+fn settle(
+  frame: Frame,
+  sky: Background,
+  near: SearchBox?,
+  noise: F64,
+  start: Window,
+  has_excluded: Bool,
+) -> Verdict {
   proved require identical(sky.median, median_of(frame.pixels))
   proved require sky.is_floored == has_floor(frame.pixels)
   proved require if has_overflowed_pixel(frame.pixels) { has_excluded }
 
-  claim identical(result, rules.verdict_from(frame, noise, start, start.size, max_passes))
+  claim identical(result, rules.verdict_from(frame, near, noise, start, start.size, max_passes))
   claim if not is_window_inside(start, frame.side) { result is :clipped(_) | :saturated }
   claim match result {
     :ok(light, last) => is_inside_window(light.centroid, last)
@@ -264,8 +271,8 @@ fn settle(frame: Frame, sky: Background, noise: F64, start: Window, has_excluded
     invariant if pass == 0 { current == start } else { is_window_inside(start, frame.side) }
     invariant start.size <= 2 * current.size and current.size <= start.size
     invariant identical(
-      rules.verdict_from(frame, noise, current, start.size, max_passes - pass),
-      rules.verdict_from(frame, noise, start, start.size, max_passes),
+      rules.verdict_from(frame, near, noise, current, start.size, max_passes - pass),
+      rules.verdict_from(frame, near, noise, start, start.size, max_passes),
     )
 
     if has_excluded and current.touches_overflow(frame) { return :saturated }

@@ -559,3 +559,50 @@ test "a bright neighbor doesn't make the star in the box faint on a sky that's c
     expect found.verdict is :ok(light, _) and distance(light.centroid, 5.0, 10.0) < 0.05
   }
 }
+
+// Returns a star and its neighbor, on either side of the middle of a cutout that's small for them.
+// They're 3.5 to 6 pixels wide, at any angle, and the neighbor is up to fifty times as bright.
+fn crowded_pair(edit rng: random.Rng) -> (Sky, Sky) {
+  sigma = 1.5 + rng.float()
+  side = (13.5 * sigma).to_int_clamped(20, 34) + rng.below(4)
+  (middle, angle) = (F64(side / 2) - rng.float(), tau * rng.float())
+  (across, down) = (3.3 * sigma * angle.cos(), 3.3 * sigma * angle.sin())
+  star = Sky {
+    side,
+    x: middle - across,
+    y: middle - down,
+    sigma,
+    noise: 8.0,
+    seed: rng.below(1000),
+  }
+
+  height = 1000.0 * 50.0.pow(rng.float())
+  (star, Sky { side, x: middle + across, y: middle + down, sigma, height })
+}
+
+fn box_on(star: Sky) -> SearchBox {
+  (x, y) = (star.x.round().to_int_clamped(0, 99), star.y.round().to_int_clamped(0, 99))
+  SearchBox { x, y, reach: 2 }
+}
+
+test "no floored sky costs a star that's found beside its neighbor without one" (seed: u32) {
+  var rng = random.new(seed)
+  (star, neighbor) = crowded_pair(edit rng)
+  cutout = star.cutout([neighbor])
+  expect measured(cutout, start_size: 7, near: box_on(star)).verdict is :ok(_, _)
+  for floored in from_floored_cameras(cutout) {
+    expect measured(floored, start_size: 7, near: box_on(star)).verdict is :ok(light, _)
+      and distance(light.centroid, star.x, star.y) < 0.25
+  }
+}
+
+// The seeds are fixed, because noise does pass for a star once in a long while.
+test "on those skies, a box whose star has gone gets no centroid" {
+  var rng = random.new(1)
+  for _ in 0..300 {
+    (star, neighbor) = crowded_pair(edit rng)
+    for floored in from_floored_cameras(Sky { ..star, height: 0.0 }.cutout([neighbor])) {
+      expect measured(floored, start_size: 7, near: box_on(star)).verdict is not :ok(_, _)
+    }
+  }
+}

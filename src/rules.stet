@@ -9,7 +9,8 @@ import ./frames { Frame }
 import ./pixel { is_finite, ordinal, value_at }
 import ./search_box { SearchBox }
 import ./window {
-  Point, Window, WindowSize, count_beyond, covers_infinity, covers_padding, light_in,
+  Point, Window, WindowSize, count_beyond, count_noise_beyond, covers_infinity, covers_padding,
+  light_in,
 }
 
 // The first verdict that applies to a frame.
@@ -20,7 +21,8 @@ pub spec fn verdict_for(frame: Frame, settings: Settings) -> Verdict {
   peak = peak_of(frame, settings.near) else return :lost
   if is_dim(frame, peak, settings) { return :faint }
   start = window_on(frame, peak, settings.start_size)
-  found = verdict_from(frame, noise_for(frame, settings), start, settings.start_size, 100)
+  noise = noise_for(frame, settings)
+  found = verdict_from(frame, settings.near, noise, start, settings.start_size, 100)
   if found is :ok(light, _) and is_astray(light.centroid, settings.near) { :lost } else { found }
 }
 
@@ -45,6 +47,7 @@ pub spec fn window_on(frame: Frame, index: Int, size: WindowSize) -> Window {
 // The first verdict that applies to the window `area`, or else to those that follow it.
 pub spec fn verdict_from(
   frame: Frame,
+  near: SearchBox?,
   noise: F64,
   area: Window,
   start_size: WindowSize,
@@ -57,12 +60,13 @@ pub spec fn verdict_from(
   if is_centered(area, light.centroid) {
     if light.flux / (5.0 * F64(area.size)) <= noise { return :faint }
     floored_limit = F64(area.size) * (5.0 + 0.4 * F64(area.size))
-    if has_floored_noise(frame, area, light.flux / floored_limit) { return :faint }
+    if has_floored_noise(frame, near, area, light.flux / floored_limit) { return :faint }
     return :ok(light, area)
   }
 
   size = max(7 * area.size / 8, max((start_size + 1) / 2, 3))
-  verdict_from(frame, noise, Window { center: light.centroid, size }, start_size, passes_left - 1)
+  next = Window { center: light.centroid, size }
+  verdict_from(frame, near, noise, next, start_size, passes_left - 1)
 }
 
 pub spec fn is_centered(area: Window, point: Point) -> Bool {
@@ -75,15 +79,34 @@ pub spec fn is_dim(frame: Frame, index: Int, settings: Settings) -> Bool {
   peak = frame.pixels.get(index) else return false
   if not is_finite(peak) { return false }
   height = value_at(ordinal(peak)) - median_of(frame.pixels)
+  start = window_on(frame, index, settings.start_size)
   height <= 5.0 * noise_for(frame, settings)
-    or has_floored_noise(frame, window_on(frame, index, settings.start_size), height / 5.0)
+    or has_floored_noise(frame, settings.near, start, height / 5.0)
 }
 
 // Whether the sky has a floor, and over 16% of it outside `area` is `noise` above the median.
-pub spec fn has_floored_noise(frame: Frame, area: Window, noise: F64) -> Bool {
+pub spec fn has_floored_noise(frame: Frame, near: SearchBox?, area: Window, noise: F64) -> Bool {
   has_floor(frame.pixels)
-    and 100 * count_beyond(area, frame, median_of(frame.pixels) + noise)
+    and 100 * count_noise_beyond(area, frame, near, median_of(frame.pixels) + noise)
       > 16 * count_beyond(area, frame, -F64.infinity())
+}
+
+// A pixel outside the box only counts toward a floored sky's noise if it's beside the floor.
+pub spec fn may_be_noise(frame: Frame, near: SearchBox?, index: Int) -> Bool {
+  is_candidate(frame, near, index)
+    or is_beside_floor(frame, index % frame.side, index / frame.side, median_of(frame.pixels))
+}
+
+// Whether one of the eight pixels around this one is finite, and no higher than the median.
+pub spec fn is_beside_floor(frame: Frame, x: Int, y: Int, median: F64) -> Bool {
+  any row in 0..frame.side {
+    any column in 0..frame.side {
+      other = frame.pixels[row * frame.side + column]
+      max((column - x).abs(), (row - y).abs()) == 1
+        and is_finite(other)
+        and F64(other.to_f32()) <= median
+    }
+  }
 }
 
 pub spec fn peak_of(frame: Frame, near: SearchBox?) -> Int? {
@@ -206,6 +229,7 @@ pub proof fn more_noise_only_dims(frame: Frame, settings: Settings, more: Noise)
     limit_grows(value_at(ordinal(frame.pixels[peak])) - median_of(frame.pixels), low, high)
     search_ignores_noise(
       frame,
+      settings.near,
       low,
       high,
       window_on(frame, peak, settings.start_size),
@@ -218,6 +242,7 @@ pub proof fn more_noise_only_dims(frame: Frame, settings: Settings, more: Noise)
 // The noise doesn't steer the search, and is only looked at once that has settled.
 proof fn search_ignores_noise(
   frame: Frame,
+  near: SearchBox?,
   less: F64,
   more: F64,
   area: Window,
@@ -226,8 +251,8 @@ proof fn search_ignores_noise(
 ) {
   require less <= more
 
-  spec after = verdict_from(frame, more, area, start_size, passes_left)
-  claim identical(after, verdict_from(frame, less, area, start_size, passes_left))
+  spec after = verdict_from(frame, near, more, area, start_size, passes_left)
+  claim identical(after, verdict_from(frame, near, less, area, start_size, passes_left))
     or after is :faint
 
   if passes_left > 0
@@ -236,6 +261,7 @@ proof fn search_ignores_noise(
     size = max(7 * area.size / 8, max((start_size + 1) / 2, 3))
     search_ignores_noise(
       frame,
+      near,
       less,
       more,
       Window { center: light.centroid, size },
@@ -259,27 +285,48 @@ pub proof fn whole_box_is_no_box(frame: Frame, settings: Settings, box: SearchBo
   prove peak_of(frame, box) == peak_of(frame, none)
   if peak_of(frame, none) is some(peak) {
     start = window_on(frame, peak, settings.start_size)
-    search_ends_inside(frame, noise_for(frame, settings), start, settings.start_size, 100)
+    height = value_at(ordinal(frame.pixels[peak])) - median_of(frame.pixels)
+    noise = noise_for(frame, settings)
+    floor_ignores_whole_box(frame, box, start, height / 5.0)
+    search_ignores_whole_box(frame, box, noise, start, settings.start_size, 100)
   }
 }
 
-proof fn search_ends_inside(
+proof fn floor_ignores_whole_box(frame: Frame, box: SearchBox, area: Window, noise: F64) {
+  require covers_cutout(box, frame.side)
+
+  claim has_floored_noise(frame, box, area, noise) == has_floored_noise(frame, none, area, noise)
+
+  prove every index in 0..frame.pixels.size {
+    is_candidate(frame, box, index) == is_candidate(frame, none, index)
+  }
+}
+
+// The search is the same with that box, and ends inside it.
+proof fn search_ignores_whole_box(
   frame: Frame,
+  box: SearchBox,
   noise: F64,
   area: Window,
   start_size: WindowSize,
   passes_left: Int,
 ) {
-  claim if verdict_from(frame, noise, area, start_size, passes_left) is :ok(light, last) {
+  require covers_cutout(box, frame.side)
+
+  spec found = verdict_from(frame, none, noise, area, start_size, passes_left)
+  claim identical(verdict_from(frame, box, noise, area, start_size, passes_left), found)
+  claim if found is :ok(light, last) {
     is_centered(last, light.centroid) and is_window_inside(last, frame.side)
   }
 
   if passes_left > 0 and light_in(area, frame, median_of(frame.pixels)) is some(light) {
+    floored_limit = F64(area.size) * (5.0 + 0.4 * F64(area.size))
+    floor_ignores_whole_box(frame, box, area, light.flux / floored_limit)
     next = Window {
       center: light.centroid,
       size: max(7 * area.size / 8, max((start_size + 1) / 2, 3)),
     }
 
-    search_ends_inside(frame, noise, next, start_size, passes_left - 1)
+    search_ignores_whole_box(frame, box, noise, next, start_size, passes_left - 1)
   }
 }

@@ -7,6 +7,7 @@ import ./frames { Frame, Side, max_side }
 import ./padding { Border, Interior }
 import ./pixel { is_finite, is_overflow }
 import ./rules
+import ./search_box { SearchBox }
 
 part proofs/window
 
@@ -125,6 +126,16 @@ pub spec fn count_beyond(area: Window, frame: Frame, level: F64) -> Int {
     not covers(area, index % frame.side, index / frame.side)
       and is_finite(frame.pixels[index])
       and F64(frame.pixels[index].to_f32()) >= level
+  })
+}
+
+// How many of those may be a floored sky's noise.
+pub spec fn count_noise_beyond(area: Window, frame: Frame, near: SearchBox?, level: F64) -> Int {
+  range_list(0, frame.pixels.size).count(index => {
+    not covers(area, index % frame.side, index / frame.side)
+      and is_finite(frame.pixels[index])
+      and F64(frame.pixels[index].to_f32()) >= level
+      and rules.may_be_noise(frame, near, index)
   })
 }
 

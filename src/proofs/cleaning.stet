@@ -102,15 +102,29 @@ proof fn verdicts_are_alike(hot: Frame, cold: Frame, settings: Settings) {
   if rules.peak_of(hot, settings.near) is some(peak) {
     start = rules.window_on(hot, peak, settings.start_size)
     height = value_at(ordinal(hot.pixels[peak])) - median_of(hot.pixels)
-    floors_are_alike(hot, cold, start, height / 5.0)
-    searches_are_alike(hot, cold, rules.noise_for(hot, settings), start, settings.start_size, 100)
+    noise = rules.noise_for(hot, settings)
+    floors_are_alike(hot, cold, settings.near, start, height / 5.0)
+    searches_are_alike(hot, cold, settings.near, noise, start, settings.start_size, 100)
   }
 }
 
-proof fn floors_are_alike(hot: Frame, cold: Frame, area: Window, noise: F64) {
+proof fn floors_are_alike(hot: Frame, cold: Frame, near: SearchBox?, area: Window, noise: F64) {
   require is_alike(hot, cold), background.is_same_sky(hot.pixels, cold.pixels)
 
-  claim rules.has_floored_noise(hot, area, noise) == rules.has_floored_noise(cold, area, noise)
+  claim rules.has_floored_noise(hot, near, area, noise)
+    == rules.has_floored_noise(cold, near, area, noise)
+
+  prove every x: Int, y: Int, median: F64 {
+    rules.is_beside_floor(hot, x, y, median) == rules.is_beside_floor(cold, x, y, median)
+  }
+
+  prove every index in 0..hot.pixels.size {
+    rules.may_be_noise(hot, near, index) == rules.may_be_noise(cold, near, index)
+  }
+
+  spec level = median_of(hot.pixels) + noise
+  prove window.count_noise_beyond(area, hot, near, level)
+    == window.count_noise_beyond(area, cold, near, level)
 }
 
 proof fn edges_are_alike(hot: Frame, cold: Frame, area: Window) {
@@ -125,6 +139,7 @@ proof fn edges_are_alike(hot: Frame, cold: Frame, area: Window) {
 proof fn searches_are_alike(
   hot: Frame,
   cold: Frame,
+  near: SearchBox?,
   noise: F64,
   area: Window,
   start_size: WindowSize,
@@ -132,19 +147,21 @@ proof fn searches_are_alike(
 ) {
   require is_alike(hot, cold), background.is_same_sky(hot.pixels, cold.pixels)
 
-  spec verdict = rules.verdict_from(hot, noise, area, start_size, passes_left)
-  claim identical(verdict, rules.verdict_from(cold, noise, area, start_size, passes_left))
+  spec verdict = rules.verdict_from(hot, near, noise, area, start_size, passes_left)
+  claim identical(verdict, rules.verdict_from(cold, near, noise, area, start_size, passes_left))
     or verdict is :saturated
 
   prove if covers_infinity(area, cold) { covers_infinity(area, hot) }
   edges_are_alike(hot, cold, area)
   window.light_is_alike(area, hot, cold, median_of(hot.pixels))
   if passes_left > 0 and light_in(area, hot, median_of(hot.pixels)) is some(light) {
-    floors_are_alike(hot, cold, area, light.flux / (F64(area.size) * (5.0 + 0.4 * F64(area.size))))
+    floored_limit = F64(area.size) * (5.0 + 0.4 * F64(area.size))
+    floors_are_alike(hot, cold, near, area, light.flux / floored_limit)
     size = max(7 * area.size / 8, max((start_size + 1) / 2, 3))
     searches_are_alike(
       hot,
       cold,
+      near,
       noise,
       Window { center: light.centroid, size },
       start_size,
