@@ -30,8 +30,8 @@
 - A pixel below the background lowers the flux, but has no weight in the centroid.
 - A NaN or −infinity in the window that isn't padding adds no light, and is counted. The star can still be `ok`, even with one in its core, which shifts the centroid: by 0.13 pixels on a star 1.9 pixels wide. A guider that minds can skip lines whose `excluded` isn't 0.
 - The noise is the larger of `--noise` and the frame's own, which is the median less the 16th percentile. A peak or a flux of exactly five times its noise is `faint`. Since a faint peak comes first, a given noise can also turn `clipped`, `unsettled`, a centroid's `lost` or a stray +infinity's `saturated` into `faint`.
-- Whatever noise is given, if the 16th percentile equals the median or the dimmest pixel, as when the camera clips the sky to 0, the sky is *floored*, and the peak and the flux are also judged against its bright side, whose noise is the height above the median that over 16% of the finite pixels outside the window reach. There the flux needs a further 0.4 times that noise for each pixel of the window, which is what clipping adds. On a floored sky, a window much narrower than its star can take the star's wings for noise.
-- A star that's over about half as wide as its cutout, at half maximum, is `faint` however bright, because its light is taken for the sky's noise.
+- Whatever noise is given, if the 16th percentile equals the median or the dimmest pixel, as when the camera clips the sky to 0, the sky is *floored*, and the peak and the flux are also judged against its bright side, whose noise is the height above the median that over 16% of the finite pixels outside the window reach. With `--near`, a pixel outside the box only counts as reaching a height if one of the eight around it is finite and no higher than the median, but it's still one of those that the 16% is of. On such a sky, the flux needs a further 0.4 times that noise for each pixel of the window, which is what clipping adds. A window much narrower than its star can take the star's wings for noise.
+- A star that's over about half as wide as its cutout, at half maximum, is `faint` however bright, because its light is taken for the sky's noise. With `--near` on a floored sky, it may be `ok`.
 - A named file is read up to the size that it had when it was opened. To follow a camera, use a pipe.
 - A damaged file's frames are printed up to the damage, which is reported with its frame and byte. The rest of that file is skipped, and later files are still read. An empty file has no frames, and isn't an error.
 - The rules above apply to a frame once its listed pixels and spikes are removed, but `excluded` counts the pixels as they were saved. A listed pixel is NaN, or +infinity if it's at or above the rounded level, as one that was saved as +infinity is. So it's never a burnt-out core's rim, and a frame whose finite pixels are all listed is `blank`.

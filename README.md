@@ -63,6 +63,7 @@ The peak is the brightest finite pixel in the box, once listed pixels and spikes
 
 The limits:
 - **A close neighbor calls for a smaller window.** Its light pulls on any window that it reaches, and the star is then `lost`, or `ok` and off by as much as the box allows. Keep `--window` no larger than the distance between the stars, and smaller if the neighbor is much brighter. On stars 3.5 pixels wide and nine apart, a neighbor 95% as bright moved the centroid by up to 0.55 pixels at `-w 15`. At `-w 9`, even one fifty times as bright left it within 0.05.
+- **On a sky that's clipped to 0, a steep slope or a broad glow can pass for a star.** The noise of such a sky, or of a coarsely counted one, is read from its brighter pixels. So that a neighbor isn't taken for noise, one outside the box only counts if one of the eight around it is finite and no higher than the median. That leaves out most of any smooth light too, so a glow that's `faint` without `--near` can be `ok` with it.
 - **A saturated neighbor still makes the frame `saturated`,** even outside the box, and that comes before `lost`. Shorten the exposure, or move the cutout off it.
 
 ## Hot pixels and cosmic rays
@@ -151,7 +152,7 @@ The proofs cover reading frames, removing pixels, measuring and counting darks. 
   - **Flagging a cloud,** on skies with normal noise, some of them clipped near their median or coarsely counted. With `--noise`, that includes skies that are up to 39 parts in 40 at 0, and whole-number pixels with a noise of 0.2 to 2.
   - **Telling a hit from a star,** with the heights advised above, on hot, stuck and dead pixels, tracks of up to three pixels, and stars 3.5 pixels wide.
   - **Noticing a burnt-out core,** on stars 1.6 to 9.4 pixels wide, overexposed by up to 15 times.
-  - **Measuring a star beside a neighbor** up to about fifty times as bright, on stars 3.5 pixels wide and about nine apart, and on a sky that isn't clipped. On one that's clipped to 0, a bright neighbor can make a good star `faint` (see REVIEWS.md). A centroid is proved to be in the box, but its light may be the neighbor's.
+  - **Measuring a star beside a neighbor** up to about fifty times as bright, on stars 3.5 pixels wide and about nine apart, and on a sky that isn't clipped. Skies that are clipped or coarsely counted are tried with stars 3.5 to 6 pixels wide, at any angle. A centroid is proved to be in the box, but its light may be the neighbor's.
 - **The proofs go by bit patterns** to tell which pixels are finite and which are brighter. That this agrees with the pixels' values is tested on all 65,536 patterns. That a reading at the level you gave is never saved below the rounded one is also only tested.
 - **The format can't show all damage.** A changed pixel, or a file that's cut exactly between two frames, reads as a whole file. If more data follows a frame that was cut short, that frame is filled out from it and gets a line, which may be `ok` and wrong. The damage only shows at the next frame.
 - **Two things are checked as it runs.** Each pass checks that its centroid is inside its window, and each frame with no box checks that its peak is found. A failure there would be a bug, and would stop the program. The proofs are about runs that don't stop.

@@ -1,6 +1,7 @@
 // Measures one frame: finds the star's centroid, or the reason that it can't be trusted.
 import half { F16 }
-import ./background { Background, Census, has_floor, median_of, percent_beyond_one_sigma }
+import ./background { Background, Census, has_floor, median_of }
+import ./bright_side { hides_noise }
 import ./frames { Frame }
 import ./overflow
 import ./padding
@@ -144,8 +145,8 @@ pub fn measure(frame: Frame, settings: Settings) -> Measurement {
   start = Window { center, size: settings.start_size }
   height = value_at(ordinal(frame.pixels[peak])) - sky.median
   noise = if sky.noise > settings.least_noise { sky.noise } else { settings.least_noise }
-  is_peak_faint =
-    is_faint(height, noise) or hides_noise(frame, sky, start, height / min_signal_to_noise)
+  is_peak_faint = is_faint(height, noise)
+    or hides_noise(frame, sky, settings.near, start, height / min_signal_to_noise)
 
   // The rules get this far too, start on the same peak, and judge it alike.
   proof {
@@ -200,14 +201,6 @@ fn is_faint(signal: F64, noise: F64) -> Bool { signal <= min_signal_to_noise * n
 // exactly at the limit faint, where 5.0 * (1.4 * 3.0) would round to just under 21.
 fn is_flux_faint(flux: F64, size: WindowSize, noise: F64) -> Bool {
   flux / (min_signal_to_noise * F64(size)) <= noise
-}
-
-// Whether the sky is floored, and its bright side shows this much noise outside the star's window.
-fn hides_noise(frame: Frame, sky: Background, area: Window, noise: F64) -> Bool {
-  if not sky.is_floored { return false }
-  bright = area.count_outside(frame, sky.median + noise)
-  if bright == 0 { return false }
-  100 * bright > percent_beyond_one_sigma * area.count_outside(frame, -F64.infinity())
 }
 
 // Returns the least noise at which a floored sky would make this flux faint.
@@ -281,7 +274,7 @@ fn settle(
     light = current.light(frame, sky.median) else return :faint
     if has_settled(light.centroid, current.center) {
       if is_flux_faint(light.flux, current.size, noise) { return :faint }
-      if hides_noise(frame, sky, current, noise_to_drown(light.flux, current.size)) {
+      if hides_noise(frame, sky, near, current, noise_to_drown(light.flux, current.size)) {
         return :faint
       }
 

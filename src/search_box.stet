@@ -31,6 +31,10 @@ pub fn SearchBox.has(self, point: Point) -> Bool {
   (point.x - @x * pixel_width).abs() <= limit and (point.y - @y * pixel_width).abs() <= limit
 }
 
+pub fn SearchBox.has_pixel(self, x: Int, y: Int) -> Bool {
+  @x - @reach <= x <= @x + @reach and @y - @reach <= y <= @y + @reach
+}
+
 // Returns the index of the first of the box's brightest finite pixels, or none if it has none.
 pub fn SearchBox.find_peak(self, frame: Frame) -> Size? {
   claim result == rules.peak_of(frame, self)

@@ -3,7 +3,7 @@
 // A window can sit between pixels, and then takes the covered part of each pixel on its rim. So it
 // can center on a star exactly, and doesn't pull the centroid toward the middle of a pixel.
 import half { F16 }
-import ./frames { Frame, Side, max_side }
+import ./frames { Coordinate, Frame, Side, max_side }
 import ./padding { Border, Interior }
 import ./pixel { is_finite, is_overflow }
 import ./rules
@@ -139,18 +139,29 @@ pub spec fn count_noise_beyond(area: Window, frame: Frame, near: SearchBox?, lev
   })
 }
 
-// Counts the finite pixels outside the window that are at or above `level`. It may cross the
-// cutout's edge.
-pub fn Window.count_outside(self, frame: Frame, level: F64) -> Size {
-  claim result == count_beyond(self, frame, level)
+// Counts the finite pixels outside the window that are at or above `level`, and whose column and
+// row pass `is_wanted`. The window may cross the cutout's edge.
+pub fn Window.count_outside(
+  self,
+  frame: Frame,
+  level: F64,
+  is_wanted: pure fn(Coordinate, Coordinate) -> Bool,
+) -> Size {
+  claim result == range_list(0, frame.pixels.size).count(index => {
+    not covers(self, index % frame.side, index / frame.side)
+      and is_finite(frame.pixels[index])
+      and F64(frame.pixels[index].to_f32()) >= level
+      and is_wanted(index % frame.side, index / frame.side)
+  })
 
   (left, right) = @across().pixels(frame.side)
   (top, bottom) = @down().pixels(frame.side)
   var count = 0
   for index, each in frame.pixels {
     if is_finite(each) and F64(each.to_f32()) >= level {
-      is_inside = left <= index % frame.side < right and top <= index / frame.side < bottom
-      if not is_inside { count += 1 }
+      (x, y) = (index % frame.side, index / frame.side)
+      is_inside = left <= x < right and top <= y < bottom
+      if not is_inside and is_wanted(x, y) { count += 1 }
     }
   }
 

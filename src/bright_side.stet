@@ -1,0 +1,58 @@
+// Judges a floored sky by its bright side, since its dim side is too flat to show all its noise.
+import ./background { Background, has_floor, median_of, percent_beyond_one_sigma }
+import ./frames { Coordinate, Frame }
+import ./pixel { is_finite }
+import ./rules
+import ./search_box { SearchBox }
+import ./window { Window }
+
+// Whether the sky is floored, and its bright side shows this much noise outside the star's window.
+pub fn hides_noise(
+  frame: Frame,
+  sky: Background,
+  near: SearchBox?,
+  area: Window,
+  noise: F64,
+) -> Bool {
+  proved require identical(sky.median, median_of(frame.pixels))
+  proved require sky.is_floored == has_floor(frame.pixels)
+
+  claim result == rules.has_floored_noise(frame, near, area, noise)
+
+  if not sky.is_floored { return false }
+  level = sky.median + noise
+  bright = area.count_outside(frame, level, (x, y) => may_be_noise(frame, near, x, y, sky.median))
+  prove every index in 0..frame.pixels.size {
+    if is_finite(frame.pixels[index]) {
+      may_be_noise(frame, near, index % frame.side, index / frame.side, sky.median)
+        == rules.may_be_noise(frame, near, index)
+    }
+  }
+
+  prove bright == window.count_noise_beyond(area, frame, near, level)
+  if bright == 0 { return false }
+  finite = area.count_outside(frame, -F64.infinity(), (_, _) => true)
+  prove finite == window.count_beyond(area, frame, -F64.infinity())
+  100 * bright > percent_beyond_one_sigma * finite
+}
+
+// Noise is scattered among the floor's pixels. A neighbor's light is a solid patch, of which only
+// the rim is beside one.
+fn may_be_noise(frame: Frame, near: SearchBox?, x: Coordinate, y: Coordinate, median: F64) -> Bool {
+  box = near else return true
+  box.has_pixel(x, y) or is_beside_floor(frame, x, y, median)
+}
+
+fn is_beside_floor(frame: Frame, x: Coordinate, y: Coordinate, median: F64) -> Bool {
+  claim result == rules.is_beside_floor(frame, x, y, median)
+
+  for row in max(y - 1, 0)..min(y + 2, frame.side) {
+    for column in max(x - 1, 0)..min(x + 2, frame.side) {
+      if column == x and row == y { continue }
+      other = frame.pixel_at(column, row)
+      if is_finite(other) and F64(other.to_f32()) <= median { return true }
+    }
+  }
+
+  false
+}

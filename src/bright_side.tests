@@ -1,0 +1,37 @@
+import ./samples { Cutout, flat }
+import ./window { Point }
+
+// A sky of 0, with 10 in its last 7 × 7 pixels and in `specks` more of its first row. The patch has
+// 13 pixels beside the floor. The window leaves 135 outside it, so 22 are over 16%.
+fn patched(specks: Int) -> Cutout {
+  var cutout = flat(12, 0.0).with_rows(5, 12, 10.0).with_columns(0, 5, 0.0)
+  for x in 3..3 + specks { cutout = cutout.with_pixel(x, 0, 10.0) }
+  cutout
+}
+
+const star_box = SearchBox { x: 1, y: 1, reach: 1 }
+
+fn shows_noise(cutout: Cutout, near: SearchBox? = star_box) -> Bool {
+  sky = Background { median: 0.0, noise: 0.0, is_floored: true }
+  area = Window { center: Point { x: 1000, y: 1000 }, size: 3 }
+  hides_noise(cutout.frame(), sky, near, area, 10.0)
+}
+
+test "only a patch's rim counts, but the 16% is of all the finite pixels outside the window" {
+  expect not shows_noise(patched(8)) and shows_noise(patched(9))
+}
+
+test "the floor may be on a side or at a corner, and is finite and no higher than the median" {
+  expect shows_noise(patched(6).with_pixel(11, 11, each(0.0, -1.0)))
+  for value in [0.001, F64.nan(), -F64.infinity()] {
+    expect not shows_noise(patched(8).with_pixel(11, 11, value))
+  }
+}
+
+test "a pixel in the box always counts, and so does any pixel if there's no box" {
+  expect shows_noise(patched(0), none)
+  for (x, y) in [(4, 4), (13, 4), (4, 13), (13, 13)] {
+    expect not shows_noise(patched(8), SearchBox { x, y, reach: 1 })
+    expect shows_noise(patched(8), SearchBox { x, y, reach: 2 })
+  }
+}
