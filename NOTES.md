@@ -1,7 +1,7 @@
 # Notes
 
 ## Open questions
-- **Should a saturated neighbor outside the box of `--near` cost the frame?** It was asked that nothing elsewhere in the cutout compete with the chosen star, "however bright", and that a frame with no finite pixel in the box be `lost`. But rule 2 flags the whole frame, and wasn't lifted. So a finite pixel at the level, or a burnt-out core, still makes the frame `saturated` wherever it is, even if the box has no finite pixel. Guiding beside a saturated star would need rules 2 and 7 narrowed to the box and the windows.
+None.
 
 ## Rules that must always hold
 1. A reported centroid lies inside its final window, and that window lies inside the cutout.
