@@ -1,0 +1,54 @@
+// Follows README.md's advice for bad pixels, from the darks to the night, on a noise of 8.
+import half { F16 }
+import random
+import ./bad_pixels { BadPixels, Place }
+import ./centroid { Settings }
+import ./cleaning { Filters, Workspace }
+import ./darks { Tally }
+import ./samples { Cutout }
+
+const noise = 8.0
+
+// These are what README.md says to give, so change them together.
+const dark_count = 10
+const bad_height = 5.0 * noise
+const spike_height = 10.0 * noise
+
+// A camera whose `width` columns from `first` on read `warmth` above the rest.
+data Camera { first: Int = 14, width: Int = 1, warmth: F64 }
+
+// A dark and a clouded frame are alike.
+fn Camera.starless(self, edit rng: random.Rng) -> Cutout {
+  pixels = List.filled_by(32 * 32, index => {
+    is_warm = @first <= index % 32 < @first + @width
+    F16.from_f64(100.0 + noise * rng.normal() + if is_warm { @warmth } else { 0.0 })
+  })
+
+  Cutout { side: 32, pixels }
+}
+
+fn Camera.bad_places(self, edit rng: random.Rng) -> List<Place> {
+  var tally = Tally.new(bad_height)
+  for _ in 0..dark_count { expect tally.add(@starless(edit rng).frame()) }
+  tally.bad_places()
+}
+
+// Takes darks, and returns how many of the clouded frames after them are ok.
+fn Camera.false_stars(self, frame_count: Int, edit rng: random.Rng, start_size: Int = 15) -> Int {
+  filters = Filters { listed: BadPixels.of(@bad_places(edit rng)), spike_height }
+  settings = Settings { saturation: F16.from_f64(4000.0), start_size, least_noise: noise }
+  var workspace = Workspace.new(), count = 0
+  for _ in 0..frame_count {
+    cloud = @starless(edit rng)
+    count += Int(workspace.measure(cloud.frame(), settings, filters).verdict is :ok(_, _))
+  }
+
+  count
+}
+
+// The seeds here are all fixed, because noise does pass for a star once in a long while.
+
+test "a column that's 35 above the rest doesn't pass for a star" {
+  var rng = random.new(1)
+  expect Camera { warmth: 35.0 }.false_stars(500, edit rng) == 0
+}
