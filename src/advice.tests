@@ -52,3 +52,21 @@ test "a column that's 35 above the rest doesn't pass for a star" {
   var rng = random.new(1)
   expect Camera { warmth: 35.0 }.false_stars(500, edit rng) == 0
 }
+
+// One that's about as warm as the height is only partly listed, and is the likeliest to pass.
+test "a column of any warmth, anywhere, makes under one clouded frame in 1,000 ok" {
+  var rng = random.new(2), count = 0
+  warmth = F64(each(4, 8, 12, 16, 20, 24, 28, 32, 36, 40, 48, 80, 800))
+  for _ in 0..10 {
+    camera = Camera { first: rng.below(32), warmth }
+    count += camera.false_stars(101, edit rng, start_size: 5 + rng.below(11))
+  }
+
+  expect count <= 1
+}
+
+test "a clean camera has under one good pixel in 100,000 listed" {
+  var rng = random.new(3), count = 0
+  for _ in 0..300 { count += Camera { warmth: 0.0 }.bad_places(edit rng).size }
+  expect count <= 3
+}
