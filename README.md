@@ -69,13 +69,14 @@ The limits:
 ## Hot pixels and cosmic rays
 Left in, one that outshines the star is measured in its place, and one in a clouded frame can be `ok`. So list the camera's bad pixels from darks, and have the rest removed as spikes. Take ten or more darks with the lens covered, at the night's exposure and temperature, and with the cutout at the same place on the sensor.
 
-This makes darks and a night for a camera with a noise of 8, a hot pixel, and another that's stuck at the level. Each frame has a cosmic ray too, and the night's second is clouded:
+This makes darks and a night for a camera with a noise of 8, a warm column, a hot pixel, and another that's stuck at the level. Each frame has a cosmic ray too, and the night's second is clouded:
 
     python3 - <<'END'
     import math, random, struct
     random.seed(1)
     def frame(height):
-        pixels = [random.gauss(100, 8) + height * math.exp(-((x - 15.3)**2 + (y - 16.6)**2) / 4.5)
+        pixels = [random.gauss(135 if x == 25 else 100, 8)
+                  + height * math.exp(-((x - 15.3)**2 + (y - 16.6)**2) / 4.5)
                   for y in range(32) for x in range(32)]
         pixels[2 * 32 + 29], pixels[9 * 32 + 8] = 4000, 1500
         pixels[24 * 32 + random.randrange(8, 24)] += 2000
@@ -83,17 +84,17 @@ This makes darks and a night for a camera with a noise of 8, a hot pixel, and an
     open("darks.gsc", "wb").write(b"".join(frame(0) for _ in range(10)))
     open("night.gsc", "wb").write(frame(1000) + frame(0))
     END
-    out/centroider --find-bad 40 darks.gsc > bad.txt
+    out/centroider --find-bad 16 darks.gsc > bad.txt
     out/centroider -s 4000 -w 15 -n 8 --bad-pixels bad.txt --spikes 80 night.gsc
 
-bad.txt then has the lines `29 2` and `8 9`, and the night's lines are:
+bad.txt then has a line for each pixel of column 25, as well as `29 2` and `8 9`, and the night's lines are:
 
-    frame=1 status=ok x=15.293 y=16.619 flux=13799.935 window=9 excluded=0 removed=3
-    frame=2 status=faint x=- y=- flux=- window=- excluded=0 removed=3
+    frame=1 status=ok x=15.293 y=16.619 flux=13794.872 window=9 excluded=0 removed=35
+    frame=2 status=faint x=- y=- flux=- window=- excluded=0 removed=35
 
 Each HEIGHT is in the pixels' own units, finite and above 0.
 
-`--find-bad HEIGHT` prints the list in place of the usual lines, and takes no other option. A pixel is bad in a frame if it isn't finite, or is more than HEIGHT above or below that frame's median. Those that are bad in more than half of all the frames are printed, by row and then column. **Give about five times the darks' noise.** If a file is damaged or unreadable, or the frames differ in side, it names the file, prints no list and exits with 1.
+`--find-bad HEIGHT` prints the list in place of the usual lines, and takes no other option. A pixel is bad in a frame if it isn't finite, or is more than HEIGHT above or below that frame's median. Those that are bad in more than half of all the frames are printed, by row and then column. **Give about twice the darks' noise, and ten darks or more.** A warm column's light adds up, so one that's only three times the noise can pass for a star unless it's listed. Ten darks then list about two good pixels in a million, but five list one in 1,000. If a file is damaged or unreadable, or the frames differ in side, it names the file, prints no list and exits with 1.
 
 `--bad-pixels LIST` reads a pixel from each line as `X Y`, its column and row from 0 to 65,534, and skips blank lines and those that begin with `#`. Pixels beyond a frame's side are ignored there. A listed pixel is measured as NaN, or as +infinity if it's at or above the rounded level. So a stuck pixel only makes a frame `saturated` if it's a burnt-out core or a window touches it.
 
@@ -102,7 +103,8 @@ Each HEIGHT is in the pixels' own units, finite and above 0.
 The limits:
 - **A thick hit, or one on the star, can pass,** and so can one in a corner of the cutout. It can then move the centroid, or be taken for the star.
 - **`--spikes` eats into stars under two pixels wide at half maximum.** They can still be `ok`, and off by a pixel or more. Defocus a little, or use the list alone.
-- A removed pixel isn't filled in, so one on the star shifts its centroid. Keep the star off the listed pixels.
+- **Columns that are about as warm as the height of `--find-bad`, or less, are only partly listed.** One alone made under one clouded frame in 1,000 `ok`. But six side by side, at 2.5 times the noise, made about one in ten. If the list has part of a column, add the rest by hand.
+- A removed pixel isn't filled in, so one on the star shifts its centroid, and a listed column did by up to 0.7 pixels. Keep the star off the listed pixels.
 - A hit that reaches the level makes its frame `saturated`.
 
 The ten hours above take about half as long again with a list, and three times as long with `--spikes` too. Memory is about four times the largest frame's size with either option, and six times with `--find-bad`.
@@ -150,7 +152,7 @@ The proofs cover reading frames, removing pixels, measuring and counting darks. 
 - **That the rules give the right answer for a real sky is only tested,** and only on synthetic frames. No real camera's were tried. The tests cover:
   - **Accuracy.** A noiseless star of 1.9 to 4.7 pixels at half maximum is found to 0.01 pixels with a window of 15.
   - **Flagging a cloud,** on skies with normal noise, some of them clipped near their median or coarsely counted. With `--noise`, that includes skies that are up to 39 parts in 40 at 0, and whole-number pixels with a noise of 0.2 to 2.
-  - **Telling a hit from a star,** with the heights advised above, on hot, stuck and dead pixels, tracks of up to three pixels, and stars 3.5 pixels wide.
+  - **Telling a hit from a star,** with the heights advised above, on hot, stuck and dead pixels, warm columns, tracks of up to three pixels, and stars 3.5 pixels wide.
   - **Noticing a burnt-out core,** on stars 1.6 to 9.4 pixels wide, overexposed by up to 15 times.
   - **Measuring a star beside a neighbor** up to about fifty times as bright, on stars 3.5 pixels wide and about nine apart, and on a sky that isn't clipped. Skies that are clipped or coarsely counted are tried with stars 3.5 to 6 pixels wide, at any angle. A centroid is proved to be in the box, but its light may be the neighbor's.
 - **The proofs go by bit patterns** to tell which pixels are finite and which are brighter. That this agrees with the pixels' values is tested on all 65,536 patterns. That a reading at the level you gave is never saved below the rounded one is also only tested.

@@ -11,7 +11,7 @@ const noise = 8.0
 
 // These are what README.md says to give, so change them together.
 const dark_count = 10
-const bad_height = 5.0 * noise
+const bad_height = 2.0 * noise
 const spike_height = 10.0 * noise
 
 // A camera whose `width` columns from `first` on read `warmth` above the rest.
@@ -69,4 +69,12 @@ test "a clean camera has under one good pixel in 100,000 listed" {
   var rng = random.new(3), count = 0
   for _ in 0..300 { count += Camera { warmth: 0.0 }.bad_places(edit rng).size }
   expect count <= 3
+}
+
+// README.md gives this as a limit.
+test "a band of columns that's about as warm as the height can still pass for a star" {
+  var rng = random.new(4)
+  band = Camera { width: 6, warmth: 20.0 }
+  expect 50 <= List.filled_by(10, _ => band.false_stars(100, edit rng)).sum() <= 150
+  expect Camera { ..band, warmth: 32.0 }.false_stars(1000, edit rng) == 0
 }

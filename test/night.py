@@ -107,12 +107,14 @@ def cosmic_ray(x, y):
 
 
 def test_from_darks_to_a_night():
-    """Does the job as README.md says to, with five and ten times the noise of 8 for heights."""
+    """Does the job as README.md says to, with two and ten times the noise of 8 for heights."""
     # One is stuck above the level, two are side by side, and one is dead.
     defects = [(1, 0, 5000), (8, 8, 1500), (9, 8, 1500), (25, 30, -200)]
+    defects += [(28, row, 35) for row in range(SIDE)]  # a warm column
     darks = [frame(0, 0, 0, 0, defects + cosmic_ray(0, 0)) for _ in range(10)]
-    listed = find_bad(darks, 40)
-    assert listed == "1 0\n8 8\n9 8\n25 30\n", listed
+    listed = find_bad(darks, 16)
+    in_order = sorted((row, column) for column, row, _ in defects)
+    assert listed == "".join(f"{column} {row}\n" for row, column in in_order), listed
 
     # A million pixels beyond the frame's side would take minutes if each frame went through them.
     with open("bad.txt", "w") as file:
