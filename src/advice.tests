@@ -1,11 +1,12 @@
-// Follows README.md's advice for bad pixels, from the darks to the night, on a noise of 8.
+// Follows README.md's advice for bad pixels and for neighbors, on a noise of 8.
 import half { F16 }
 import random
 import ./bad_pixels { BadPixels, Place }
 import ./centroid { Settings }
 import ./cleaning { Filters, Workspace }
 import ./darks { Tally }
-import ./samples { Cutout }
+import ./samples { Cutout, Sky, distance }
+import ./search_box { SearchBox }
 
 const noise = 8.0
 
@@ -77,4 +78,41 @@ test "a band of columns that's about as warm as the height can still pass for a 
   band = Camera { width: 6, warmth: 20.0 }
   expect 50 <= List.filled_by(10, _ => band.false_stars(100, edit rng)).sum() <= 150
   expect Camera { ..band, warmth: 32.0 }.false_stars(1000, edit rng) == 0
+}
+
+// A neighbor that's `ratio` times as bright as the star, and nine pixels from it. Both are 3.5
+// pixels wide at half maximum.
+data Pairing { ratio: F64, start_size: Int }
+
+// Returns how far the centroid is from the star, which is anywhere in its pixel, or none if the
+// frame isn't ok. The neighbor is at `degrees` from the row.
+fn Pairing.error_at(self, degrees: F64, edit rng: random.Rng) -> F64? {
+  (x, y) = (15.0 + 2.0 * rng.float(), 15.0 + 2.0 * rng.float())
+  star = Sky { x, y, sigma: 3.5 / 2.3548, noise, seed: rng.below(1_000_000) }
+  angle = degrees.to_radians()
+  neighbor = Sky {
+    ..star,
+    x: x + 9.0 * angle.cos(),
+    y: y + 9.0 * angle.sin(),
+    height: @ratio * star.height,
+  }
+
+  settings = Settings {
+    saturation: F16.from_f64(60_000.0),
+    start_size: @start_size,
+    least_noise: noise,
+    near: SearchBox { x: 16, y: 16, reach: 2 },
+  }
+
+  :ok(light, _) =
+    centroid.measure(star.cutout([neighbor]).frame(), settings).verdict else return none
+  distance(light.centroid, x, y)
+}
+
+test "a neighbor on the diagonal that's fifty times as bright leaves the star within 0.05" {
+  var rng = random.new(5)
+  for _ in 0..100 {
+    expect Pairing { ratio: 50.0, start_size: 9 }.error_at(45.0, edit rng) is some(error)
+      and error < 0.05
+  }
 }

@@ -1,7 +1,7 @@
 import math { tau }
 import random
 import ./pixel { round_down }
-import ./samples { Cutout, Sky, flat }
+import ./samples { Cutout, Sky, distance, flat }
 
 fn measured(
   cutout: Cutout,
@@ -12,11 +12,6 @@ fn measured(
 ) -> Measurement {
   settings = Settings { saturation: round_down(saturation), start_size, least_noise, near }
   measure(cutout.frame(), settings)
-}
-
-// In pixels.
-fn distance(point: Point, x: F64, y: F64) -> F64 {
-  (F64(point.x) / 1000.0 - x).hypot(F64(point.y) / 1000.0 - y)
 }
 
 // Returns how far the centroid is from where the star was put, in pixels.

@@ -2,6 +2,7 @@
 import half { F16 }
 import random
 import ./frames { Frame }
+import ./window { Point }
 
 pub data Cutout { side: Int, pixels: List<F16> }
 
@@ -63,4 +64,9 @@ pub fn Cutout.saved(self) -> List<u8> {
   bytes.put_le16(u16(@side))
   for pixel in @pixels { bytes.put_le16(pixel.bits()) }
   bytes
+}
+
+// Returns how far a centroid is from where a star was put, in pixels.
+pub fn distance(point: Point, x: F64, y: F64) -> F64 {
+  (F64(point.x) / 1000.0 - x).hypot(F64(point.y) / 1000.0 - y)
 }
