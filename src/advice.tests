@@ -116,3 +116,22 @@ test "a neighbor on the diagonal that's fifty times as bright leaves the star wi
       and error < 0.05
   }
 }
+
+// These are README.md's figures, so change them together. Each has how far off 99 centroids in 100
+// may be, and how far any may be.
+const figures = [(Pairing { ratio: 50.0, start_size: 9 }, 0.05, 0.05)]
+
+test "each figure for a neighbor holds at every angle, and for a dimmer one too" {
+  var rng = random.new(6)
+  (brightest, usual, worst) = figures[each(0..figures.size)]
+  for pairing in [brightest, Pairing { ..brightest, ratio: brightest.ratio / 2.0 }] {
+    var unusual = 0
+    for step in 0..720 {
+      error = try pairing.error_at(F64(step) / 2.0, edit rng)
+      expect error < worst
+      unusual += Int(error >= usual)
+    }
+
+    expect unusual <= 7
+  }
+}
