@@ -61,8 +61,20 @@ The *box* is the pixels whose column is within REACH of X and whose row is withi
 
 The peak is the brightest finite pixel in the box, once listed pixels and spikes are removed. The background and the noise still come from the whole cutout, and the window may leave the box. A frame is `lost` if the box has no finite pixel, or if it would be `ok` with its `x` more than REACH + 0.5 from X, or its `y` from Y. The window has then slid onto something else.
 
+These figures are tested at every angle, for a star that's 1,000 high on a noise of 8, with a neighbor nine pixels away. Both are round, of the same shape, and 3.5 pixels wide at half maximum. Every frame was `ok`, and the errors are in pixels.
+
+| Shape | Neighbor's brightness | `--window` | 99 in 100 within | All within |
+|-|-|-|-|-|
+| Gaussian | The same | 9 | 0.05 | 0.1 |
+| Gaussian | 20 times | 7 | 0.05 | 0.1 |
+| Gaussian | 50 times | 7 | 0.05 | 0.3 |
+| Gaussian | 50 times | 6 | 0.05 | 0.1 |
+| Moffat, β = 2.5 | Twice | 5 | 0.07 | 0.1 |
+| Moffat, β = 2.5 | 10 times | 5 | 0.15 | 0.3 |
+
 The limits:
-- **A close neighbor calls for a smaller window.** Its light pulls on any window that it reaches, and the star is then `lost`, or `ok` and off by as much as the box allows. Keep `--window` no larger than the distance between the stars, and smaller if the neighbor is much brighter. On stars 3.5 pixels wide and nine apart, a neighbor 95% as bright moved the centroid by up to 0.55 pixels at `-w 15`. At `-w 9`, even one fifty times as bright left it within 0.05.
+- **A close neighbor calls for a smaller window.** Its light pulls on any window that it reaches, and the star is then `lost`, or `ok` and off by as much as the box allows. The window is square, so it reaches furthest on the diagonal. There, a Gaussian neighbor fifty times as bright makes most frames `lost` at `-w 9`, and a few `ok` but wrong. Keep `--window` no larger than the distance between the stars, and smaller if the neighbor is brighter.
+- **Real stars have broad wings,** more like a Moffat's than a Gaussian's, and no window is clear of a bright neighbor's. Beside a Moffat fifty times as bright, even `-w 5` leaves the star `lost`, or more often `ok` and over 0.3 pixels off.
 - **On a sky that's clipped to 0, a steep slope or a broad glow can pass for a star.** The noise of such a sky, or of a coarsely counted one, is read from its brighter pixels. So that a neighbor isn't taken for noise, one outside the box only counts if one of the eight around it is finite and no higher than the median. That leaves out most of any smooth light too, so a glow that's `faint` without `--near` can be `ok` with it.
 - **A saturated neighbor still makes the frame `saturated`,** even outside the box, and that comes before `lost`. Shorten the exposure, or move the cutout off it.
 
@@ -150,11 +162,11 @@ The proofs cover reading frames, removing pixels, measuring and counting darks. 
 - **The command is only tested:** reading the options and the list, opening each file, handing the rounded level, the other settings and each frame to the proved code, what each line and message says, printing the list of `--find-bad`, and the exit code for several files.
 - **The arithmetic of the centroid and the flux is only tested.** The proofs say which window and background go in, and what's done with the answer. But they use the code's own formulas, so they wouldn't catch a wrong one. Tests compare the answers with a plain version, on random pixels and on windows of up to 290 pixels.
 - **That the rules give the right answer for a real sky is only tested,** and only on synthetic frames. No real camera's were tried. The tests cover:
-  - **Accuracy.** A noiseless star of 1.9 to 4.7 pixels at half maximum is found to 0.01 pixels with a window of 15.
+  - **Accuracy.** A noiseless Gaussian star of 1.9 to 4.7 pixels at half maximum is found to 0.01 pixels with a window of 15.
   - **Flagging a cloud,** on skies with normal noise, some of them clipped near their median or coarsely counted. With `--noise`, that includes skies that are up to 39 parts in 40 at 0, and whole-number pixels with a noise of 0.2 to 2.
   - **Telling a hit from a star,** with the heights advised above, on hot, stuck and dead pixels, warm columns, tracks of up to three pixels, and stars 3.5 pixels wide.
   - **Noticing a burnt-out core,** on stars 1.6 to 9.4 pixels wide, overexposed by up to 15 times.
-  - **Measuring a star beside a neighbor** up to about fifty times as bright, on stars 3.5 pixels wide and about nine apart, and on a sky that isn't clipped. Skies that are clipped or coarsely counted are tried with stars 3.5 to 6 pixels wide, at any angle. A centroid is proved to be in the box, but its light may be the neighbor's.
+  - **Measuring a star beside a neighbor,** at every half degree for the table above, whose sky isn't clipped. Skies that are clipped or coarsely counted are tried with Gaussian stars 3.5 to 6 pixels wide, at any angle. A centroid is proved to be in the box, but its light may be the neighbor's.
 - **The proofs go by bit patterns** to tell which pixels are finite and which are brighter. That this agrees with the pixels' values is tested on all 65,536 patterns. That a reading at the level you gave is never saved below the rounded one is also only tested.
 - **The format can't show all damage.** A changed pixel, or a file that's cut exactly between two frames, reads as a whole file. If more data follows a frame that was cut short, that frame is filled out from it and gets a line, which may be `ok` and wrong. The damage only shows at the next frame.
 - **Two things are checked as it runs.** Each pass checks that its centroid is inside its window, and each frame with no box checks that its peak is found. A failure there would be a bug, and would stop the program. The proofs are about runs that don't stop.

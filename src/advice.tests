@@ -5,7 +5,7 @@ import ./bad_pixels { BadPixels, Place }
 import ./centroid { Settings }
 import ./cleaning { Filters, Workspace }
 import ./darks { Tally }
-import ./samples { Cutout, Sky, distance }
+import ./samples { Cutout, Shape, Sky, distance }
 import ./search_box { SearchBox }
 
 const noise = 8.0
@@ -82,13 +82,13 @@ test "a band of columns that's about as warm as the height can still pass for a 
 
 // A neighbor that's `ratio` times as bright as the star, and nine pixels from it. Both are 3.5
 // pixels wide at half maximum.
-data Pairing { ratio: F64, start_size: Int }
+data Pairing { shape: Shape = :gaussian, ratio: F64, start_size: Int }
 
 // Returns how far the centroid is from the star, which is anywhere in its pixel, or none if the
 // frame isn't ok. The neighbor is at `degrees` from the row.
 fn Pairing.error_at(self, degrees: F64, edit rng: random.Rng) -> F64? {
   (x, y) = (15.0 + 2.0 * rng.float(), 15.0 + 2.0 * rng.float())
-  star = Sky { x, y, sigma: 3.5 / 2.3548, noise, seed: rng.below(1_000_000) }
+  star = Sky { x, y, sigma: 3.5 / 2.3548, shape: @shape, noise, seed: rng.below(1_000_000) }
   angle = degrees.to_radians()
   neighbor = Sky {
     ..star,
@@ -109,17 +109,26 @@ fn Pairing.error_at(self, degrees: F64, edit rng: random.Rng) -> F64? {
   distance(light.centroid, x, y)
 }
 
-test "a neighbor on the diagonal that's fifty times as bright leaves the star within 0.05" {
-  var rng = random.new(5)
+test "a neighbor on the diagonal that's fifty times as bright needs a window of 7, and not 9" {
+  var rng = random.new(5), missed = 0
   for _ in 0..100 {
-    expect Pairing { ratio: 50.0, start_size: 9 }.error_at(45.0, edit rng) is some(error)
-      and error < 0.05
+    expect (try Pairing { ratio: 50.0, start_size: 7 }.error_at(45.0, edit rng)) < 0.05
+    missed += Int(Pairing { ratio: 50.0, start_size: 9 }.error_at(45.0, edit rng) is none)
   }
+
+  expect missed > 50
 }
 
 // These are README.md's figures, so change them together. Each has how far off 99 centroids in 100
 // may be, and how far any may be.
-const figures = [(Pairing { ratio: 50.0, start_size: 9 }, 0.05, 0.05)]
+const figures = [
+  (Pairing { ratio: 1.0, start_size: 9 }, 0.05, 0.1),
+  (Pairing { ratio: 20.0, start_size: 7 }, 0.05, 0.1),
+  (Pairing { ratio: 50.0, start_size: 7 }, 0.05, 0.3),
+  (Pairing { ratio: 50.0, start_size: 6 }, 0.05, 0.1),
+  (Pairing { shape: :moffat, ratio: 2.0, start_size: 5 }, 0.07, 0.1),
+  (Pairing { shape: :moffat, ratio: 10.0, start_size: 5 }, 0.15, 0.3),
+]
 
 test "each figure for a neighbor holds at every angle, and for a dimmer one too" {
   var rng = random.new(6)
@@ -134,4 +143,14 @@ test "each figure for a neighbor holds at every angle, and for a dimmer one too"
 
     expect unusual <= 7
   }
+}
+
+// README.md gives this as a limit.
+test "a Moffat neighbor that's fifty times as bright spoils even a window of 5, at every angle" {
+  var rng = random.new(7)
+  pairing = Pairing { shape: :moffat, ratio: 50.0, start_size: 5 }
+  errors = List
+    .filled_by(360, degrees => pairing.error_at(F64(degrees), edit rng))
+    .filter_map(error => error)
+  expect errors.size > 180 and errors.all(error => error > 0.3)
 }

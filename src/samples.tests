@@ -10,12 +10,17 @@ pub fn flat(side: Int, level: F64) -> Cutout {
   Cutout { side, pixels: List.filled(side * side, F16.from_f64(level)) }
 }
 
-// A Gaussian star on a background of 100, with normal noise.
+// A Moffat star has broad wings, as real ones do. Its beta here is 2.5.
+pub type Shape = gaussian | moffat
+
+// A star on a background of 100, with normal noise. Either shape is 2.35 sigmas wide at half
+// maximum.
 pub data Sky {
   side: Int = 32,
   x: F64 = 15.3,
   y: F64 = 16.6,
   sigma: F64 = 1.5,
+  shape: Shape = :gaussian,
   height: F64 = 1000.0,
   noise: F64 = 0.0,
   seed: Int = 0,
@@ -23,7 +28,10 @@ pub data Sky {
 
 fn Sky.starlight(self, index: Int) -> F64 {
   distance = (F64(index % @side) - @x).hypot(F64(index / @side) - @y) / @sigma
-  @height * (-distance * distance / 2.0).exp()
+  match @shape {
+    :gaussian => @height * (-distance * distance / 2.0).exp()
+    :moffat => @height * (1.0 + 0.23048 * distance * distance).pow(-2.5)
+  }
 }
 
 // Each of the `neighbors` adds just its star.
