@@ -92,6 +92,26 @@ def test_a_large_frame(side):
     assert (fields["status"], fields["removed"]) == ("faint", "2"), fields
 
 
+def test_a_large_padded_frame(side):
+    """All but its last 100 columns are padding, which a window of 15 on column 7 of them touches."""
+    nan, sky, star = (struct.pack("<e", value) for value in (math.nan, 200, 500))
+    for column, status in [(7, "ok"), (6, "clipped")]:
+        rows = [nan * (side - 100) + sky * 100] * side
+        rows[side // 2] = nan * (side - 100) + sky * column + star + sky * (99 - column)
+        [fields] = run([b"GSC1" + struct.pack("<H", side)] + rows)
+        assert (fields["status"], fields["excluded"]) == (status, str(side * (side - 100))), fields
+
+
+def test_a_large_glow(side):
+    """On a sky of 0, the last third of the rows have a light that's only noise without a box."""
+    sky, glow, star = (struct.pack("<e", value) for value in (0, 300, 500))
+    rows = [sky * side] * (side - side // 3) + [glow * side] * (side // 3)
+    rows[20] = sky * 20 + star + sky * (side - 21)
+    pieces = [b"GSC1" + struct.pack("<H", side)] + rows
+    assert [fields["status"] for fields in run(pieces)] == ["faint"]
+    assert [fields["status"] for fields in run(pieces, "--near", "20,20,2")] == ["ok"]
+
+
 def find_bad(darks, height):
     command = [os.environ["PROGRAM"], "--find-bad", str(height)]
     return subprocess.check_output(command, input=b"".join(darks)).decode()
@@ -173,3 +193,5 @@ if __name__ == "__main__":
     test_from_darks_to_a_night()
     test_a_star_and_its_neighbor()
     test_a_large_frame(4096)
+    test_a_large_padded_frame(4096)
+    test_a_large_glow(4096)
