@@ -130,6 +130,8 @@ pub proof fn interior_decides(area: Window, frame: Frame, interior: Interior) {
     (left, right) = area.across().pixels(frame.side)
     (top, bottom) = area.down().pixels(frame.side)
     prove covers(area, left, top) and covers(area, right - 1, bottom - 1)
+
+    // The top left corner crosses the left or top border, and the opposite one the other two.
     prove area.is_within(interior)
       or rules.is_padding(frame, left, top)
       or rules.is_padding(frame, right - 1, bottom - 1)
