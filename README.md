@@ -50,7 +50,7 @@ The background is the median of the finite pixels. The window starts on the *pea
 
 *Padding* is the whole rows and columns that have no finite pixel, running unbroken from an edge, once listed pixels and spikes are removed. A camera may add it at the sensor's edge. Its inner border counts as the cutout's edge at each pass: a window may touch it, but not cross it. The coordinates and the counts are still those of the whole cutout. Any other NaN, even a whole column across the star, only adds no light, so **the star can be `ok` and shifted by it.**
 
-Ten hours of 32 × 32 cutouts at ten frames a second (360,000 frames, 740 MB) take about 1.3 s and 13 MB on one x86-64 core, or about twice as long if the sky is clipped to 0. Memory grows with the largest frame, at about twice its size. A damaged header can make it hold as much of the file as it promises, up to 8.6 GB.
+Ten hours of 32 × 32 cutouts at ten frames a second (360,000 frames, 740 MB) take about 1.3 s and 13 MB on one x86-64 core, or two to three times as long if the sky is clipped to 0. Memory grows with the largest frame, at about twice its size. A damaged header can make it hold as much of the file as it promises, up to 8.6 GB.
 
 ## Two stars in a cutout
 `--near X,Y,REACH` says where your star is, so that a brighter one isn't measured in its place. It takes three whole numbers from 0 to 65,534, with commas and no spaces:

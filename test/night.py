@@ -93,7 +93,7 @@ def test_a_large_frame(side):
 
 
 def test_a_large_padded_frame(side):
-    """All but its last 100 columns are padding, which a window of 15 on column 7 of them touches."""
+    """All but its last 100 columns are padding, which a window on column 7 of them touches."""
     nan, sky, star = (struct.pack("<e", value) for value in (math.nan, 200, 500))
     for column, status in [(7, "ok"), (6, "clipped")]:
         rows = [nan * (side - 100) + sky * 100] * side
