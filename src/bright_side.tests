@@ -1,5 +1,4 @@
-import ./samples { Cutout, flat }
-import ./window { Point }
+import ./samples { Cutout, flat, window_at }
 
 // A sky of 0, with 10 in its last 7 × 7 pixels and in `specks` more of its first row. The patch has
 // 13 pixels beside the floor. The window leaves 135 outside it, so 22 are over 16%.
@@ -13,8 +12,7 @@ const star_box = SearchBox { x: 1, y: 1, reach: 1 }
 
 fn shows_noise(cutout: Cutout, near: SearchBox? = star_box) -> Bool {
   sky = Background { median: 0.0, noise: 0.0, is_floored: true }
-  area = Window { center: Point { x: 1000, y: 1000 }, size: 3 }
-  hides_noise(cutout.frame(), sky, near, area, 10.0)
+  hides_noise(cutout.frame(), sky, near, window_at(1000, 1000, 3), 10.0)
 }
 
 test "only a patch's rim counts, but the 16% is of all the finite pixels outside the window" {

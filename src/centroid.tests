@@ -1,7 +1,7 @@
 import math { tau }
 import random
 import ./pixel { round_down }
-import ./samples { Cutout, Sky, distance, flat }
+import ./samples { Cutout, Sky, distance, flat, window_at }
 
 fn measured(
   cutout: Cutout,
@@ -93,8 +93,7 @@ test "a star is clipped as soon as its window crosses any edge" {
 
 test "a window that fits at first is clipped if the centroid draws it over the edge" {
   cutout = flat(9, 0.0).with_pixel(1, 4, 100.0).with_pixel(0, 4, 60.0)
-  expect measured(cutout, start_size: 3).verdict
-    == :clipped(Window { center: Point { x: 625, y: 4000 }, size: 3 })
+  expect measured(cutout, start_size: 3).verdict == :clipped(window_at(625, 4000, 3))
 }
 
 test "a star that's cut off by padding is clipped" {
@@ -213,8 +212,6 @@ fn sky_with_noise_of_10() -> Cutout {
   cutout
 }
 
-fn window_at(x: Int, y: Int, size: Int) -> Window { Window { center: Point { x, y }, size } }
-
 test "the flux is what's above the median, however noisy the sky is" {
   expect measured(sky_with_noise_of_10().with_pixel(10, 10, 1100.0)).verdict == :ok(
     Light { centroid: Point { x: 10_000, y: 10_000 }, flux: 1000.0 },
@@ -223,10 +220,9 @@ test "the flux is what's above the median, however noisy the sky is" {
 }
 
 test "a peak has to be more than five times the noise" {
-  var star = sky_with_noise_of_10()
-  for (x, y) in [(9, 10), (11, 10), (10, 9), (10, 11)] { star = star.with_pixel(x, y, 140.0) }
-  expect measured(star.with_pixel(10, 10, 150.0), start_size: 3).verdict is :faint
-  expect measured(star.with_pixel(10, 10, 150.125), start_size: 3).verdict is :ok(_, _)
+  sky = sky_with_noise_of_10()
+  expect measured(sky.with_star(10, 10, 150.0, 140.0), start_size: 3).verdict is :faint
+  expect measured(sky.with_star(10, 10, 150.125, 140.0), start_size: 3).verdict is :ok(_, _)
 }
 
 test "a flux has to be more than five times the noise of its window" {
@@ -239,10 +235,11 @@ test "a flux has to be more than five times the noise of its window" {
 
 test "a centroid has settled when it moves by 0.005 pixels or less" {
   (x, y) = each((3, 4), (5, 4), (4, 3), (4, 5))
-  near = flat(9, 0.0).with_pixel(4, 4, 995.0).with_pixel(x, y, 5.0)
-  far = flat(9, 0.0).with_pixel(4, 4, 994.0).with_pixel(x, y, 6.0)
-  expect measured(near, start_size: 5).verdict is :ok(_, last) and last == window_at(4000, 4000, 5)
-  expect measured(far, start_size: 5).verdict is :ok(_, last) and last.size == 4
+  settled = flat(9, 0.0).with_pixel(4, 4, 995.0).with_pixel(x, y, 5.0)
+  moving = flat(9, 0.0).with_pixel(4, 4, 994.0).with_pixel(x, y, 6.0)
+  expect measured(settled, start_size: 5).verdict is :ok(_, last)
+    and last == window_at(4000, 4000, 5)
+  expect measured(moving, start_size: 5).verdict is :ok(_, last) and last.size == 4
 }
 
 test "of two pixels that tie for brightest, the first is measured" {
@@ -445,9 +442,9 @@ test "a given noise that's a fraction has the same limits" {
   for tenths in 1..=100 {
     noise = F64(tenths) / 10.0
     peak = F64(tenths) / 2.0
-    for (height, is_lost) in [(peak, true), (peak + 0.125, false)] {
+    for (height, is_faint_peak) in [(peak, true), (peak + 0.125, false)] {
       found = measured(dark.with_pixel(0, 0, height), least_noise: noise)
-      expect (found.verdict is :faint) == is_lost
+      expect (found.verdict is :faint) == is_faint_peak
     }
 
     for size in 3..=15 {

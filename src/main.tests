@@ -2,7 +2,7 @@
 import half { F16 }
 import random
 import server/scenarios { CommandResult, becomes_true, run_command, start_command, write_file }
-import ./samples { Cutout, Sky, flat }
+import ./samples { Cutout, Sky, flat, saved }
 
 fn with_tool(scene: fn()) { scenarios.run(main, autostart: false, scene) }
 
@@ -87,7 +87,10 @@ test "an option that's given twice is refused, in any spelling, even with the sa
   with_tool(() => {
     write_file("a.txt", "7 7\n")
     write_file("b.txt", "0 0\n")
-    write_file("night.gsc", with_hits(with_cross(flat(10, 0.0), 200.0, 100.0), [(7, 7)]).saved())
+    write_file(
+      "night.gsc",
+      flat(10, 0.0).with_star(4, 4, 200.0, 100.0).with_pixel(7, 7, 1024.0).saved(),
+    )
     for last in spellings(name, letter, value) {
       expect run_command("{others} night.gsc night.gsc {last}").exit_code == 0
       for first in spellings(name, letter, value) + spellings(name, letter, other_value) {
@@ -181,16 +184,6 @@ test "the level is rounded down to a finite half float" with scenarios {
   })
 }
 
-// Puts a star of five pixels at column `x` of row `y`.
-fn with_cross(sky: Cutout, core: F64, arms: F64, x: Int = 4, y: Int = 4) -> Cutout {
-  var cutout = sky.with_pixel(x, y, core)
-  for (column, row) in [(x, y - 1), (x - 1, y), (x + 1, y), (x, y + 1)] {
-    cutout = cutout.with_pixel(column, row, arms)
-  }
-
-  cutout
-}
-
 fn flagged_line(number: Int, status: Str) -> Text {
   "frame={number} status={status} x=- y=- flux=- window=- excluded=0\n"
 }
@@ -200,8 +193,8 @@ fn centered_line(number: Int, flux: Int, size: Int) -> Text {
 }
 
 test "a star at the sensor's ceiling is saturated, though it's saved as less" with scenarios {
-  flat_topped = with_cross(flat(9, 100.0), 60_000.0, 60_000.0).saved()
-  just_under = with_cross(flat(9, 100.0), 59_968.0, 30_000.0).saved()
+  flat_topped = flat(9, 100.0).with_star(4, 4, 60_000.0, 60_000.0).saved()
+  just_under = flat(9, 100.0).with_star(4, 4, 59_968.0, 30_000.0).saved()
   with_tool(() => {
     expect run_command("-s 60010 -w 5", input: flat_topped + just_under)
       == CommandResult { stdout: flagged_line(1, "saturated") + centered_line(2, 179_468, 5) }
@@ -241,7 +234,7 @@ fn specks() -> Cutout {
 
 test "a cloud on a sky that's nearly all 0 is faint, if the noise is given" with scenarios {
   cloud = specks().with_pixel(4, 4, 16.0).with_pixel(5, 4, 2.0)
-  night = cloud.saved() + with_cross(specks(), 200.0, 100.0).saved()
+  night = cloud.saved() + specks().with_star(4, 4, 200.0, 100.0).saved()
   speck_line = "frame=1 status=ok x=4.111 y=4.000 flux=18 window=4 excluded=0\n"
   star_line = centered_line(2, 600, 5)
   with_tool(() => {
@@ -257,20 +250,10 @@ test "a cloud on a sky that's nearly all 0 is faint, if the noise is given" with
   })
 }
 
-// Puts a star of 3 × 3 pixels in the middle of a cutout of 9.
-fn with_block(sky: Cutout, core: F64, ring: F64) -> Cutout {
-  var cutout = sky
-  for index in 0..9 {
-    cutout = cutout.with_pixel(3 + index % 3, 3 + index / 3, ring)
-  }
-
-  cutout.with_pixel(4, 4, core)
-}
-
 test "a peak or a flux of exactly five times the given noise is faint" with scenarios {
   dark = flat(9, 0.0)
-  peaks = [40.0, 41.0].flat_map(core => with_block(dark, core, 32.0).saved())
-  fluxes = [64.0, 65.0].flat_map(core => with_cross(dark, core, 34.0).saved())
+  peaks = [40.0, 41.0].flat_map(core => dark.with_star(4, 4, core, 32.0, 32.0).saved())
+  fluxes = [64.0, 65.0].flat_map(core => dark.with_star(4, 4, core, 34.0).saved())
   with_tool(() => {
     expect run_command("-s 60000 -w 5 --noise 8", input: peaks + fluxes) == CommandResult {
       stdout: flagged_line(1, "faint")
@@ -288,7 +271,9 @@ test "a frame's own noise counts if it's more than the given one" with scenarios
     "132132132", "321321321",
   ].join("")
   pixels = rows.bytes.map(digit => F16.from_f64(4.0 * F64(digit.to_digit(10) else 0)))
-  night = [28.0, 32.0].flat_map(core => with_block(Cutout { side: 9, pixels }, core, 24.0).saved())
+  night = [28.0, 32.0].flat_map(
+    core => Cutout { side: 9, pixels }.with_star(4, 4, core, 24.0, 24.0).saved()
+  )
   with_tool(() => {
     expect run_command("-s 60000 -w 5 --noise 0.5", input: night)
       == CommandResult { stdout: flagged_line(1, "faint") + centered_line(2, 152, 5) }
@@ -297,7 +282,7 @@ test "a frame's own noise counts if it's more than the given one" with scenarios
 
 test "the statuses keep their order when a noise is given" with scenarios {
   dark = flat(9, 0.0)
-  night = with_cross(dark, 200.0, 100.0, x: 1).saved()
+  night = dark.with_star(1, 4, 200.0, 100.0).saved()
     + dark.with_pixel(0, 4, 40.0).saved()
     + dark.with_pixel(4, 4, 256.0).saved()
     + flat(3, F64.nan()).saved()
@@ -350,20 +335,16 @@ test "a frame is answered as it arrives, wherever the pipe splits the input" wit
   })
 }
 
-fn saved(cutouts: [Cutout]) -> List<u8> { cutouts.flat_map(cutout => cutout.saved()) }
 fn printed(lines: [Str]) -> CommandResult { CommandResult { stdout: lines.join("\n") + "\n" } }
 
-fn small_star(x: Int, y: Int, side: Int = 11) -> Cutout {
-  with_cross(flat(side, 100.0), 512.0, 200.0, x, y)
-}
-
 test "a listed pixel is measured as NaN" with scenarios {
+  sky = flat(11, 100.0)
   night = saved([
-    small_star(7, 3).with_pixel(2, 8, 1024.0),
-    flat(11, 100.0).with_pixel(2, 8, 1024.0),
-    small_star(7, 3).with_pixel(0, 0, F64.nan()).with_pixel(2, 8, F64.nan()),
-    small_star(3, 3, side: 7),
-    small_star(7, 5).with_pixel(8, 5, 1024.0),
+    sky.with_star(7, 3, 512.0, 200.0).with_pixel(2, 8, 1024.0),
+    sky.with_pixel(2, 8, 1024.0),
+    sky.with_star(7, 3, 512.0, 200.0).with_pixel(0, 0, F64.nan()).with_pixel(2, 8, F64.nan()),
+    flat(7, 100.0).with_star(3, 3, 512.0, 200.0),
+    sky.with_star(7, 5, 512.0, 200.0).with_pixel(8, 5, 1024.0),
   ])
 
   with_tool(() => {
@@ -380,14 +361,13 @@ test "a listed pixel is measured as NaN" with scenarios {
 
 test "a listed pixel at the level only saturates a star that it touches or is the core of"
     with scenarios {
+  sky = flat(11, 100.0)
   night = saved([
-    small_star(7, 5).with_pixel(0, 0, 60_000.0),
-    small_star(3, 6).with_pixel(2, 8, 60_000.0),
-    small_star(7, 5).with_pixel(10, 10, 60_000.0),
-    with_cross(flat(11, 100.0), 30_000.0, 1024.0, 7, 3)
-      .with_pixel(1, 8, 30_000.0)
-      .with_pixel(2, 8, 60_000.0),
-    flat(11, 100.0).with_pixel(0, 0, 60_000.0),
+    sky.with_star(7, 5, 512.0, 200.0).with_pixel(0, 0, 60_000.0),
+    sky.with_star(3, 6, 512.0, 200.0).with_pixel(2, 8, 60_000.0),
+    sky.with_star(7, 5, 512.0, 200.0).with_pixel(10, 10, 60_000.0),
+    sky.with_star(7, 3, 30_000.0, 1024.0).with_pixel(1, 8, 30_000.0).with_pixel(2, 8, 60_000.0),
+    sky.with_pixel(0, 0, 60_000.0),
     flat(1, 100.0),
   ])
 
@@ -407,7 +387,7 @@ test "a listed pixel at the level only saturates a star that it touches or is th
 test "a wrong or unreadable list is refused before any frame is read" with scenarios {
   with_tool(() => {
     write_file("bad.txt", "# guide camera\n2 8\n3 -1\n")
-    write_file("night.gsc", small_star(7, 5).saved())
+    write_file("night.gsc", flat(11, 100.0).with_star(7, 5, 512.0, 200.0).saved())
     for (list, message) in [
       ("bad.txt", "bad.txt: line 3 isn't a column and a row, each from 0 to 65,534"),
       ("night.gsc", "night.gsc: line 1 isn't a column and a row, each from 0 to 65,534"),
@@ -427,34 +407,17 @@ test "an empty list still adds its count to each line" with scenarios {
   })
 }
 
-// Puts a star of 3 × 3 pixels on a sky of 0.
-fn round_star(side: Int, x: Int, y: Int, core: F64, arms: F64, corners: F64) -> Cutout {
-  var cutout = with_cross(flat(side, 0.0), core, arms, x, y)
-  for (across, down) in [(-1, -1), (1, -1), (-1, 1), (1, 1)] {
-    cutout = cutout.with_pixel(x + across, y + down, corners)
-  }
-
-  cutout
-}
-
-fn soft_star() -> Cutout { round_star(11, 7, 5, 512.0, 256.0, 100.0) }
-
-fn with_hits(sky: Cutout, places: [(Int, Int)]) -> Cutout {
-  var cutout = sky
-  for (x, y) in places { cutout = cutout.with_pixel(x, y, 1024.0) }
-  cutout
-}
-
 const soft_star_fields = "status=ok x=7.000 y=5.000 flux=1936 window=5"
 
 test "spikes are removed, but not from a corner or a saturated frame" with scenarios {
+  star = flat(11, 0.0).with_star(7, 5, 512.0, 256.0, 100.0)
   night = saved([
-    with_hits(soft_star(), [(2, 8)]),
-    with_hits(soft_star(), [(1, 1), (2, 1), (2, 2), (3, 2)]),
-    with_hits(flat(11, 0.0), [(2, 8)]),
-    with_hits(soft_star(), [(0, 4)]),
-    with_hits(soft_star(), [(0, 0)]),
-    with_hits(soft_star(), [(2, 2)]).with_pixel(2, 8, 60_000.0),
+    star.with_pixel(2, 8, 1024.0),
+    star.with_pixels([(1, 1), (2, 1), (2, 2), (3, 2)], 1024.0),
+    flat(11, 0.0).with_pixel(2, 8, 1024.0),
+    star.with_pixel(0, 4, 1024.0),
+    star.with_pixel(0, 0, 1024.0),
+    star.with_pixel(2, 2, 1024.0).with_pixel(2, 8, 60_000.0),
   ])
 
   with_tool(() => {
@@ -470,9 +433,12 @@ test "spikes are removed, but not from a corner or a saturated frame" with scena
 }
 
 test "a sharp star's core is a spike once four pixels around it are dim" with scenarios {
-  sharp = round_star(9, 4, 4, 1024.0, 100.0, 40.0)
-  night =
-    saved([round_star(9, 4, 4, 1024.0, 100.0, 64.0), sharp, sharp.with_pixel(3, 3, F64.nan())])
+  sharp = flat(9, 0.0).with_star(4, 4, 1024.0, 100.0, 40.0)
+  night = saved([
+    flat(9, 0.0).with_star(4, 4, 1024.0, 100.0, 64.0),
+    sharp,
+    sharp.with_pixel(3, 3, F64.nan()),
+  ])
   with_tool(() => {
     expect run_command("-s 60000 -w 5 --spikes 100", input: night) == printed([
       "frame=1 status=ok x=4.000 y=4.000 flux=1680 window=5 excluded=0 removed=0",
@@ -483,15 +449,16 @@ test "a sharp star's core is a spike once four pixels around it are dim" with sc
 }
 
 test "spikes come after the list, and both are counted before the file's name" with scenarios {
+  star = flat(11, 0.0).with_star(7, 5, 512.0, 256.0, 100.0)
   with_tool(() => {
     write_file("bad.txt", "0 1\n2 8\n")
     write_file(
       "a.gsc",
-      with_hits(soft_star(), [(2, 2), (2, 8)]).with_pixel(10, 10, F64.nan()).saved(),
+      star.with_pixels([(2, 2), (2, 8)], 1024.0).with_pixel(10, 10, F64.nan()).saved(),
     )
     write_file("b.gsc", saved([
-      with_hits(soft_star(), [(0, 4)]),
-      with_hits(flat(11, 0.0), [(0, 2)]).with_pixel(0, 3, F64.nan()),
+      star.with_pixel(0, 4, 1024.0),
+      flat(11, 0.0).with_pixel(0, 2, 1024.0).with_pixel(0, 3, F64.nan()),
     ]))
 
     expect run_command("-s 60000 -w 5 --bad-pixels bad.txt --spikes 100 a.gsc b.gsc") == printed([
@@ -578,13 +545,13 @@ test "finding bad pixels takes no other option, and measuring still needs its ow
   })
 }
 
-fn bright_neighbor() -> Cutout { with_cross(flat(12, 0.0), 1024.0, 256.0, 8, 3) }
+fn bright_neighbor() -> Cutout { flat(12, 0.0).with_star(8, 3, 1024.0, 256.0) }
 
 // The dimmer star moves, and then goes behind a cloud.
 fn two_stars() -> List<u8> {
   saved([
-    with_cross(bright_neighbor(), 200.0, 64.0, 3, 8),
-    with_cross(bright_neighbor(), 200.0, 64.0, 4, 7).with_pixel(5, 7, 100.0),
+    bright_neighbor().with_star(3, 8, 200.0, 64.0),
+    bright_neighbor().with_star(4, 7, 200.0, 64.0).with_pixel(5, 7, 100.0),
     bright_neighbor(),
   ])
 }
@@ -613,8 +580,8 @@ test "a box that covers the cutout gives the brighter star, as no box does" with
 test "a box has its corners and nothing beyond them, and the first of a tie wins" with scenarios {
   dark = flat(14, 0.0)
   night = saved([
-    with_hits(dark, [(2, 6), (5, 9)]).with_pixel(7, 8, 100.0),
-    with_hits(dark, [(7, 3), (8, 4)]).with_pixel(3, 8, 100.0),
+    dark.with_pixels([(2, 6), (5, 9)], 1024.0).with_pixel(7, 8, 100.0),
+    dark.with_pixels([(7, 3), (8, 4)], 1024.0).with_pixel(3, 8, 100.0),
     dark.with_pixel(1, 1, 100.0).with_pixel(7, 4, 100.0).with_pixel(3, 8, 100.0),
   ])
 
@@ -628,16 +595,11 @@ test "a box has its corners and nothing beyond them, and the first of a tie wins
 }
 
 test "a frame with no finite pixel in the box is lost, unless it's blank" with scenarios {
-  var holed = with_cross(flat(12, 0.0), 200.0, 64.0, 3, 3)
-  for index in 0..9 {
-    holed = holed.with_pixel(7 + index % 3, 5 + index / 3, F64.nan())
-  }
-
   night = saved([
-    holed,
-    with_cross(flat(7, 0.0), 200.0, 64.0, 3, 3),
+    flat(12, 0.0).with_star(3, 3, 200.0, 64.0).with_square(7, 5, 3, F64.nan()),
+    flat(7, 0.0).with_star(3, 3, 200.0, 64.0),
     flat(2, F64.nan()),
-    with_cross(with_cross(flat(9, 0.0), 1024.0, 256.0, 3, 3), 200.0, 64.0, 7, 6),
+    flat(9, 0.0).with_star(3, 3, 1024.0, 256.0).with_star(7, 6, 200.0, 64.0),
   ])
 
   with_tool(() => {
@@ -651,7 +613,7 @@ test "a frame with no finite pixel in the box is lost, unless it's blank" with s
 }
 
 test "it's the box's peak that's judged against the noise" with scenarios {
-  night = saved([40.0, 41.0].map(core => with_cross(bright_neighbor(), core, 40.0, 3, 8)))
+  night = saved([40.0, 41.0].map(core => bright_neighbor().with_star(3, 8, core, 40.0)))
   with_tool(() => {
     expect run_command("-s 60000 -w 3 --noise 8 --near 3,8,2", input: night) == printed([
       "frame=1 status=faint x=- y=- flux=- window=- excluded=0",
@@ -661,12 +623,7 @@ test "it's the box's peak that's judged against the noise" with scenarios {
 }
 
 test "the box's peak is found once listed pixels and spikes are removed" with scenarios {
-  var stars = round_star(12, 3, 8, 200.0, 64.0, 64.0)
-  for index in 0..9 {
-    stars = stars.with_pixel(8 + index % 3, 1 + index / 3, 100.0)
-  }
-
-  stars = stars.with_pixel(9, 2, 1024.0)
+  stars = flat(12, 0.0).with_star(3, 8, 200.0, 64.0, 64.0).with_star(9, 2, 1024.0, 100.0, 100.0)
   fields = "status=ok x=3.000 y=8.000 flux=712 window=5 excluded=0"
   with_tool(() => {
     write_file("bad.txt", "6 5\n")
@@ -692,7 +649,7 @@ test "a centroid on the box's edge is ok, and one beyond it is lost" with scenar
     dark.with_pixel(5, 5, 64.0).with_pixel(6, 5, 65.0),
     dark.with_pixel(4, 4, 64.0).with_pixel(4, 3, 64.0),
     dark.with_pixel(4, 4, 64.0).with_pixel(4, 3, 65.0),
-    with_cross(dark, 1024.0, 256.0, 6, 5),
+    dark.with_star(6, 5, 1024.0, 256.0),
   ])
 
   with_tool(() => {
@@ -711,13 +668,13 @@ test "a window may touch padding but not cross it, and any other NaN is only cou
   dark = flat(10, 0.0)
   padded = dark.with_columns(0, 2, F64.nan())
   night = saved([
-    with_cross(padded, 200.0, 100.0, 3, 5),
-    with_cross(padded, 200.0, 100.0, 4, 5),
-    with_cross(dark.with_rows(7, 10, F64.nan()), 200.0, 100.0, 4, 5),
-    with_cross(padded.with_pixel(0, 9, 0.0), 200.0, 100.0, 3, 5),
-    with_cross(dark, 200.0, 100.0, 4, 5).with_columns(5, 6, F64.nan()),
+    padded.with_star(3, 5, 200.0, 100.0),
+    padded.with_star(4, 5, 200.0, 100.0),
+    dark.with_rows(7, 10, F64.nan()).with_star(4, 5, 200.0, 100.0),
+    padded.with_pixel(0, 9, 0.0).with_star(3, 5, 200.0, 100.0),
+    dark.with_star(4, 5, 200.0, 100.0).with_columns(5, 6, F64.nan()),
     padded.with_pixel(3, 5, 100.0).with_pixel(4, 5, 200.0),
-    with_cross(padded, 32.0, 16.0, 3, 5),
+    padded.with_star(3, 5, 32.0, 16.0),
   ])
 
   with_tool(() => {
@@ -736,10 +693,10 @@ test "a window may touch padding but not cross it, and any other NaN is only cou
 test "listed columns at the edge are padding, and one's pixel at the level still comes first"
     with scenarios {
   sky = flat(10, 100.0).with_columns(8, 10, 0.0)
-  cut_off = with_cross(sky, 512.0, 200.0, 6, 5)
+  cut_off = sky.with_star(6, 5, 512.0, 200.0)
   night = saved([
     cut_off,
-    with_cross(sky, 512.0, 200.0, 5, 5),
+    sky.with_star(5, 5, 512.0, 200.0),
     cut_off.with_pixel(8, 0, 60_000.0),
     cut_off.with_pixel(8, 3, 60_000.0),
   ])
@@ -758,35 +715,28 @@ test "listed columns at the edge are padding, and one's pixel at the level still
 // Returns a star at 2, 2 on a sky of 0, and a neighbor at 8, 8 whose square rings have these values
 // from the outside in. It reaches the cutout's last row and column.
 fn beside_rings(core: F64, rings: [F64; 4]) -> Cutout {
-  var cutout = with_cross(flat(12, 0.0), core, core / 2.0, 2, 2)
-  for y in 5..12 {
-    for x in 5..12 {
-      cutout = cutout.with_pixel(x, y, rings[3 - max((x - 8).abs(), (y - 8).abs())])
-    }
+  var cutout = flat(12, 0.0).with_star(2, 2, core, core / 2.0)
+  for inset, value in rings {
+    cutout = cutout.with_square(5 + inset, 5 + inset, 7 - 2 * inset, value)
   }
 
   cutout
 }
 
 test "outside the box, only bright pixels beside the sky's floor are its noise" with scenarios {
-  var speckled = with_cross(flat(12, 0.0), 200.0, 100.0, 2, 2)
+  var speckled = flat(12, 0.0).with_star(2, 2, 200.0, 100.0)
   for index in 5 * 12..12 * 12 {
     if (index % 12 + index / 12) % 2 == 0 { speckled.pixels[index] = F16.from_f64(64.0) }
   }
 
   saturating = beside_rings(200.0, [8.0, 256.0, 1024.0, 60_000.0])
-  var blank_box = copy saturating
-  for index in 0..16 {
-    blank_box = blank_box.with_pixel(index % 4, index / 4, F64.nan())
-  }
-
   night = saved([
     beside_rings(200.0, [8.0, 256.0, 1024.0, 30_000.0]),
     beside_rings(200.0, [64.0, 256.0, 1024.0, 30_000.0]),
     speckled,
     beside_rings(32.0, [8.0, 256.0, 1024.0, 30_000.0]),
     saturating,
-    blank_box,
+    saturating.with_square(0, 0, 4, F64.nan()),
   ])
 
   with_tool(() => {

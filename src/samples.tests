@@ -1,8 +1,8 @@
-// Makes cutouts for the other tests.
+// Makes cutouts and windows for the other tests.
 import half { F16 }
 import random
 import ./frames { Frame }
-import ./window { Point }
+import ./window { Point, Window }
 
 pub data Cutout { side: Int, pixels: List<F16> }
 
@@ -50,6 +50,28 @@ pub fn Cutout.with_pixel(take self, x: Int, y: Int, value: F64) -> Cutout {
   self
 }
 
+pub fn Cutout.with_pixels(take self, places: [(Int, Int)], value: F64) -> Cutout {
+  for (x, y) in places { @pixels[y * @side + x] = F16.from_f64(value) }
+  self
+}
+
+// Draws a star of five pixels around column `x` of row `y`, or of nine if it's given corners.
+pub fn Cutout.with_star(
+  take self,
+  x: Int,
+  y: Int,
+  core: F64,
+  arms: F64,
+  corners: F64? = none,
+) -> Cutout {
+  sky = if corners is some(value) { @with_square(x - 1, y - 1, 3, value) } else { self }
+  sky.with_pixels([(x, y - 1), (x - 1, y), (x + 1, y), (x, y + 1)], arms).with_pixel(x, y, core)
+}
+
+pub fn Cutout.with_square(take self, left: Int, top: Int, side: Int, value: F64) -> Cutout {
+  @with_pixels(List.filled_by(side * side, at => (left + at % side, top + at / side)), value)
+}
+
 // Fills the columns from `first` up to `end`, which is left out.
 pub fn Cutout.with_columns(take self, first: Int, end: Int, value: F64) -> Cutout {
   for index in 0..@pixels.size {
@@ -73,6 +95,12 @@ pub fn Cutout.saved(self) -> List<u8> {
   for pixel in @pixels { bytes.put_le16(pixel.bits()) }
   bytes
 }
+
+// Returns a file that has these frames.
+pub fn saved(cutouts: [Cutout]) -> List<u8> { cutouts.flat_map(cutout => cutout.saved()) }
+
+// The center is in thousandths of a pixel.
+pub fn window_at(x: Int, y: Int, size: Int) -> Window { Window { center: Point { x, y }, size } }
 
 // Returns how far a centroid is from where a star was put, in pixels.
 pub fn distance(point: Point, x: F64, y: F64) -> F64 {

@@ -1,48 +1,49 @@
 import random
-import ./samples { Cutout, flat }
+import ./samples { Cutout, flat, window_at }
 
-fn at(x: Int, y: Int, size: Int) -> Window { Window { center: Point { x, y }, size } }
 fn lit(x: Int, y: Int, flux: F64) -> Light { Light { centroid: Point { x, y }, flux } }
 
 test "a window may touch each edge, but not cross it" {
-  expect at(1000, 1000, 3).fits(3) and at(1500, 1500, 4).fits(4) and at(7000, 1000, 3).fits(9)
+  expect window_at(1000, 1000, 3).fits(3)
+    and window_at(1500, 1500, 4).fits(4)
+    and window_at(7000, 1000, 3).fits(9)
   step = each(-1, 1)
-  expect not at(1000 + step, 1000, 3).fits(3) and not at(1000, 1000 + step, 3).fits(3)
+  expect not window_at(1000 + step, 1000, 3).fits(3) and not window_at(1000, 1000 + step, 3).fits(3)
 }
 
 test "the centroid is the mean position of the light above the background" {
   cutout = flat(5, 10.0).with_pixel(2, 1, 40.0).with_pixel(3, 2, 20.0).with_pixel(0, 0, 99.0)
-  expect at(2000, 2000, 3).light(cutout.frame(), 10.0) == lit(2250, 1250, 40.0)
+  expect window_at(2000, 2000, 3).light(cutout.frame(), 10.0) == lit(2250, 1250, 40.0)
 }
 
 test "a pixel on the rim counts for the part that's covered" {
   // The window ends at x = 3.75, so it has a quarter of pixel 4, with its middle at 3.625.
   cutout = flat(6, 0.0).with_pixel(2, 2, 10.0).with_pixel(4, 2, 160.0)
-  expect at(2250, 2000, 3).light(cutout.frame(), 0.0) == lit(3300, 2000, 50.0)
+  expect window_at(2250, 2000, 3).light(cutout.frame(), 0.0) == lit(3300, 2000, 50.0)
 }
 
 test "even light has its centroid at the window's center" (x: u8, y: u8) {
-  window = at(2000 + 7 * Int(x), 2000 + 7 * Int(y), 4)
+  window = window_at(2000 + 7 * Int(x), 2000 + 7 * Int(y), 4)
   found = try window.light(flat(7, 3.0).frame(), 1.0)
   expect found.centroid == window.center and found.flux.is_near(32.0, 1e-4)
 }
 
 test "a pixel below the background lowers the flux, and doesn't move the centroid" {
   cutout = flat(3, 10.0).with_pixel(1, 1, 20.0).with_pixel(0, 1, 1.0)
-  expect at(1000, 1000, 3).light(cutout.frame(), 10.0) == lit(1000, 1000, 1.0)
-  expect at(1000, 1000, 3).light(cutout.frame(), 20.0) is none
+  expect window_at(1000, 1000, 3).light(cutout.frame(), 10.0) == lit(1000, 1000, 1.0)
+  expect window_at(1000, 1000, 3).light(cutout.frame(), 20.0) is none
 }
 
 test "NaN and infinite pixels add no light" {
   bad = each(F64.nan(), F64.infinity(), -F64.infinity())
   cutout = flat(3, 10.0).with_pixel(1, 1, 20.0).with_pixel(2, 0, bad)
-  expect at(1000, 1000, 3).light(cutout.frame(), 10.0) == lit(1000, 1000, 10.0)
+  expect window_at(1000, 1000, 3).light(cutout.frame(), 10.0) == lit(1000, 1000, 10.0)
 }
 
 test "a sliver of an overflowed pixel is noticed, even by a window that doesn't fit" {
   cutout = flat(7, 0.0).with_pixel(3, 1, F64.infinity())
   for (x, is_touched) in [(1000, false), (1001, true), (4999, true), (5000, false)] {
-    expect at(x, 0, 3).touches_overflow(cutout.frame()) == is_touched
+    expect window_at(x, 0, 3).touches_overflow(cutout.frame()) == is_touched
   }
 }
 
@@ -88,7 +89,7 @@ test "any window on any bit patterns gives what the plain version gives" (seed: 
   size = 3 + rng.below(side - 2)
   first_center = (size - 1) * 500
   room = (side - size) * 1000 + 1
-  window = at(first_center + rng.below(room), first_center + rng.below(room), size)
+  window = window_at(first_center + rng.below(room), first_center + rng.below(room), size)
   pixels = List.filled_by(side * side, _ => F16.from_bits(u16(rng.below(0x10000))))
   cutout = Cutout { side, pixels }
   background = [0.0, 1000.0, 100_000.0][rng.below(3)] * rng.normal()
@@ -98,12 +99,16 @@ test "any window on any bit patterns gives what the plain version gives" (seed: 
 test "a wide window gives what the plain version gives" {
   var rng = random.new(1)
   pixels = List.filled_by(300 * 300, _ => F16.from_f64(500.0 + 20.0 * rng.normal()))
-  expect_plain_light(Cutout { side: 300, pixels }, at(151_234, 147_891, each(64, 129, 290)), 500.0)
+  expect_plain_light(
+    Cutout { side: 300, pixels },
+    window_at(151_234, 147_891, each(64, 129, 290)),
+    500.0,
+  )
 }
 
 // Some cameras scale their pixels to between 0 and 1.
 test "the dimmest light that a half float can hold has the same centroid" {
   unit = 2.0.powi(each(-24, -10, 0, 14))
   cutout = flat(5, 0.0).with_pixel(2, 1, 3.0 * unit).with_pixel(3, 2, unit)
-  expect at(2000, 2000, 3).light(cutout.frame(), 0.0) == lit(2250, 1250, 4.0 * unit)
+  expect window_at(2000, 2000, 3).light(cutout.frame(), 0.0) == lit(2250, 1250, 4.0 * unit)
 }
