@@ -6,24 +6,26 @@ import ./samples { Cutout, Sky, flat, saved }
 
 fn with_tool(scene: fn()) { scenarios.run(main, autostart: false, scene) }
 
+// What a run gives if it prints just these lines. Tests write each one out, as a user would see it.
+fn printed(lines: [Str], exit_code: u8 = 0, stderr: Str = "") -> CommandResult {
+  CommandResult { exit_code, stdout: lines.join("\n") + "\n", stderr }
+}
+
 fn centroider(files: Str, input: [u8] = []) -> CommandResult {
   run_command("--saturation 4000 --window 5 {files}", input: input)
 }
 
 fn two_frames() -> List<u8> { flat(2, 1.0).saved() + flat(3, F64.nan()).saved() }
 
-const first_line = "frame=1 status=faint x=- y=- flux=- window=- excluded=0"
-const second_line = "frame=2 status=blank x=- y=- flux=- window=- excluded=9"
-
 test "good, saturated and clipped stars" with scenarios {
   good = flat(9, 10.0).with_pixel(3, 4, 310.0).with_pixel(4, 4, 110.0).with_pixel(8, 8, F64.nan())
   input = good.saved() + good.with_pixel(3, 4, 4000.0).saved() + Sky { x: 1.0 }.cutout().saved()
   with_tool(() => {
-    expect centroider("", input: input) == CommandResult {
-      stdout: "frame=1 status=ok x=3.250 y=4.000 flux=400 window=4 excluded=1\n"
-        + "frame=2 status=saturated x=- y=- flux=- window=- excluded=1\n"
-        + "frame=3 status=clipped x=- y=- flux=- window=- excluded=0\n",
-    }
+    expect centroider("", input: input) == printed([
+      "frame=1 status=ok x=3.250 y=4.000 flux=400 window=4 excluded=1",
+      "frame=2 status=saturated x=- y=- flux=- window=- excluded=1",
+      "frame=3 status=clipped x=- y=- flux=- window=- excluded=0",
+    ])
   })
 }
 
@@ -106,7 +108,11 @@ test "an option that's given twice is refused, in any spelling, even with the sa
 test "each frame gets a line, from a file or standard input" with scenarios {
   with_tool(() => {
     write_file("night", two_frames())
-    expected = CommandResult { stdout: "{first_line}\n{second_line}\n" }
+    expected = printed([
+      "frame=1 status=faint x=- y=- flux=- window=- excluded=0",
+      "frame=2 status=blank x=- y=- flux=- window=- excluded=9",
+    ])
+
     expect centroider("night") == expected
     expect centroider("", input: two_frames()) == expected
     expect centroider("-", input: two_frames()) == expected
@@ -117,11 +123,11 @@ test "each frame gets a line, from a file or standard input" with scenarios {
 test "input that's cut short inside a frame is reported after the whole frames" with scenarios {
   with_tool(() => {
     for size in 15..two_frames().size {
-      expect centroider("", input: two_frames()[..size]) == CommandResult {
+      expect centroider("", input: two_frames()[..size]) == printed(
+        ["frame=1 status=faint x=- y=- flux=- window=- excluded=0"],
         exit_code: 1,
-        stdout: "{first_line}\n",
         stderr: "centroider: -: frame 2, at byte 14, is cut short\n",
-      }
+      )
     }
   })
 }
@@ -144,12 +150,16 @@ test "several files are named, and a bad one doesn't stop the rest" with scenari
   with_tool(() => {
     write_file("a", two_frames()[..20])
     write_file("b\nc", two_frames())
-    expect centroider("a missing 'b\nc'") == CommandResult {
+    expect centroider("a missing 'b\nc'") == printed(
+      [
+        "frame=1 status=faint x=- y=- flux=- window=- excluded=0 file=a",
+        "frame=1 status=faint x=- y=- flux=- window=- excluded=0 file=b\u{fffd}c",
+        "frame=2 status=blank x=- y=- flux=- window=- excluded=9 file=b\u{fffd}c",
+      ],
       exit_code: 1,
-      stdout: "{first_line} file=a\n{first_line} file=b\u{fffd}c\n{second_line} file=b\u{fffd}c\n",
       stderr: "centroider: a: frame 2, at byte 14, is cut short\n"
         + "centroider: \"missing\": no such file or folder\n",
-    }
+    )
   })
 }
 
@@ -184,22 +194,16 @@ test "the level is rounded down to a finite half float" with scenarios {
   })
 }
 
-fn flagged_line(number: Int, status: Str) -> Text {
-  "frame={number} status={status} x=- y=- flux=- window=- excluded=0\n"
-}
-
-fn centered_line(number: Int, flux: Int, size: Int) -> Text {
-  "frame={number} status=ok x=4.000 y=4.000 flux={flux} window={size} excluded=0\n"
-}
-
 test "a star at the sensor's ceiling is saturated, though it's saved as less" with scenarios {
   flat_topped = flat(9, 100.0).with_star(4, 4, 60_000.0, 60_000.0).saved()
   just_under = flat(9, 100.0).with_star(4, 4, 59_968.0, 30_000.0).saved()
   with_tool(() => {
-    expect run_command("-s 60010 -w 5", input: flat_topped + just_under)
-      == CommandResult { stdout: flagged_line(1, "saturated") + centered_line(2, 179_468, 5) }
+    expect run_command("-s 60010 -w 5", input: flat_topped + just_under) == printed([
+      "frame=1 status=saturated x=- y=- flux=- window=- excluded=0",
+      "frame=2 status=ok x=4.000 y=4.000 flux=179468 window=5 excluded=0",
+    ])
     expect run_command("-s 60032 -w 5", input: flat_topped)
-      == CommandResult { stdout: centered_line(1, 299_500, 4) }
+      == printed(["frame=1 status=ok x=4.000 y=4.000 flux=299500 window=4 excluded=0"])
   })
 }
 
@@ -235,17 +239,19 @@ fn specks() -> Cutout {
 test "a cloud on a sky that's nearly all 0 is faint, if the noise is given" with scenarios {
   cloud = specks().with_pixel(4, 4, 16.0).with_pixel(5, 4, 2.0)
   night = cloud.saved() + specks().with_star(4, 4, 200.0, 100.0).saved()
-  speck_line = "frame=1 status=ok x=4.111 y=4.000 flux=18 window=4 excluded=0\n"
-  star_line = centered_line(2, 600, 5)
   with_tool(() => {
     for option in ["--noise 10", "-n 10"] {
-      expect run_command("-s 60000 -w 5 {option}", input: night)
-        == CommandResult { stdout: flagged_line(1, "faint") + star_line }
+      expect run_command("-s 60000 -w 5 {option}", input: night) == printed([
+        "frame=1 status=faint x=- y=- flux=- window=- excluded=0",
+        "frame=2 status=ok x=4.000 y=4.000 flux=600 window=5 excluded=0",
+      ])
     }
 
     for option in ["", "--noise 0"] {
-      expect run_command("-s 60000 -w 5 {option}", input: night)
-        == CommandResult { stdout: speck_line + star_line }
+      expect run_command("-s 60000 -w 5 {option}", input: night) == printed([
+        "frame=1 status=ok x=4.111 y=4.000 flux=18 window=4 excluded=0",
+        "frame=2 status=ok x=4.000 y=4.000 flux=600 window=5 excluded=0",
+      ])
     }
   })
 }
@@ -255,12 +261,12 @@ test "a peak or a flux of exactly five times the given noise is faint" with scen
   peaks = [40.0, 41.0].flat_map(core => dark.with_star(4, 4, core, 32.0, 32.0).saved())
   fluxes = [64.0, 65.0].flat_map(core => dark.with_star(4, 4, core, 34.0).saved())
   with_tool(() => {
-    expect run_command("-s 60000 -w 5 --noise 8", input: peaks + fluxes) == CommandResult {
-      stdout: flagged_line(1, "faint")
-        + centered_line(2, 297, 5)
-        + flagged_line(3, "faint")
-        + centered_line(4, 201, 5),
-    }
+    expect run_command("-s 60000 -w 5 --noise 8", input: peaks + fluxes) == printed([
+      "frame=1 status=faint x=- y=- flux=- window=- excluded=0",
+      "frame=2 status=ok x=4.000 y=4.000 flux=297 window=5 excluded=0",
+      "frame=3 status=faint x=- y=- flux=- window=- excluded=0",
+      "frame=4 status=ok x=4.000 y=4.000 flux=201 window=5 excluded=0",
+    ])
   })
 }
 
@@ -275,8 +281,10 @@ test "a frame's own noise counts if it's more than the given one" with scenarios
     core => Cutout { side: 9, pixels }.with_star(4, 4, core, 24.0, 24.0).saved()
   )
   with_tool(() => {
-    expect run_command("-s 60000 -w 5 --noise 0.5", input: night)
-      == CommandResult { stdout: flagged_line(1, "faint") + centered_line(2, 152, 5) }
+    expect run_command("-s 60000 -w 5 --noise 0.5", input: night) == printed([
+      "frame=1 status=faint x=- y=- flux=- window=- excluded=0",
+      "frame=2 status=ok x=4.000 y=4.000 flux=152 window=5 excluded=0",
+    ])
   })
 }
 
@@ -287,12 +295,12 @@ test "the statuses keep their order when a noise is given" with scenarios {
     + dark.with_pixel(4, 4, 256.0).saved()
     + flat(3, F64.nan()).saved()
   with_tool(() => {
-    expect run_command("-s 255 -w 5 --noise 10", input: night) == CommandResult {
-      stdout: flagged_line(1, "clipped")
-        + flagged_line(2, "faint")
-        + flagged_line(3, "saturated")
-        + "frame=4 status=blank x=- y=- flux=- window=- excluded=9\n",
-    }
+    expect run_command("-s 255 -w 5 --noise 10", input: night) == printed([
+      "frame=1 status=clipped x=- y=- flux=- window=- excluded=0",
+      "frame=2 status=faint x=- y=- flux=- window=- excluded=0",
+      "frame=3 status=saturated x=- y=- flux=- window=- excluded=0",
+      "frame=4 status=blank x=- y=- flux=- window=- excluded=9",
+    ])
   })
 }
 
@@ -320,22 +328,25 @@ test "each line is its own frame's measurement, with the options given" (seed: u
 }
 
 test "a frame is answered as it arrives, wherever the pipe splits the input" with scenarios {
+  lines = [
+    "frame=1 status=faint x=- y=- flux=- window=- excluded=0",
+    "frame=2 status=blank x=- y=- flux=- window=- excluded=9",
+  ]
+
   with_tool(() => {
     for split in 1..two_frames().size {
       tool = start_command("-s 4000 -w 5")
       tool.type_bytes(two_frames()[..split])
       expect tool.wait_for_exit(1s) is none
-      expect tool.stdout() == if split < 14 { "" } else { "{first_line}\n" }
+      expect tool.stdout() == if split < 14 { "" } else { printed(lines[..1]).stdout }
 
       tool.type_bytes(two_frames()[split..])
-      expect becomes_true(1s, () => tool.stdout() == "{first_line}\n{second_line}\n")
+      expect becomes_true(1s, () => tool.stdout() == printed(lines).stdout)
       tool.close_input()
       expect tool.wait_for_exit(1s) == 0
     }
   })
 }
-
-fn printed(lines: [Str]) -> CommandResult { CommandResult { stdout: lines.join("\n") + "\n" } }
 
 test "a listed pixel is measured as NaN" with scenarios {
   sky = flat(11, 100.0)
@@ -402,12 +413,12 @@ test "a wrong or unreadable list is refused before any frame is read" with scena
 test "an empty list still adds its count to each line" with scenarios {
   with_tool(() => {
     write_file("empty", "")
-    expect centroider("--bad-pixels empty", input: two_frames())
-      == printed(["{first_line} removed=0", "{second_line} removed=0"])
+    expect centroider("--bad-pixels empty", input: two_frames()) == printed([
+      "frame=1 status=faint x=- y=- flux=- window=- excluded=0 removed=0",
+      "frame=2 status=blank x=- y=- flux=- window=- excluded=9 removed=0",
+    ])
   })
 }
-
-const soft_star_fields = "status=ok x=7.000 y=5.000 flux=1936 window=5"
 
 test "spikes are removed, but not from a corner or a saturated frame" with scenarios {
   star = flat(11, 0.0).with_star(7, 5, 512.0, 256.0, 100.0)
@@ -422,10 +433,10 @@ test "spikes are removed, but not from a corner or a saturated frame" with scena
 
   with_tool(() => {
     expect run_command("-s 60000 -w 5 --spikes 100", input: night) == printed([
-      "frame=1 {soft_star_fields} excluded=0 removed=1",
-      "frame=2 {soft_star_fields} excluded=0 removed=4",
+      "frame=1 status=ok x=7.000 y=5.000 flux=1936 window=5 excluded=0 removed=1",
+      "frame=2 status=ok x=7.000 y=5.000 flux=1936 window=5 excluded=0 removed=4",
       "frame=3 status=faint x=- y=- flux=- window=- excluded=0 removed=1",
-      "frame=4 {soft_star_fields} excluded=0 removed=1",
+      "frame=4 status=ok x=7.000 y=5.000 flux=1936 window=5 excluded=0 removed=1",
       "frame=5 status=clipped x=- y=- flux=- window=- excluded=0 removed=0",
       "frame=6 status=saturated x=- y=- flux=- window=- excluded=0 removed=0",
     ])
@@ -462,8 +473,8 @@ test "spikes come after the list, and both are counted before the file's name" w
     ]))
 
     expect run_command("-s 60000 -w 5 --bad-pixels bad.txt --spikes 100 a.gsc b.gsc") == printed([
-      "frame=1 {soft_star_fields} excluded=1 removed=3 file=a.gsc",
-      "frame=1 {soft_star_fields} excluded=0 removed=3 file=b.gsc",
+      "frame=1 status=ok x=7.000 y=5.000 flux=1936 window=5 excluded=1 removed=3 file=a.gsc",
+      "frame=1 status=ok x=7.000 y=5.000 flux=1936 window=5 excluded=0 removed=3 file=b.gsc",
       "frame=2 status=clipped x=- y=- flux=- window=- excluded=1 removed=2 file=b.gsc",
     ])
   })
@@ -568,11 +579,13 @@ test "the star in the box is measured, and never its brighter neighbor" with sce
 }
 
 test "a box that covers the cutout gives the brighter star, as no box does" with scenarios {
-  fields = "status=ok x=8.000 y=3.000 flux=2048 window=5 excluded=0"
   with_tool(() => {
     for option in ["--near 0,0,65534", "--near 65534,65534,65534", "--near 5,6,6", ""] {
-      expect run_command("-s 60000 -w 5 {option}", input: two_stars())
-        == printed(["frame=1 {fields}", "frame=2 {fields}", "frame=3 {fields}"])
+      expect run_command("-s 60000 -w 5 {option}", input: two_stars()) == printed([
+        "frame=1 status=ok x=8.000 y=3.000 flux=2048 window=5 excluded=0",
+        "frame=2 status=ok x=8.000 y=3.000 flux=2048 window=5 excluded=0",
+        "frame=3 status=ok x=8.000 y=3.000 flux=2048 window=5 excluded=0",
+      ])
     }
   })
 }
@@ -624,7 +637,6 @@ test "it's the box's peak that's judged against the noise" with scenarios {
 
 test "the box's peak is found once listed pixels and spikes are removed" with scenarios {
   stars = flat(12, 0.0).with_star(3, 8, 200.0, 64.0, 64.0).with_star(9, 2, 1024.0, 100.0, 100.0)
-  fields = "status=ok x=3.000 y=8.000 flux=712 window=5 excluded=0"
   with_tool(() => {
     write_file("bad.txt", "6 5\n")
     write_file("a.gsc", stars.with_pixel(6, 5, 30_000.0).saved())
@@ -635,8 +647,8 @@ test "the box's peak is found once listed pixels and spikes are removed" with sc
 
     options = "-s 60000 -w 5 --bad-pixels bad.txt --spikes 100 --near 4,7,2"
     expect run_command("{options} a.gsc b.gsc") == printed([
-      "frame=1 {fields} removed=1 file=a.gsc",
-      "frame=1 {fields} removed=2 file=b.gsc",
+      "frame=1 status=ok x=3.000 y=8.000 flux=712 window=5 excluded=0 removed=1 file=a.gsc",
+      "frame=1 status=ok x=3.000 y=8.000 flux=712 window=5 excluded=0 removed=2 file=b.gsc",
       "frame=2 status=lost x=- y=- flux=- window=- excluded=0 removed=0 file=b.gsc",
     ])
   })
