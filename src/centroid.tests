@@ -1,9 +1,9 @@
 import math { tau }
 import random
 import ./pixel { round_down }
-import ./samples { Cutout, Sky, distance, flat, window_at }
+import ./samples { Cutout, Sky, distance, flat, sky_with_noise_of_10, window_at }
 
-fn measured(
+pub fn measured(
   cutout: Cutout,
   saturation: F64 = 60_000.0,
   start_size: Int = 15,
@@ -57,19 +57,6 @@ test "the window shrinks away from a neighbor that it starts on" {
     and (light.centroid.x - 15_300).abs() < 10
     and (light.centroid.y - 16_600).abs() < 10
     and last.size < 13
-}
-
-test "a pixel at the saturation level is enough, even at the edge" {
-  (x, y) = each((15, 17), (0, 0), (31, 31))
-  cutout = Sky {}.cutout().with_pixel(x, y, 2000.0)
-  expect measured(cutout, 2000.0).verdict is :saturated
-  expect measured(cutout, 2001.0).verdict is not :saturated
-  expect measured(flat(3, 2000.0), 2000.0).verdict is :saturated
-}
-
-test "a star whose core overflowed to infinity is saturated" {
-  expect measured(Sky { height: 70_000.0, x: 15.0, y: 16.0 }.cutout(), 65_535.0)
-    == Measurement { verdict: :saturated, excluded: 1 }
 }
 
 test "bad pixels away from the star are counted, and change nothing" {
@@ -203,15 +190,6 @@ test "a star among garbage keeps the rules" (seed: u32) {
   }
 }
 
-// The tests below try each limit in README.md from both sides, and each order in NOTES.md.
-
-// A background of 100 with a noise of exactly 10, whose dim pixels are all in the last 8 rows.
-fn sky_with_noise_of_10() -> Cutout {
-  var cutout = flat(32, 100.0)
-  for index in 24 * 32..32 * 32 { cutout.pixels[index] = F16.from_f64(90.0) }
-  cutout
-}
-
 test "the flux is what's above the median, however noisy the sky is" {
   expect measured(sky_with_noise_of_10().with_pixel(10, 10, 1100.0)).verdict == :ok(
     Light { centroid: Point { x: 10_000, y: 10_000 }, flux: 1000.0 },
@@ -248,28 +226,6 @@ test "of two pixels that tie for brightest, the first is measured" {
     and light.centroid == Point { x: 12_000, y: 4000 }
 }
 
-test "a star is saturated if only a later window touches +infinity" {
-  // The first window ends at x = 5.5, and the second at 5.875.
-  star = flat(9, 0.0).with_pixel(4, 4, 100.0).with_pixel(5, 4, 60.0)
-  expect measured(star.with_pixel(6, 4, F64.infinity()), start_size: 3).verdict is :saturated
-  expect measured(star.with_pixel(2, 4, F64.infinity()), start_size: 3).verdict is :ok(_, _)
-}
-
-test "+infinity comes before clipped, at the first pass or a later one" {
-  at_edge = flat(9, 0.0).with_pixel(0, 4, 100.0)
-  drawn_over = flat(9, 0.0).with_pixel(1, 4, 100.0).with_pixel(0, 5, 60.0)
-  for (star, x, y) in [(at_edge, 1, 4), (drawn_over, 1, 6)] {
-    expect measured(star, start_size: 3).verdict is :clipped(_)
-    expect measured(star.with_pixel(x, y, F64.infinity()), start_size: 3).verdict is :saturated
-  }
-}
-
-test "a finite pixel at the level comes before a faint peak, and a stray +infinity after it" {
-  dim = sky_with_noise_of_10().with_pixel(10, 10, 150.0)
-  expect measured(dim, 150.0).verdict is :saturated
-  expect measured(dim.with_pixel(11, 10, F64.infinity())).verdict is :faint
-}
-
 test "a star at the edge is only faint if its peak is" {
   sky = sky_with_noise_of_10()
   expect measured(sky.with_pixel(0, 10, 150.0)).verdict is :faint
@@ -302,44 +258,6 @@ test "a window that shrinks away from all its light is faint" {
   }
 
   expect measured(cutout, start_size: 65).verdict is :faint
-}
-
-test "a burnt-out star is saturated even if a neighbor has the brightest finite pixel" {
-  burnt = flat(16, 0.0).with_pixel(4, 4, F64.infinity()).with_pixel(5, 4, 30_000.0)
-  expect measured(burnt, start_size: 3).verdict is :saturated
-  expect measured(burnt.with_pixel(11, 11, 40_000.0), start_size: 3).verdict is :saturated
-}
-
-test "a burnt-out star whose wings fill the cutout is saturated, not faint" {
-  cutout = Sky { side: 16, x: 7.6, y: 8.2, sigma: 4.0, height: 200_000.0 }.cutout()
-  expect measured(cutout, 65_535.0, 5).verdict is :saturated
-}
-
-// The stars are from 1.6 to 9.4 pixels wide at half maximum.
-test "a star that reaches the level is saturated, however bright, wherever it is" (seed: u32) {
-  var rng = random.new(seed)
-  for _ in 0..20 {
-    side = 16 + rng.below(17)
-    (x, y) = (F64(side - 1) * rng.float(), F64(side - 1) * rng.float())
-    (other_x, other_y) = (F64(side - 1) * rng.float(), F64(side - 1) * rng.float())
-    sigma = 0.7 + 3.3 * rng.float().powi(3)
-    height = 50_000.0 * 20.0.pow(rng.float())
-    neighbor = Sky { side, x: other_x, y: other_y, sigma, height: 60_000.0 * rng.float() }
-    cutout = Sky { side, x, y, sigma, height, noise: 20.0, seed }.cutout([neighbor])
-
-    level = F64(60_000 + 5535 * rng.below(2))
-    is_at_level = cutout.pixels.any(pixel => F64(pixel.to_f32()) >= min(level, 65_504.0))
-    expect (measured(cutout, level, 3 + rng.below(8)).verdict is :saturated) == is_at_level
-  }
-}
-
-test "a stray +infinity is only counted, however bright or noisy the sky is" (seed: u32) {
-  var rng = random.new(seed)
-  (level, noise) = (30_000.0 * rng.float(), 200.0 * rng.float())
-  pixels = List.filled_by(32 * 32, _ => F16.from_f64(level + noise * rng.normal()))
-  star = Cutout { side: 32, pixels }.with_pixel(25, 25, level + 20_000.0)
-  found = measured(star.with_pixel(rng.below(18), rng.below(32), F64.infinity()), start_size: 5)
-  expect found.verdict is :ok(_, _) and found.excluded == 1
 }
 
 // What a camera saves if it subtracts a dark frame, and can't store what's left below 0.
@@ -462,24 +380,6 @@ test "a given noise doesn't hide that a sky is floored" {
     is :faint
   expect measured(sky.with_pixel(10, 10, 351.0), start_size: 5, least_noise: noise).verdict
     is :ok(_, _)
-}
-
-test "no noise hides a pixel at the level, or a burnt-out core" {
-  noise = each(1000.0, F64.max_value())
-  star = flat(9, 0.0).with_pixel(4, 4, 4094.0)
-  burnt = star.with_pixel(4, 4, 4096.0).with_pixel(5, 4, F64.infinity())
-  expect measured(star, 4095.0, least_noise: noise).verdict is :saturated
-  expect measured(burnt, least_noise: noise).verdict is :saturated
-  expect measured(star, least_noise: noise).verdict is :faint
-}
-
-test "a pixel at the level or a burnt-out core saturates a frame, wherever its box is" {
-  near = SearchBox { x: each(4, 100), y: 4, reach: 1 }
-  star = flat(16, 0.0).with_pixel(4, 4, 100.0).with_pixel(12, 12, 30_000.0)
-  expect measured(star, start_size: 3, near: near).verdict is :ok(_, _) | :lost
-  expect measured(star, 30_000.0, 3, near: near).verdict is :saturated
-  expect measured(star.with_pixel(13, 12, F64.infinity()), start_size: 3, near: near).verdict
-    is :saturated
 }
 
 test "a box with only a +infinity is lost, unless that's a burnt-out core" {

@@ -4,18 +4,18 @@ import random
 import server/scenarios { CommandResult, becomes_true, run_command, start_command, write_file }
 import ./samples { Cutout, Sky, flat, saved }
 
-fn with_tool(scene: fn()) { scenarios.run(main, autostart: false, scene) }
+pub fn with_tool(scene: fn()) { scenarios.run(main, autostart: false, scene) }
 
 // What a run gives if it prints just these lines. Tests write each one out, as a user would see it.
-fn printed(lines: [Str], exit_code: u8 = 0, stderr: Str = "") -> CommandResult {
+pub fn printed(lines: [Str], exit_code: u8 = 0, stderr: Str = "") -> CommandResult {
   CommandResult { exit_code, stdout: lines.join("\n") + "\n", stderr }
 }
 
-fn centroider(files: Str, input: [u8] = []) -> CommandResult {
+pub fn centroider(files: Str, input: [u8] = []) -> CommandResult {
   run_command("--saturation 4000 --window 5 {files}", input: input)
 }
 
-fn two_frames() -> List<u8> { flat(2, 1.0).saved() + flat(3, F64.nan()).saved() }
+pub fn two_frames() -> List<u8> { flat(2, 1.0).saved() + flat(3, F64.nan()).saved() }
 
 test "good, saturated and clipped stars" with scenarios {
   good = flat(9, 10.0).with_pixel(3, 4, 310.0).with_pixel(4, 4, 110.0).with_pixel(8, 8, F64.nan())
@@ -171,58 +171,6 @@ test "a bad file gives exit code 1 wherever it is among good ones" with scenario
     for files in ["cut good", "good cut", "missing good", "good missing"] {
       expect centroider(files).exit_code == 1
     }
-  })
-}
-
-test "the level is rounded down to a finite half float" with scenarios {
-  with_tool(() => {
-    for (level, rounded, dimmer) in [
-      ("4000", 4000.0, 3998.0),
-      ("4095", 4094.0, 4092.0),
-      ("60010", 60_000.0, 59_968.0),
-      ("60031", 60_000.0, 59_968.0),
-      ("60031.9999", 60_000.0, 59_968.0),
-      ("65535", 65_504.0, 65_472.0),
-      ("1e39", 65_504.0, 65_472.0),
-      ("1e-50", 0.0, -1.0),
-    ] {
-      for (peak, status) in [(rounded, "saturated"), (dimmer, "ok")] {
-        star = flat(9, -100.0).with_pixel(4, 4, peak).saved()
-        expect run_command("-s {level} -w 3", input: star).stdout.contains("status={status}")
-      }
-    }
-  })
-}
-
-test "a star at the sensor's ceiling is saturated, though it's saved as less" with scenarios {
-  flat_topped = flat(9, 100.0).with_star(4, 4, 60_000.0, 60_000.0).saved()
-  just_under = flat(9, 100.0).with_star(4, 4, 59_968.0, 30_000.0).saved()
-  with_tool(() => {
-    expect run_command("-s 60010 -w 5", input: flat_topped + just_under) == printed([
-      "frame=1 status=saturated x=- y=- flux=- window=- excluded=0",
-      "frame=2 status=ok x=4.000 y=4.000 flux=179468 window=5 excluded=0",
-    ])
-    expect run_command("-s 60032 -w 5", input: flat_topped)
-      == printed(["frame=1 status=ok x=4.000 y=4.000 flux=299500 window=4 excluded=0"])
-  })
-}
-
-// The level is anywhere from one half float up to the next, and may be a hair from either.
-test "a reading at the level is saturated, however it was rounded" (seed: u32) with scenarios {
-  var rng = random.new(seed)
-  bits = u16(1 + rng.below(0x7bfe))
-  [dimmer, below, above] = [bits - 1, bits, bits + 1].map(each => F64(F16.from_bits(each).to_f32()))
-    else panic("three were given")
-  level = below + (above - below) * [0.0, 1e-9, rng.float(), 1.0 - 1e-9][rng.below(4)]
-  reading = level + (above - level) * rng.float() / 2.0
-
-  // `with_pixel` rounds to the nearest, and a camera that rounds down saves `below`.
-  sky = flat(5, 0.0)
-  (x, y) = (rng.below(5), rng.below(5))
-  night = [reading, below, dimmer].flat_map(value => sky.with_pixel(x, y, value).saved())
-  with_tool(() => {
-    lines = run_command("-s {level} -w 3", input: night).stdout
-    expect lines.lines().map(line => line.contains("saturated")) == [true, true, false]
   })
 }
 

@@ -86,6 +86,13 @@ pub fn Cutout.with_rows(take self, first: Int, end: Int, value: F64) -> Cutout {
   self
 }
 
+// A background of 100 with a noise of exactly 10, whose dim pixels are all in the last 8 rows.
+pub fn sky_with_noise_of_10() -> Cutout {
+  var cutout = flat(32, 100.0)
+  for index in 24 * 32..32 * 32 { cutout.pixels[index] = F16.from_f64(90.0) }
+  cutout
+}
+
 pub fn Cutout.frame(self) -> Frame { Frame { side: @side, pixels: @pixels } }
 
 // Returns the cutout as the camera software would save it.
