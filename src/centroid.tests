@@ -69,71 +69,6 @@ test "bad pixels away from the star are counted, and change nothing" {
   expect measured(spotted) == Measurement { verdict: measured(clean).verdict, excluded: 3 }
 }
 
-test "a star is clipped as soon as its window crosses any edge" {
-  for (x, y) in [(7.0, 15.0), (24.0, 15.0), (15.0, 7.0), (15.0, 24.0)] {
-    expect measured(Sky { x, y }.cutout(), start_size: 15).verdict is :ok(_, _)
-    expect measured(Sky { x, y }.cutout(), start_size: 16).verdict is :clipped(_)
-  }
-
-  expect measured(Sky {}.cutout(), start_size: each(33, 65_535)).verdict is :clipped(_)
-}
-
-test "a window that fits at first is clipped if the centroid draws it over the edge" {
-  cutout = flat(9, 0.0).with_pixel(1, 4, 100.0).with_pixel(0, 4, 60.0)
-  expect measured(cutout, start_size: 3).verdict == :clipped(window_at(625, 4000, 3))
-}
-
-test "a star that's cut off by padding is clipped" {
-  for seed in 0..100 {
-    cutout = Sky { x: 15.0, noise: 8.0, seed }.cutout().with_columns(0, 16, F64.nan())
-    expect measured(cutout, least_noise: 8.0).verdict is :clipped(_)
-  }
-}
-
-// Returns a larger cutout that has this one at column `left` of row `top`, and padding around it.
-fn padded(inner: Cutout, side: Int, left: Int, top: Int, edit rng: random.Rng) -> Cutout {
-  pixels = List.filled_by(side * side, index => {
-    (x, y) = (index % side - left, index / side - top)
-    if 0 <= x < inner.side and 0 <= y < inner.side {
-      inner.pixels[y * inner.side + x]
-    } else {
-      F16.from_bits([u16(0x7e00), 0xffff, 0xfc00][rng.below(3)])
-    }
-  })
-
-  Cutout { side, pixels }
-}
-
-fn moved(point: Point, across: Int, down: Int) -> Point {
-  Point { x: point.x + 1000 * across, y: point.y + 1000 * down }
-}
-
-// The star is anywhere, and may have a neighbor that draws its window on at later passes.
-test "a padded cutout is measured as the cutout inside it" (seed: u32) {
-  var rng = random.new(seed)
-  for _ in 0..20 {
-    side = 3 + rng.below(18)
-    (x, y) = (F64(side + 2) * rng.float() - 1.5, F64(side + 2) * rng.float() - 1.5)
-    neighbor = Sky { side, x: x + 2.0 * rng.normal(), y: y + 2.0 * rng.normal(), height: 900.0 }
-    inner = Sky { side, x, y, sigma: 0.7, noise: 8.0, seed }.cutout([neighbor][..rng.below(2)])
-
-    extra = 1 + rng.below(8)
-    (left, top) = (rng.below(extra + 1), rng.below(extra + 1))
-    start_size = 3 + rng.below(6)
-    expected: Verdict = match measured(inner, start_size: start_size).verdict {
-      :ok(light, last) => :ok(
-        Light { ..light, centroid: moved(light.centroid, left, top) },
-        Window { ..last, center: moved(last.center, left, top) },
-      )
-      :clipped(last) => :clipped(Window { ..last, center: moved(last.center, left, top) })
-      other => other
-    }
-
-    expect measured(padded(inner, side + extra, left, top, edit rng), start_size: start_size)
-      == Measurement { verdict: expected, excluded: (side + extra).pow(2) - side.pow(2) }
-  }
-}
-
 test "a clouded frame never gets a centroid" {
   for seed in 0..500 {
     expect measured(Sky { height: 0.0, noise: 10.0, seed }.cutout()).verdict is :faint

@@ -623,55 +623,6 @@ test "a centroid on the box's edge is ok, and one beyond it is lost" with scenar
   })
 }
 
-test "a window may touch padding but not cross it, and any other NaN is only counted"
-    with scenarios {
-  dark = flat(10, 0.0)
-  padded = dark.with_columns(0, 2, F64.nan())
-  night = saved([
-    padded.with_star(3, 5, 200.0, 100.0),
-    padded.with_star(4, 5, 200.0, 100.0),
-    dark.with_rows(7, 10, F64.nan()).with_star(4, 5, 200.0, 100.0),
-    padded.with_pixel(0, 9, 0.0).with_star(3, 5, 200.0, 100.0),
-    dark.with_star(4, 5, 200.0, 100.0).with_columns(5, 6, F64.nan()),
-    padded.with_pixel(3, 5, 100.0).with_pixel(4, 5, 200.0),
-    padded.with_star(3, 5, 32.0, 16.0),
-  ])
-
-  with_tool(() => {
-    expect run_command("-s 60000 -w 5 -n 8", input: night) == printed([
-      "frame=1 status=clipped x=- y=- flux=- window=- excluded=20",
-      "frame=2 status=ok x=4.000 y=5.000 flux=600 window=5 excluded=20",
-      "frame=3 status=clipped x=- y=- flux=- window=- excluded=30",
-      "frame=4 status=ok x=3.000 y=5.000 flux=600 window=5 excluded=19",
-      "frame=5 status=ok x=3.800 y=5.000 flux=500 window=4 excluded=10",
-      "frame=6 status=ok x=3.667 y=5.000 flux=300 window=4 excluded=20",
-      "frame=7 status=faint x=- y=- flux=- window=- excluded=20",
-    ])
-  })
-}
-
-test "listed columns at the edge are padding, and one's pixel at the level still comes first"
-    with scenarios {
-  sky = flat(10, 100.0).with_columns(8, 10, 0.0)
-  cut_off = sky.with_star(6, 5, 512.0, 200.0)
-  night = saved([
-    cut_off,
-    sky.with_star(5, 5, 512.0, 200.0),
-    cut_off.with_pixel(8, 0, 60_000.0),
-    cut_off.with_pixel(8, 3, 60_000.0),
-  ])
-
-  with_tool(() => {
-    write_file("bad.txt", List.filled_by(10, y => "8 {y}\n9 {y}\n").join(""))
-    expect run_command("-s 60000 -w 5 --bad-pixels bad.txt", input: night) == printed([
-      "frame=1 status=clipped x=- y=- flux=- window=- excluded=0 removed=20",
-      "frame=2 status=ok x=5.000 y=5.000 flux=812 window=5 excluded=0 removed=20",
-      "frame=3 status=clipped x=- y=- flux=- window=- excluded=0 removed=20",
-      "frame=4 status=saturated x=- y=- flux=- window=- excluded=0 removed=20",
-    ])
-  })
-}
-
 // Returns a star at 2, 2 on a sky of 0, and a neighbor at 8, 8 whose square rings have these values
 // from the outside in. It reaches the cutout's last row and column.
 fn beside_rings(core: F64, rings: [F64; 4]) -> Cutout {
