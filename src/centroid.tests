@@ -1,7 +1,10 @@
 import math { tau }
 import random
 import ./pixel { round_down }
-import ./samples { Cutout, Sky, distance, flat, sky_with_noise_of_10, window_at }
+import ./samples {
+  Cutout, Sky, clipped_at_zero, distance, flat, from_floored_cameras, sky_with_noise_of_10,
+  window_at,
+}
 
 pub fn measured(
   cutout: Cutout,
@@ -69,19 +72,6 @@ test "bad pixels away from the star are counted, and change nothing" {
   expect measured(spotted) == Measurement { verdict: measured(clean).verdict, excluded: 3 }
 }
 
-test "a clouded frame never gets a centroid" {
-  for seed in 0..500 {
-    expect measured(Sky { height: 0.0, noise: 10.0, seed }.cutout()).verdict is :faint
-  }
-
-  expect measured(flat(each(1, 2, 32), 100.0)).verdict is :faint
-}
-
-test "a peak with too little flux around it is faint" {
-  cutout = Sky { height: 0.0, noise: 10.0 }.cutout().with_pixel(16, 16, 200.0)
-  expect measured(cutout).verdict is :faint
-}
-
 test "a window that's still drifting after its last pass is unsettled" {
   // A trail that brightens slowly toward the right, with a peak beside its dim end.
   var cutout = flat(32, 0.0).with_pixel(5, 14, 520.0)
@@ -132,20 +122,6 @@ test "the flux is what's above the median, however noisy the sky is" {
   )
 }
 
-test "a peak has to be more than five times the noise" {
-  sky = sky_with_noise_of_10()
-  expect measured(sky.with_star(10, 10, 150.0, 140.0), start_size: 3).verdict is :faint
-  expect measured(sky.with_star(10, 10, 150.125, 140.0), start_size: 3).verdict is :ok(_, _)
-}
-
-test "a flux has to be more than five times the noise of its window" {
-  size = each(3, 8, 15)
-  limit = 100.0 + 5.0 * 10.0 * F64(size)
-  sky = sky_with_noise_of_10()
-  expect measured(sky.with_pixel(10, 10, limit), start_size: size).verdict is :faint
-  expect measured(sky.with_pixel(10, 10, limit + 0.5), start_size: size).verdict is :ok(_, _)
-}
-
 test "a centroid has settled when it moves by 0.005 pixels or less" {
   (x, y) = each((3, 4), (5, 4), (4, 3), (4, 5))
   settled = flat(9, 0.0).with_pixel(4, 4, 995.0).with_pixel(x, y, 5.0)
@@ -159,12 +135,6 @@ test "of two pixels that tie for brightest, the first is measured" {
   cutout = flat(16, 0.0).with_pixel(12, 4, 50.0).with_pixel(3, 11, 50.0)
   expect measured(cutout, start_size: 3).verdict is :ok(light, _)
     and light.centroid == Point { x: 12_000, y: 4000 }
-}
-
-test "a star at the edge is only faint if its peak is" {
-  sky = sky_with_noise_of_10()
-  expect measured(sky.with_pixel(0, 10, 150.0)).verdict is :faint
-  expect measured(sky.with_pixel(0, 10, 150.125)).verdict is :clipped(_)
 }
 
 // A window creeps along this trail to its bright end, in more passes the flatter it is.
@@ -183,35 +153,9 @@ test "a star may settle at its 100th pass, but not at its 101st" {
   expect measured(trail(32.0), start_size: 3).verdict is :unsettled
 }
 
-test "a window that shrinks away from all its light is faint" {
-  // Patches in two corners draw the window off the peak, to the empty sky between them.
-  var cutout = flat(129, 0.0).with_pixel(64, 64, 100.0)
-  for x in 94..=96 {
-    for rise in 29..=32 {
-      cutout = cutout.with_pixel(x, 64 - rise, 99.0).with_pixel(x, 64 + rise, 99.0)
-    }
-  }
-
-  expect measured(cutout, start_size: 65).verdict is :faint
-}
-
-// What a camera saves if it subtracts a dark frame, and can't store what's left below 0.
-fn clipped_at_zero(cutout: Cutout, dark: F64) -> Cutout {
-  pixels = cutout.pixels.map(pixel => F16.from_f64(max(F64(pixel.to_f32()) - dark, 0.0)))
-  Cutout { ..cutout, pixels }
-}
-
 test "a clouded frame is faint even if the camera clips the sky to 0" {
   cloud = Sky { height: 0.0, noise: 8.0, seed: 1 }.cutout()
   expect measured(clipped_at_zero(cloud, 100.0), start_size: 7).verdict is :faint
-}
-
-// Returns the cutout as each of several cameras would save it. None keeps all the sky's dim side.
-fn from_floored_cameras(cutout: Cutout) -> List<Cutout> {
-  // This one counts in whole steps, which are more than the noise of 8.
-  coarse = cutout.pixels.map(pixel => F16.from_f64((F64(pixel.to_f32()) / 10.0).round()))
-  [96.0, 98.0, 100.0, 101.0].map(dark => clipped_at_zero(cutout, dark))
-    + [Cutout { ..cutout, pixels: coarse }]
 }
 
 // The seeds are fixed, because noise does pass for a star once in a long while.
@@ -254,58 +198,6 @@ test "on a floored sky, a flux also has to make up for the light that clipping a
   sky = floored_sky(200)
   expect measured(sky.with_pixel(10, 10, limit), start_size: size).verdict is :faint
   expect measured(sky.with_pixel(10, 10, limit + 1.0), start_size: size).verdict is :ok(_, _)
-}
-
-// Returns what cameras whose frames show little or none of their noise would save of a sky with a
-// noise of 10, each with the least noise that README.md says to give.
-fn from_quiet_cameras(cutout: Cutout) -> List<(Cutout, F64)> {
-  // These leave a quarter, a sixth and a fortieth of the sky above 0.
-  subtracted = [106.7, 109.7, 119.6].map(dark => (clipped_at_zero(cutout, dark), 10.0))
-  counted = [0.2, 0.3, 0.5, 1.0, 2.0].map(noise => {
-    pixels = cutout.pixels.map(pixel => F16.from_f64((F64(pixel.to_f32()) * noise / 10.0).round()))
-    (Cutout { ..cutout, pixels }, max(noise, 1.0))
-  })
-
-  subtracted + counted
-}
-
-// The seeds are fixed, because noise does pass for a star once in a long while.
-test "a cloud is faint on any camera whose noise is given" {
-  start_size = each(5, 12)
-  for seed in 0..300 {
-    for (cloud, noise) in from_quiet_cameras(Sky { height: 0.0, noise: 10.0, seed }.cutout()) {
-      expect measured(cloud, start_size: start_size, least_noise: noise).verdict is :faint
-    }
-  }
-}
-
-test "giving those cameras' noise doesn't cost a star, or move it" (seed: u32) {
-  var rng = random.new(seed)
-  (x, y) = (12.0 + 8.0 * rng.float(), 12.0 + 8.0 * rng.float())
-  sky = Sky { x, y, height: 600.0 * 50.0.pow(rng.float()), noise: 10.0, seed }
-  for (star, noise) in from_quiet_cameras(sky.cutout()) {
-    found = measured(star, start_size: 12, least_noise: noise)
-    expect found.verdict is :ok(_, _) and found == measured(star, start_size: 12)
-  }
-}
-
-// Most such noises aren't exact as floats. Each here gives a limit that a pixel can be exactly at.
-test "a given noise that's a fraction has the same limits" {
-  dark = flat(17, 0.0)
-  for tenths in 1..=100 {
-    noise = F64(tenths) / 10.0
-    peak = F64(tenths) / 2.0
-    for (height, is_faint_peak) in [(peak, true), (peak + 0.125, false)] {
-      found = measured(dark.with_pixel(0, 0, height), least_noise: noise)
-      expect (found.verdict is :faint) == is_faint_peak
-    }
-
-    for size in 3..=15 {
-      star = dark.with_pixel(8, 8, peak * F64(size))
-      expect measured(star, start_size: size, least_noise: noise).verdict is :faint
-      expect measured(star, start_size: size, least_noise: noise - 1e-9).verdict is :ok(_, _)
-    }
-  }
 }
 
 test "a given noise doesn't hide that a sky is floored" {

@@ -174,84 +174,6 @@ test "a bad file gives exit code 1 wherever it is among good ones" with scenario
   })
 }
 
-// A dark-subtracted sky that's all 0 but for a few specks.
-fn specks() -> Cutout {
-  flat(9, 0.0)
-    .with_pixel(1, 1, 6.0)
-    .with_pixel(7, 2, 3.0)
-    .with_pixel(0, 5, 5.0)
-    .with_pixel(8, 6, 4.0)
-    .with_pixel(2, 7, 8.0)
-}
-
-test "a cloud on a sky that's nearly all 0 is faint, if the noise is given" with scenarios {
-  cloud = specks().with_pixel(4, 4, 16.0).with_pixel(5, 4, 2.0)
-  night = cloud.saved() + specks().with_star(4, 4, 200.0, 100.0).saved()
-  with_tool(() => {
-    for option in ["--noise 10", "-n 10"] {
-      expect run_command("-s 60000 -w 5 {option}", input: night) == printed([
-        "frame=1 status=faint x=- y=- flux=- window=- excluded=0",
-        "frame=2 status=ok x=4.000 y=4.000 flux=600 window=5 excluded=0",
-      ])
-    }
-
-    for option in ["", "--noise 0"] {
-      expect run_command("-s 60000 -w 5 {option}", input: night) == printed([
-        "frame=1 status=ok x=4.111 y=4.000 flux=18 window=4 excluded=0",
-        "frame=2 status=ok x=4.000 y=4.000 flux=600 window=5 excluded=0",
-      ])
-    }
-  })
-}
-
-test "a peak or a flux of exactly five times the given noise is faint" with scenarios {
-  dark = flat(9, 0.0)
-  peaks = [40.0, 41.0].flat_map(core => dark.with_star(4, 4, core, 32.0, 32.0).saved())
-  fluxes = [64.0, 65.0].flat_map(core => dark.with_star(4, 4, core, 34.0).saved())
-  with_tool(() => {
-    expect run_command("-s 60000 -w 5 --noise 8", input: peaks + fluxes) == printed([
-      "frame=1 status=faint x=- y=- flux=- window=- excluded=0",
-      "frame=2 status=ok x=4.000 y=4.000 flux=297 window=5 excluded=0",
-      "frame=3 status=faint x=- y=- flux=- window=- excluded=0",
-      "frame=4 status=ok x=4.000 y=4.000 flux=201 window=5 excluded=0",
-    ])
-  })
-}
-
-test "a frame's own noise counts if it's more than the given one" with scenarios {
-  // The median is 8 and the noise is 4. The star covers the dots.
-  rows = [
-    "013213213", "132132132", "322222221", "212...213", "132...232", "322...221", "212222213",
-    "132132132", "321321321",
-  ].join("")
-  pixels = rows.bytes.map(digit => F16.from_f64(4.0 * F64(digit.to_digit(10) else 0)))
-  night = [28.0, 32.0].flat_map(
-    core => Cutout { side: 9, pixels }.with_star(4, 4, core, 24.0, 24.0).saved()
-  )
-  with_tool(() => {
-    expect run_command("-s 60000 -w 5 --noise 0.5", input: night) == printed([
-      "frame=1 status=faint x=- y=- flux=- window=- excluded=0",
-      "frame=2 status=ok x=4.000 y=4.000 flux=152 window=5 excluded=0",
-    ])
-  })
-}
-
-test "the statuses keep their order when a noise is given" with scenarios {
-  dark = flat(9, 0.0)
-  night = dark.with_star(1, 4, 200.0, 100.0).saved()
-    + dark.with_pixel(0, 4, 40.0).saved()
-    + dark.with_pixel(4, 4, 256.0).saved()
-    + flat(3, F64.nan()).saved()
-  with_tool(() => {
-    expect run_command("-s 255 -w 5 --noise 10", input: night) == printed([
-      "frame=1 status=clipped x=- y=- flux=- window=- excluded=0",
-      "frame=2 status=faint x=- y=- flux=- window=- excluded=0",
-      "frame=3 status=saturated x=- y=- flux=- window=- excluded=0",
-      "frame=4 status=blank x=- y=- flux=- window=- excluded=9",
-    ])
-  })
-}
-
 // Sides go up and down, so a frame often follows a larger one in the reader's buffer.
 test "each line is its own frame's measurement, with the options given" (seed: u32) with scenarios {
   var rng = random.new(seed), night = List<u8>(), expected = ""

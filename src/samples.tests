@@ -93,6 +93,20 @@ pub fn sky_with_noise_of_10() -> Cutout {
   cutout
 }
 
+// What a camera saves if it subtracts a dark frame, and can't store what's left below 0.
+pub fn clipped_at_zero(cutout: Cutout, dark: F64) -> Cutout {
+  pixels = cutout.pixels.map(pixel => F16.from_f64(max(F64(pixel.to_f32()) - dark, 0.0)))
+  Cutout { ..cutout, pixels }
+}
+
+// Returns the cutout as each of several cameras would save it. None keeps all the sky's dim side.
+pub fn from_floored_cameras(cutout: Cutout) -> List<Cutout> {
+  // This one counts in whole steps, which are more than the noise of 8.
+  coarse = cutout.pixels.map(pixel => F16.from_f64((F64(pixel.to_f32()) / 10.0).round()))
+  [96.0, 98.0, 100.0, 101.0].map(dark => clipped_at_zero(cutout, dark))
+    + [Cutout { ..cutout, pixels: coarse }]
+}
+
 pub fn Cutout.frame(self) -> Frame { Frame { side: @side, pixels: @pixels } }
 
 // Returns the cutout as the camera software would save it.
