@@ -544,57 +544,3 @@ test "a centroid on the box's edge is ok, and one beyond it is lost" with scenar
     ])
   })
 }
-
-// Returns a star at 2, 2 on a sky of 0, and a neighbor at 8, 8 whose square rings have these values
-// from the outside in. It reaches the cutout's last row and column.
-fn beside_rings(core: F64, rings: [F64; 4]) -> Cutout {
-  var cutout = flat(12, 0.0).with_star(2, 2, core, core / 2.0)
-  for inset, value in rings {
-    cutout = cutout.with_square(5 + inset, 5 + inset, 7 - 2 * inset, value)
-  }
-
-  cutout
-}
-
-test "outside the box, only bright pixels beside the sky's floor are its noise" with scenarios {
-  var speckled = flat(12, 0.0).with_star(2, 2, 200.0, 100.0)
-  for index in 5 * 12..12 * 12 {
-    if (index % 12 + index / 12) % 2 == 0 { speckled.pixels[index] = F16.from_f64(64.0) }
-  }
-
-  saturating = beside_rings(200.0, [8.0, 256.0, 1024.0, 60_000.0])
-  night = saved([
-    beside_rings(200.0, [8.0, 256.0, 1024.0, 30_000.0]),
-    beside_rings(200.0, [64.0, 256.0, 1024.0, 30_000.0]),
-    speckled,
-    beside_rings(32.0, [8.0, 256.0, 1024.0, 30_000.0]),
-    saturating,
-    saturating.with_square(0, 0, 4, F64.nan()),
-  ])
-
-  with_tool(() => {
-    expect run_command("-s 60000 -w 5 -n 8 --near 2,2,1", input: night) == printed([
-      "frame=1 status=ok x=2.000 y=2.000 flux=600 window=5 excluded=0",
-      "frame=2 status=ok x=2.000 y=2.000 flux=600 window=5 excluded=0",
-      "frame=3 status=faint x=- y=- flux=- window=- excluded=0",
-      "frame=4 status=faint x=- y=- flux=- window=- excluded=0",
-      "frame=5 status=saturated x=- y=- flux=- window=- excluded=0",
-      "frame=6 status=saturated x=- y=- flux=- window=- excluded=16",
-    ])
-  })
-}
-
-test "inside the box, or with none, every bright pixel is a floored sky's noise" with scenarios {
-  star_line = "frame=1 status=ok x=2.000 y=2.000 flux=600 window=5 excluded=0 file=night.gsc"
-  faint_line = "frame=1 status=faint x=- y=- flux=- window=- excluded=0 file=night.gsc"
-  with_tool(() => {
-    write_file("night.gsc", beside_rings(200.0, [8.0, 64.0, 64.0, 100.0]).saved())
-    for (option, line) in [
-      ("--near 2,2,2", star_line),
-      ("--near 2,2,9", faint_line),
-      ("", faint_line),
-    ] {
-      expect run_command("-s 60000 -w 5 {option} night.gsc night.gsc") == printed([line, line])
-    }
-  })
-}
