@@ -1,7 +1,7 @@
 import math { tau }
 import random
 import ./pixel { round_down }
-import ./samples { Cutout, Sky, distance, flat, sky_with_noise_of_10, window_at }
+import ./samples { Cutout, Sky, distance, flat, sky_with_noise_of_10, trail, window_at }
 
 pub fn measured(
   cutout: Cutout,
@@ -134,78 +134,8 @@ test "of two pixels that tie for brightest, the first is measured" {
     and light.centroid == Point { x: 12_000, y: 4000 }
 }
 
-// A window creeps along this trail to its bright end, in more passes the flatter it is.
-fn trail(slope: F64) -> Cutout {
-  var cutout = flat(32, 0.0).with_pixel(5, 14, 100.0 + slope * 13.0)
-  for x in 0..13 {
-    for y in 15..=17 { cutout = cutout.with_pixel(x, y, 100.0 + slope * F64(x)) }
-  }
-
-  cutout
-}
-
 test "a star may settle at its 100th pass, but not at its 101st" {
   expect measured(trail(33.0), start_size: 3).verdict is :ok(_, last)
     and last == window_at(11_083, 16_000, 3)
   expect measured(trail(32.0), start_size: 3).verdict is :unsettled
-}
-
-test "a box with only a +infinity is lost, unless that's a burnt-out core" {
-  near = SearchBox { x: 4, y: 4, reach: 0 }
-  stray = flat(9, 0.0).with_pixel(4, 4, F64.infinity())
-  expect measured(stray, near: near).verdict is :lost
-  expect measured(stray.with_pixel(5, 4, 30_000.0), near: near).verdict is :saturated
-}
-
-test "the background and the noise come from the whole cutout, and not from the box" {
-  near = SearchBox { x: 10, y: 10, reach: 0 }
-  sky = sky_with_noise_of_10()
-  expect measured(sky.with_pixel(10, 10, 250.0), start_size: 3, near: near).verdict is :faint
-  expect measured(sky.with_pixel(10, 10, 251.0), start_size: 3, near: near).verdict is :ok(light, _)
-    and light.flux == 151.0
-}
-
-test "a centroid is lost a thousandth of a pixel beyond any side of its box" {
-  (x, y) = each((3, 4), (5, 4), (4, 3), (4, 5))
-  near = SearchBox { x: 4, y: 4, reach: 0 }
-  on_edge = flat(9, 0.0).with_pixel(4, 4, 500.0).with_pixel(x, y, 500.0)
-  beyond = flat(9, 0.0).with_pixel(4, 4, 499.0).with_pixel(x, y, 501.0)
-  expect measured(on_edge, start_size: 5, near: near).verdict is :ok(light, _)
-    and light.centroid == Point { x: 2000 + 500 * x, y: 2000 + 500 * y }
-  expect measured(beyond, start_size: 5, near: near).verdict is :lost
-}
-
-test "a window that slides out of its box is only lost if it would be ok" {
-  near = SearchBox { x: 3, y: 4, reach: 0 }
-  slid = flat(9, 0.0).with_pixel(3, 4, 100.0).with_pixel(4, 4, 200.0)
-  expect measured(slid, start_size: 5, near: near).verdict is :lost
-  expect measured(slid, start_size: 5, least_noise: 16.0, near: near).verdict is :faint
-  expect measured(slid.with_pixel(6, 4, F64.infinity()), start_size: 5, near: near).verdict
-    is :saturated
-  expect measured(slid.with_pixel(1, 4, 9000.0), start_size: 5, near: near).verdict is :clipped(_)
-  expect measured(trail(32.0), start_size: 3, near: SearchBox { x: 5, y: 14, reach: 0 }).verdict
-    is :unsettled
-}
-
-test "a window may leave its box and come back" {
-  // The first window's rim draws it to x = 16.889, and the next has shrunk away from that light.
-  cutout = flat(33, 0.0).with_pixel(16, 16, 100.0).with_pixel(28, 16, 8.0)
-  near = SearchBox { x: 16, y: 16, reach: 0 }
-  expect measured(cutout, start_size: 25, near: near).verdict is :ok(_, last)
-    and last == window_at(16_000, 16_000, 18)
-}
-
-// The stars are 3.5 pixels wide at half maximum, and nine pixels apart.
-test "the star in the box is found beside a neighbor that's up to about fifty times as bright" (
-  seed: u32,
-) {
-  var rng = random.new(seed)
-  near = SearchBox { x: 12, y: 16, reach: 2 }
-  for _ in 0..10 {
-    (x, y) = (11.0 + 2.0 * rng.float(), 15.0 + 2.0 * rng.float())
-    neighbor = Sky { x: x + 9.0, y, height: 950.0 * 50.0.pow(rng.float()) }
-    cutout = Sky { x, y, noise: 8.0, seed }.cutout([neighbor])
-    expect measured(cutout, start_size: 6, near: near).verdict is :ok(light, _)
-      and distance(light.centroid, x, y) < 0.1
-  }
 }

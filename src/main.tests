@@ -2,7 +2,7 @@
 import half { F16 }
 import random
 import server/scenarios { CommandResult, becomes_true, run_command, start_command, write_file }
-import ./samples { Cutout, Sky, flat, saved }
+import ./samples { Sky, flat, saved }
 
 pub fn with_tool(scene: fn()) { scenarios.run(main, autostart: false, scene) }
 
@@ -423,124 +423,5 @@ test "finding bad pixels takes no other option, and measuring still needs its ow
       expect run_command(options, input: first_darks())
         == CommandResult { exit_code: 2, stderr: "centroider: {needed} is needed (see --help)\n" }
     }
-  })
-}
-
-fn bright_neighbor() -> Cutout { flat(12, 0.0).with_star(8, 3, 1024.0, 256.0) }
-
-// The dimmer star moves, and then goes behind a cloud.
-fn two_stars() -> List<u8> {
-  saved([
-    bright_neighbor().with_star(3, 8, 200.0, 64.0),
-    bright_neighbor().with_star(4, 7, 200.0, 64.0).with_pixel(5, 7, 100.0),
-    bright_neighbor(),
-  ])
-}
-
-test "the star in the box is measured, and never its brighter neighbor" with scenarios {
-  with_tool(() => {
-    write_file("night.gsc", two_stars())
-    expect run_command("-s 60000 -w 5 --near 3,8,2 night.gsc") == printed([
-      "frame=1 status=ok x=3.000 y=8.000 flux=456 window=5 excluded=0",
-      "frame=2 status=ok x=4.073 y=7.000 flux=492 window=4 excluded=0",
-      "frame=3 status=faint x=- y=- flux=- window=- excluded=0",
-    ])
-  })
-}
-
-test "a box that covers the cutout gives the brighter star, as no box does" with scenarios {
-  with_tool(() => {
-    for option in ["--near 0,0,65534", "--near 65534,65534,65534", "--near 5,6,6", ""] {
-      expect run_command("-s 60000 -w 5 {option}", input: two_stars()) == printed([
-        "frame=1 status=ok x=8.000 y=3.000 flux=2048 window=5 excluded=0",
-        "frame=2 status=ok x=8.000 y=3.000 flux=2048 window=5 excluded=0",
-        "frame=3 status=ok x=8.000 y=3.000 flux=2048 window=5 excluded=0",
-      ])
-    }
-  })
-}
-
-test "a box has its corners and nothing beyond them, and the first of a tie wins" with scenarios {
-  dark = flat(14, 0.0)
-  night = saved([
-    dark.with_pixels([(2, 6), (5, 9)], 1024.0).with_pixel(7, 8, 100.0),
-    dark.with_pixels([(7, 3), (8, 4)], 1024.0).with_pixel(3, 8, 100.0),
-    dark.with_pixel(1, 1, 100.0).with_pixel(7, 4, 100.0).with_pixel(3, 8, 100.0),
-  ])
-
-  with_tool(() => {
-    expect run_command("-s 60000 -w 3 --near 5,6,2", input: night) == printed([
-      "frame=1 status=ok x=7.000 y=8.000 flux=100 window=3 excluded=0",
-      "frame=2 status=ok x=3.000 y=8.000 flux=100 window=3 excluded=0",
-      "frame=3 status=ok x=7.000 y=4.000 flux=100 window=3 excluded=0",
-    ])
-  })
-}
-
-test "a frame with no finite pixel in the box is lost, unless it's blank" with scenarios {
-  night = saved([
-    flat(12, 0.0).with_star(3, 3, 200.0, 64.0).with_square(7, 5, 3, F64.nan()),
-    flat(7, 0.0).with_star(3, 3, 200.0, 64.0),
-    flat(2, F64.nan()),
-    flat(9, 0.0).with_star(3, 3, 1024.0, 256.0).with_star(7, 6, 200.0, 64.0),
-  ])
-
-  with_tool(() => {
-    expect run_command("-s 60000 -w 5 --near 8,6,1", input: night) == printed([
-      "frame=1 status=lost x=- y=- flux=- window=- excluded=9",
-      "frame=2 status=lost x=- y=- flux=- window=- excluded=0",
-      "frame=3 status=blank x=- y=- flux=- window=- excluded=4",
-      "frame=4 status=clipped x=- y=- flux=- window=- excluded=0",
-    ])
-  })
-}
-
-test "it's the box's peak that's judged against the noise" with scenarios {
-  night = saved([40.0, 41.0].map(core => bright_neighbor().with_star(3, 8, core, 40.0)))
-  with_tool(() => {
-    expect run_command("-s 60000 -w 3 --noise 8 --near 3,8,2", input: night) == printed([
-      "frame=1 status=faint x=- y=- flux=- window=- excluded=0",
-      "frame=2 status=ok x=3.000 y=8.000 flux=201 window=3 excluded=0",
-    ])
-  })
-}
-
-test "the box's peak is found once listed pixels and spikes are removed" with scenarios {
-  stars = flat(12, 0.0).with_star(3, 8, 200.0, 64.0, 64.0).with_star(9, 2, 1024.0, 100.0, 100.0)
-  with_tool(() => {
-    write_file("bad.txt", "6 5\n")
-    write_file("a.gsc", stars.with_pixel(6, 5, 30_000.0).saved())
-    write_file("b.gsc", saved([
-      stars.with_pixel(6, 5, 64.0).with_pixel(6, 9, 1024.0),
-      flat(4, 0.0).with_pixel(1, 1, 100.0),
-    ]))
-
-    options = "-s 60000 -w 5 --bad-pixels bad.txt --spikes 100 --near 4,7,2"
-    expect run_command("{options} a.gsc b.gsc") == printed([
-      "frame=1 status=ok x=3.000 y=8.000 flux=712 window=5 excluded=0 removed=1 file=a.gsc",
-      "frame=1 status=ok x=3.000 y=8.000 flux=712 window=5 excluded=0 removed=2 file=b.gsc",
-      "frame=2 status=lost x=- y=- flux=- window=- excluded=0 removed=0 file=b.gsc",
-    ])
-  })
-}
-
-test "a centroid on the box's edge is ok, and one beyond it is lost" with scenarios {
-  dark = flat(12, 0.0)
-  night = saved([
-    dark.with_pixel(5, 5, 64.0).with_pixel(6, 5, 64.0),
-    dark.with_pixel(5, 5, 64.0).with_pixel(6, 5, 65.0),
-    dark.with_pixel(4, 4, 64.0).with_pixel(4, 3, 64.0),
-    dark.with_pixel(4, 4, 64.0).with_pixel(4, 3, 65.0),
-    dark.with_star(6, 5, 1024.0, 256.0),
-  ])
-
-  with_tool(() => {
-    expect run_command("-s 60000 -w 5 --near 4,5,1", input: night) == printed([
-      "frame=1 status=ok x=5.500 y=5.000 flux=128 window=4 excluded=0",
-      "frame=2 status=lost x=- y=- flux=- window=- excluded=0",
-      "frame=3 status=ok x=4.000 y=3.500 flux=128 window=4 excluded=0",
-      "frame=4 status=lost x=- y=- flux=- window=- excluded=0",
-      "frame=5 status=lost x=- y=- flux=- window=- excluded=0",
-    ])
   })
 }

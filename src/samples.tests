@@ -107,6 +107,16 @@ pub fn from_floored_cameras(cutout: Cutout) -> List<Cutout> {
     + [Cutout { ..cutout, pixels: coarse }]
 }
 
+// A window creeps along this trail to its bright end, in more passes the flatter it is.
+pub fn trail(slope: F64) -> Cutout {
+  var cutout = flat(32, 0.0).with_pixel(5, 14, 100.0 + slope * 13.0)
+  for x in 0..13 {
+    for y in 15..=17 { cutout = cutout.with_pixel(x, y, 100.0 + slope * F64(x)) }
+  }
+
+  cutout
+}
+
 pub fn Cutout.frame(self) -> Frame { Frame { side: @side, pixels: @pixels } }
 
 // Returns the cutout as the camera software would save it.
