@@ -1,3 +1,4 @@
+// How a star is found and centered. The rules that flag one each have a file in tests/.
 import math { tau }
 import random
 import ./pixel { round_down }
@@ -19,6 +20,8 @@ fn error_in(sky: Sky, start_size: Int = 15) -> F64? {
   :ok(light, _) = measured(sky.cutout(), start_size: start_size).verdict else return none
   distance(light.centroid, sky.x, sky.y)
 }
+
+// Accuracy
 
 test "a clean star is found to a hundredth of a pixel, wherever it is in its pixel" {
   sigma = each(0.8, 1.5, 2.0)
@@ -46,6 +49,21 @@ test "a noisy star is found to about a twentieth of a pixel, with nearly all its
   expect (squared_error / 200.0).sqrt() < 0.06
 }
 
+test "the flux is what's above the median, however noisy the sky is" {
+  expect measured(sky_with_noise_of_10().with_pixel(10, 10, 1100.0)).verdict == :ok(
+    Light { centroid: Point { x: 10_000, y: 10_000 }, flux: 1000.0 },
+    window_at(10_000, 10_000, 15),
+  )
+}
+
+// Where the window starts, and how it shrinks
+
+test "of two pixels that tie for brightest, the first is measured" {
+  cutout = flat(16, 0.0).with_pixel(12, 4, 50.0).with_pixel(3, 11, 50.0)
+  expect measured(cutout, start_size: 3).verdict is :ok(light, _)
+    and light.centroid == Point { x: 12_000, y: 4000 }
+}
+
 test "the window shrinks by an eighth at a time, to half its size and never under 3" {
   expect [15, 13, 11, 9, 8].map(size => next_size(size, 15)) == [13, 11, 9, 8, 8]
   expect next_size(4, 4) == 3 and next_size(3, 4) == 3
@@ -59,14 +77,21 @@ test "the window shrinks away from a neighbor that it starts on" {
     and last.size < 13
 }
 
-test "bad pixels away from the star are counted, and change nothing" {
-  clean = Sky {}.cutout()
-  spotted = clean
-    .with_pixel(0, 0, F64.nan())
-    .with_pixel(31, 2, F64.infinity())
-    .with_pixel(5, 31, -F64.infinity())
-  expect measured(clean).verdict is :ok(_, _)
-  expect measured(spotted) == Measurement { verdict: measured(clean).verdict, excluded: 3 }
+// Settling, and `unsettled`
+
+test "a centroid has settled when it moves by 0.005 pixels or less" {
+  (x, y) = each((3, 4), (5, 4), (4, 3), (4, 5))
+  settled = flat(9, 0.0).with_pixel(4, 4, 995.0).with_pixel(x, y, 5.0)
+  moving = flat(9, 0.0).with_pixel(4, 4, 994.0).with_pixel(x, y, 6.0)
+  expect measured(settled, start_size: 5).verdict is :ok(_, last)
+    and last == window_at(4000, 4000, 5)
+  expect measured(moving, start_size: 5).verdict is :ok(_, last) and last.size == 4
+}
+
+test "a star may settle at its 100th pass, but not at its 101st" {
+  expect measured(trail(33.0), start_size: 3).verdict is :ok(_, last)
+    and last == window_at(11_083, 16_000, 3)
+  expect measured(trail(32.0), start_size: 3).verdict is :unsettled
 }
 
 test "a window that's still drifting after its last pass is unsettled" {
@@ -77,6 +102,18 @@ test "a window that's still drifting after its last pass is unsettled" {
   }
 
   expect measured(cutout, start_size: 3).verdict is :unsettled
+}
+
+// Pixels that aren't finite, and `blank`
+
+test "bad pixels away from the star are counted, and change nothing" {
+  clean = Sky {}.cutout()
+  spotted = clean
+    .with_pixel(0, 0, F64.nan())
+    .with_pixel(31, 2, F64.infinity())
+    .with_pixel(5, 31, -F64.infinity())
+  expect measured(clean).verdict is :ok(_, _)
+  expect measured(spotted) == Measurement { verdict: measured(clean).verdict, excluded: 3 }
 }
 
 test "a frame with no finite pixel is blank" {
@@ -110,32 +147,4 @@ test "a star among garbage keeps the rules" (seed: u32) {
     down = (1000 * (index / side) - last.center.y).abs()
     if max(across, down) < 500 * (last.size + 1) { expect value < level or value.is_nan() }
   }
-}
-
-test "the flux is what's above the median, however noisy the sky is" {
-  expect measured(sky_with_noise_of_10().with_pixel(10, 10, 1100.0)).verdict == :ok(
-    Light { centroid: Point { x: 10_000, y: 10_000 }, flux: 1000.0 },
-    window_at(10_000, 10_000, 15),
-  )
-}
-
-test "a centroid has settled when it moves by 0.005 pixels or less" {
-  (x, y) = each((3, 4), (5, 4), (4, 3), (4, 5))
-  settled = flat(9, 0.0).with_pixel(4, 4, 995.0).with_pixel(x, y, 5.0)
-  moving = flat(9, 0.0).with_pixel(4, 4, 994.0).with_pixel(x, y, 6.0)
-  expect measured(settled, start_size: 5).verdict is :ok(_, last)
-    and last == window_at(4000, 4000, 5)
-  expect measured(moving, start_size: 5).verdict is :ok(_, last) and last.size == 4
-}
-
-test "of two pixels that tie for brightest, the first is measured" {
-  cutout = flat(16, 0.0).with_pixel(12, 4, 50.0).with_pixel(3, 11, 50.0)
-  expect measured(cutout, start_size: 3).verdict is :ok(light, _)
-    and light.centroid == Point { x: 12_000, y: 4000 }
-}
-
-test "a star may settle at its 100th pass, but not at its 101st" {
-  expect measured(trail(33.0), start_size: 3).verdict is :ok(_, last)
-    and last == window_at(11_083, 16_000, 3)
-  expect measured(trail(32.0), start_size: 3).verdict is :unsettled
 }

@@ -1,4 +1,4 @@
-// These tests run the real main on a simulated machine.
+// Runs the real main on a simulated machine. The files in tests/ use its helpers too.
 import half { F16 }
 import random
 import server/scenarios { CommandResult, run_command, write_file }
@@ -11,11 +11,22 @@ pub fn printed(lines: [Str], exit_code: u8 = 0, stderr: Str = "") -> CommandResu
   CommandResult { exit_code, stdout: lines.join("\n") + "\n", stderr }
 }
 
-pub fn centroider(files: Str, input: [u8] = []) -> CommandResult {
-  run_command("--saturation 4000 --window 5 {files}", input: input)
+// Runs the command with a level and a window, and any further arguments.
+pub fn centroider(arguments: Str, input: [u8] = []) -> CommandResult {
+  run_command("--saturation 4000 --window 5 {arguments}", input: input)
 }
 
+// A faint frame of 14 bytes, and then a blank one.
 pub fn two_frames() -> List<u8> { flat(2, 1.0).saved() + flat(3, F64.nan()).saved() }
+
+// Returns each way to write an option that has a long name, and perhaps a letter.
+fn spellings(name: Str, letter: Str, value: Str) -> List<Text> {
+  var ways: List<Text> = ["--{name} {value}", "--{name}={value}"]
+  if not letter.is_empty() { ways += ["-{letter} {value}", "-{letter}{value}"] }
+  ways
+}
+
+// The lines
 
 test "good, saturated and clipped stars" with scenarios {
   good = flat(9, 10.0).with_pixel(3, 4, 310.0).with_pixel(4, 4, 110.0).with_pixel(8, 8, F64.nan())
@@ -28,6 +39,31 @@ test "good, saturated and clipped stars" with scenarios {
     ])
   })
 }
+
+// Sides go up and down, so a frame often follows a larger one in the reader's buffer.
+test "each line is its own frame's measurement, with the options given" (seed: u32) with scenarios {
+  var rng = random.new(seed), night = List<u8>(), expected = ""
+  settings = Settings {
+    saturation: F16.from_f64(F64(1000 + rng.below(500))),
+    start_size: 3 + rng.below(12),
+    least_noise: 250.0 * rng.float().powi(2),
+  }
+
+  for number in 1..=6 {
+    side = 1 + rng.below(32)
+    (x, y) = (F64(side) * (0.3 + 0.4 * rng.float()), F64(side) * (0.3 + 0.4 * rng.float()))
+    cutout = Sky { side, x, y, noise: 5.0, seed }.cutout()
+    night.append(cutout.saved())
+    expected.add("{report.line(number, centroid.measure(cutout.frame(), settings))}\n")
+  }
+
+  with_tool(() => {
+    options = "-s {settings.saturation} -w {settings.start_size} -n {settings.least_noise}"
+    expect run_command(options, input: night) == CommandResult { stdout: expected }
+  })
+}
+
+// Wrong options
 
 test "a missing or impossible setting is refused" with scenarios {
   with_tool(() => {
@@ -67,13 +103,6 @@ test "a missing or impossible setting is refused" with scenarios {
   })
 }
 
-// Returns each way to write an option that has a long name, and perhaps a letter.
-fn spellings(name: Str, letter: Str, value: Str) -> List<Text> {
-  var ways: List<Text> = ["--{name} {value}", "--{name}={value}"]
-  if not letter.is_empty() { ways += ["-{letter} {value}", "-{letter}{value}"] }
-  ways
-}
-
 test "an option that's given twice is refused, in any spelling, even with the same value"
     with scenarios {
   (others, name, letter, value, other_value) = each(
@@ -102,28 +131,5 @@ test "an option that's given twice is refused, in any spelling, even with the sa
         }
       }
     }
-  })
-}
-
-// Sides go up and down, so a frame often follows a larger one in the reader's buffer.
-test "each line is its own frame's measurement, with the options given" (seed: u32) with scenarios {
-  var rng = random.new(seed), night = List<u8>(), expected = ""
-  settings = Settings {
-    saturation: F16.from_f64(F64(1000 + rng.below(500))),
-    start_size: 3 + rng.below(12),
-    least_noise: 250.0 * rng.float().powi(2),
-  }
-
-  for number in 1..=6 {
-    side = 1 + rng.below(32)
-    (x, y) = (F64(side) * (0.3 + 0.4 * rng.float()), F64(side) * (0.3 + 0.4 * rng.float()))
-    cutout = Sky { side, x, y, noise: 5.0, seed }.cutout()
-    night.append(cutout.saved())
-    expected.add("{report.line(number, centroid.measure(cutout.frame(), settings))}\n")
-  }
-
-  with_tool(() => {
-    options = "-s {settings.saturation} -w {settings.start_size} -n {settings.least_noise}"
-    expect run_command(options, input: night) == CommandResult { stdout: expected }
   })
 }

@@ -86,37 +86,6 @@ pub fn Cutout.with_rows(take self, first: Int, end: Int, value: F64) -> Cutout {
   self
 }
 
-// A background of 100 with a noise of exactly 10, whose dim pixels are all in the last 8 rows.
-pub fn sky_with_noise_of_10() -> Cutout {
-  var cutout = flat(32, 100.0)
-  for index in 24 * 32..32 * 32 { cutout.pixels[index] = F16.from_f64(90.0) }
-  cutout
-}
-
-// What a camera saves if it subtracts a dark frame, and can't store what's left below 0.
-pub fn clipped_at_zero(cutout: Cutout, dark: F64) -> Cutout {
-  pixels = cutout.pixels.map(pixel => F16.from_f64(max(F64(pixel.to_f32()) - dark, 0.0)))
-  Cutout { ..cutout, pixels }
-}
-
-// Returns the cutout as each of several cameras would save it. None keeps all the sky's dim side.
-pub fn from_floored_cameras(cutout: Cutout) -> List<Cutout> {
-  // This one counts in whole steps, which are more than the noise of 8.
-  coarse = cutout.pixels.map(pixel => F16.from_f64((F64(pixel.to_f32()) / 10.0).round()))
-  [96.0, 98.0, 100.0, 101.0].map(dark => clipped_at_zero(cutout, dark))
-    + [Cutout { ..cutout, pixels: coarse }]
-}
-
-// A window creeps along this trail to its bright end, in more passes the flatter it is.
-pub fn trail(slope: F64) -> Cutout {
-  var cutout = flat(32, 0.0).with_pixel(5, 14, 100.0 + slope * 13.0)
-  for x in 0..13 {
-    for y in 15..=17 { cutout = cutout.with_pixel(x, y, 100.0 + slope * F64(x)) }
-  }
-
-  cutout
-}
-
 pub fn Cutout.frame(self) -> Frame { Frame { side: @side, pixels: @pixels } }
 
 // Returns the cutout as the camera software would save it.
@@ -136,4 +105,35 @@ pub fn window_at(x: Int, y: Int, size: Int) -> Window { Window { center: Point {
 // Returns how far a centroid is from where a star was put, in pixels.
 pub fn distance(point: Point, x: F64, y: F64) -> F64 {
   (F64(point.x) / 1000.0 - x).hypot(F64(point.y) / 1000.0 - y)
+}
+
+// A background of 100 with a noise of exactly 10, whose dim pixels are all in the last 8 rows.
+pub fn sky_with_noise_of_10() -> Cutout {
+  var cutout = flat(32, 100.0)
+  for index in 24 * 32..32 * 32 { cutout.pixels[index] = F16.from_f64(90.0) }
+  cutout
+}
+
+// A window creeps along this trail to its bright end, in more passes the flatter it is.
+pub fn trail(slope: F64) -> Cutout {
+  var cutout = flat(32, 0.0).with_pixel(5, 14, 100.0 + slope * 13.0)
+  for x in 0..13 {
+    for y in 15..=17 { cutout = cutout.with_pixel(x, y, 100.0 + slope * F64(x)) }
+  }
+
+  cutout
+}
+
+// What a camera saves if it subtracts a dark frame, and can't store what's left below 0.
+pub fn clipped_at_zero(cutout: Cutout, dark: F64) -> Cutout {
+  pixels = cutout.pixels.map(pixel => F16.from_f64(max(F64(pixel.to_f32()) - dark, 0.0)))
+  Cutout { ..cutout, pixels }
+}
+
+// Returns the cutout as each of several cameras would save it. None keeps all the sky's dim side.
+pub fn from_floored_cameras(cutout: Cutout) -> List<Cutout> {
+  // This one counts in whole steps, which are more than the noise of 8.
+  coarse = cutout.pixels.map(pixel => F16.from_f64((F64(pixel.to_f32()) / 10.0).round()))
+  [96.0, 98.0, 100.0, 101.0].map(dark => clipped_at_zero(cutout, dark))
+    + [Cutout { ..cutout, pixels: coarse }]
 }

@@ -1,12 +1,12 @@
 // Follows README.md's advice for bad pixels and for neighbors, on a noise of 8.
 import half { F16 }
 import random
-import ./bad_pixels { BadPixels, Place }
-import ./centroid { Settings }
-import ./cleaning { Filters, Workspace }
-import ./darks { Tally }
-import ./samples { Cutout, Shape, Sky, distance }
-import ./search_box { SearchBox }
+import ../bad_pixels { BadPixels, Place }
+import ../centroid { Settings }
+import ../cleaning { Filters, Workspace }
+import ../darks { Tally }
+import ../samples { Cutout, Shape, Sky, distance }
+import ../search_box { SearchBox }
 
 const noise = 8.0
 
