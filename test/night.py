@@ -8,24 +8,31 @@ import subprocess
 import threading
 
 SIDE = 32
+SIGMA = 1.5
 FRAMES_IN_A_NIGHT = 360_000  # ten hours, at ten frames a second
 rng = random.Random(1)
+
+
+def header(side):
+    return b"GSC1" + struct.pack("<H", side)
+
+
+def starlight(x, y, height, column, row):
+    """Returns what a Gaussian star at x, y adds to the pixel at this column and row."""
+    return height * math.exp(-((column - x) ** 2 + (row - y) ** 2) / (2 * SIGMA**2))
 
 
 def frame(x, y, height, bad_pixels, hits=()):
     """Each of the hits is a column, a row and what it adds to that pixel."""
     pixels = [
-        round(
-            rng.gauss(200, 8)
-            + height * math.exp(-((column - x) ** 2 + (row - y) ** 2) / (2 * 1.5**2))
-        )
+        round(rng.gauss(200, 8) + starlight(x, y, height, column, row))
         for row in range(SIDE)
         for column in range(SIDE)
     ]
     for column, row, added in hits:
         pixels[row * SIDE + column] += added
     pixels[:bad_pixels] = [math.nan, math.inf, -math.inf][:bad_pixels]
-    return b"GSC1" + struct.pack(f"<H{SIDE * SIDE}e", SIDE, *pixels)
+    return header(SIDE) + struct.pack(f"<{SIDE * SIDE}e", *pixels)
 
 
 def sample(index):
@@ -56,62 +63,6 @@ def run(pieces, *options, window=15):
     assert program.returncode == 0, program.returncode
 
 
-def test_a_night():
-    samples = [sample(index) for index in range(500)]
-    count = 0
-    for fields in run(samples[index % len(samples)][0] for index in range(FRAMES_IN_A_NIGHT)):
-        _, status, x, y, bad_pixels = samples[count % len(samples)]
-        count += 1
-        assert fields["frame"] == str(count), fields
-        assert (fields["status"], fields["excluded"]) == (status, str(bad_pixels)), fields
-        if status == "ok":
-            assert math.hypot(float(fields["x"]) - x, float(fields["y"]) - y) < 0.08, (fields, x, y)
-            assert abs(float(fields["flux"]) / (1000 * math.tau * 1.5**2) - 1) < 0.04, fields
-    assert count == FRAMES_IN_A_NIGHT, count
-
-
-def test_a_large_frame(side):
-    sky = struct.pack("<e", 200)
-    star_row = sky * (side - 11) + struct.pack("<2e", 500, 300) + sky * 9
-    rows = [sky * side] * (side - 10) + [star_row] + [sky * side] * 9
-    header = [b"GSC1" + struct.pack("<H", side)]
-    [fields] = run(header + rows)
-    expected = (f"{side - 10.75:.3f}", f"{side - 10:.3f}", "400")
-    assert (fields["x"], fields["y"], fields["flux"]) == expected, fields
-
-    assert list(run(header + rows, "--near", "65534,65534,65534")) == [fields]
-    assert list(run(header + rows, "--near", f"{side - 11},{side - 10},0")) == [fields]
-    [beside] = run(header + rows, "--near", f"{side - 10},{side - 10},0")
-    assert beside["status"] == "lost", beside
-
-    # The star's two pixels are bad in a dark, and are spikes if they aren't listed.
-    assert find_bad(header + rows, 50) == f"{side - 11} {side - 10}\n{side - 10} {side - 10}\n"
-    with open("bad.txt", "w") as file:
-        file.write(f"{side - 10} {side - 10}\n")
-    [fields] = run(header + rows, "--bad-pixels", "bad.txt", "--spikes", "50")
-    assert (fields["status"], fields["removed"]) == ("faint", "2"), fields
-
-
-def test_a_large_padded_frame(side):
-    """All but its last 100 columns are padding, which a window on column 7 of them touches."""
-    nan, sky, star = (struct.pack("<e", value) for value in (math.nan, 200, 500))
-    for column, status in [(7, "ok"), (6, "clipped")]:
-        rows = [nan * (side - 100) + sky * 100] * side
-        rows[side // 2] = nan * (side - 100) + sky * column + star + sky * (99 - column)
-        [fields] = run([b"GSC1" + struct.pack("<H", side)] + rows)
-        assert (fields["status"], fields["excluded"]) == (status, str(side * (side - 100))), fields
-
-
-def test_a_large_glow(side):
-    """On a sky of 0, the last third of the rows have a light that's only noise without a box."""
-    sky, glow, star = (struct.pack("<e", value) for value in (0, 300, 500))
-    rows = [sky * side] * (side - side // 3) + [glow * side] * (side // 3)
-    rows[20] = sky * 20 + star + sky * (side - 21)
-    pieces = [b"GSC1" + struct.pack("<H", side)] + rows
-    assert [fields["status"] for fields in run(pieces)] == ["faint"]
-    assert [fields["status"] for fields in run(pieces, "--near", "20,20,2")] == ["ok"]
-
-
 def find_bad(darks, height):
     command = [os.environ["PROGRAM"], "--find-bad", str(height)]
     return subprocess.check_output(command, input=b"".join(darks)).decode()
@@ -124,6 +75,62 @@ def cosmic_ray(x, y):
         if math.hypot(column + 1 - x, row - y) > 7:
             length = rng.randint(1, 3)
             return [(column + step, row, rng.uniform(500, 1500)) for step in range(length)]
+
+
+def test_a_night():
+    samples = [sample(index) for index in range(500)]
+    count = 0
+    for fields in run(samples[index % len(samples)][0] for index in range(FRAMES_IN_A_NIGHT)):
+        _, status, x, y, bad_pixels = samples[count % len(samples)]
+        count += 1
+        assert fields["frame"] == str(count), fields
+        assert (fields["status"], fields["excluded"]) == (status, str(bad_pixels)), fields
+        if status == "ok":
+            assert math.hypot(float(fields["x"]) - x, float(fields["y"]) - y) < 0.08, (fields, x, y)
+            assert abs(float(fields["flux"]) / (1000 * math.tau * SIGMA**2) - 1) < 0.04, fields
+    assert count == FRAMES_IN_A_NIGHT, count
+
+
+def test_a_large_frame(side):
+    sky = struct.pack("<e", 200)
+    star_row = sky * (side - 11) + struct.pack("<2e", 500, 300) + sky * 9
+    rows = [sky * side] * (side - 10) + [star_row] + [sky * side] * 9
+    pieces = [header(side)] + rows
+    [fields] = run(pieces)
+    expected = (f"{side - 10.75:.3f}", f"{side - 10:.3f}", "400")
+    assert (fields["x"], fields["y"], fields["flux"]) == expected, fields
+
+    assert list(run(pieces, "--near", "65534,65534,65534")) == [fields]
+    assert list(run(pieces, "--near", f"{side - 11},{side - 10},0")) == [fields]
+    [beside] = run(pieces, "--near", f"{side - 10},{side - 10},0")
+    assert beside["status"] == "lost", beside
+
+    # The star's two pixels are bad in a dark, and are spikes if they aren't listed.
+    assert find_bad(pieces, 50) == f"{side - 11} {side - 10}\n{side - 10} {side - 10}\n"
+    with open("bad.txt", "w") as file:
+        file.write(f"{side - 10} {side - 10}\n")
+    [fields] = run(pieces, "--bad-pixels", "bad.txt", "--spikes", "50")
+    assert (fields["status"], fields["removed"]) == ("faint", "2"), fields
+
+
+def test_a_large_padded_frame(side):
+    """All but its last 100 columns are padding, which a window on column 7 of them touches."""
+    nan, sky, star = (struct.pack("<e", value) for value in (math.nan, 200, 500))
+    for column, status in [(7, "ok"), (6, "clipped")]:
+        rows = [nan * (side - 100) + sky * 100] * side
+        rows[side // 2] = nan * (side - 100) + sky * column + star + sky * (99 - column)
+        [fields] = run([header(side)] + rows)
+        assert (fields["status"], fields["excluded"]) == (status, str(side * (side - 100))), fields
+
+
+def test_a_large_glow(side):
+    """On a sky of 0, the last third of the rows have a light that's only noise without a box."""
+    sky, glow, star = (struct.pack("<e", value) for value in (0, 300, 500))
+    rows = [sky * side] * (side - side // 3) + [glow * side] * (side // 3)
+    rows[20] = sky * 20 + star + sky * (side - 21)
+    pieces = [header(side)] + rows
+    assert [fields["status"] for fields in run(pieces)] == ["faint"]
+    assert [fields["status"] for fields in run(pieces, "--near", "20,20,2")] == ["ok"]
 
 
 def test_from_darks_to_a_night():
@@ -161,7 +168,7 @@ def test_a_star_and_its_neighbor():
 
     def neighbor_at(x, y, height):
         return [
-            (column, row, height * math.exp(-((column - x) ** 2 + (row - y) ** 2) / (2 * 1.5**2)))
+            (column, row, starlight(x, y, height, column, row))
             for row in range(SIDE)
             for column in range(SIDE)
         ]
