@@ -2,7 +2,7 @@
 import half { F16 }
 import random
 import server/scenarios { CommandResult, run_command, write_file }
-import ./samples { Sky, flat }
+import ./samples { Sky, flat, saved }
 
 pub fn with_tool(scene: fn()) { scenarios.run(main, autostart: false, scene) }
 
@@ -36,6 +36,25 @@ test "good, saturated and clipped stars" with scenarios {
       "frame=1 status=ok x=3.250 y=4.000 flux=400 window=4 excluded=1",
       "frame=2 status=saturated x=- y=- flux=- window=- excluded=1",
       "frame=3 status=clipped x=- y=- flux=- window=- excluded=0",
+    ])
+  })
+}
+
+test "a window of an even size, at the edge, on a tie and between two pixels" with scenarios {
+  dark = flat(9, 0.0)
+  night = saved([
+    dark.with_star(2, 4, 200.0, 100.0),
+    dark.with_star(1, 4, 200.0, 100.0),
+    flat(10, 0.0).with_pixels([(7, 2), (2, 7)], 100.0),
+    dark.with_pixels([(4, 4), (6, 4)], 100.0),
+  ])
+
+  with_tool(() => {
+    expect run_command("-s 60000 -w 4", input: night) == printed([
+      "frame=1 status=ok x=2.000 y=4.000 flux=600 window=4 excluded=0",
+      "frame=2 status=clipped x=- y=- flux=- window=- excluded=0",
+      "frame=3 status=ok x=7.000 y=2.000 flux=100 window=4 excluded=0",
+      "frame=4 status=ok x=4.986 y=4.000 flux=198.1 window=3 excluded=0",
     ])
   })
 }

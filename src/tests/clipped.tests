@@ -103,6 +103,22 @@ test "a window may touch padding but not cross it, and any other NaN is only cou
   })
 }
 
+test "padding may have +infinity, which saturates a star whose window touches it" with scenarios {
+  sky = flat(10, 0.0)
+    .with_columns(8, 9, F64.nan())
+    .with_columns(9, 10, F64.infinity())
+    .with_rows(0, 2, F64.nan())
+  night = saved([(5, 4), (5, 3), (6, 4), (7, 4)].map(((x, y)) => sky.with_star(x, y, 200.0, 100.0)))
+  with_tool(() => {
+    expect run_command("-s 60000 -w 5", input: night) == printed([
+      "frame=1 status=ok x=5.000 y=4.000 flux=600 window=5 excluded=36",
+      "frame=2 status=clipped x=- y=- flux=- window=- excluded=36",
+      "frame=3 status=clipped x=- y=- flux=- window=- excluded=36",
+      "frame=4 status=saturated x=- y=- flux=- window=- excluded=35",
+    ])
+  })
+}
+
 test "listed columns at the edge are padding, and one's pixel at the level still comes first"
     with scenarios {
   sky = flat(10, 100.0).with_columns(8, 10, 0.0)

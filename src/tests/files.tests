@@ -1,7 +1,7 @@
 // Every frame gets one line, in order, and a damaged file is never passed off as a whole one.
-import server/scenarios { CommandResult, becomes_true, start_command, write_file }
+import server/scenarios { CommandResult, becomes_true, run_command, start_command, write_file }
 import ../main { centroider, printed, two_frames, with_tool }
-import ../samples { flat }
+import ../samples { flat, saved }
 
 // Whole frames
 
@@ -69,6 +69,19 @@ test "a bad header is reported" with scenarios {
   })
 }
 
+test "a bad header ends its file, though whole frames follow it" with scenarios {
+  star = flat(7, 0.0).with_star(3, 3, 200.0, 100.0).saved()
+  with_tool(() => {
+    write_file("bad.txt", "")
+    write_file("night.gsc", concat([star, "GSC2", star[4..], star]))
+    expect run_command("-s 60000 -w 5 --bad-pixels bad.txt night.gsc") == printed(
+      ["frame=1 status=ok x=3.000 y=3.000 flux=600 window=5 excluded=0 removed=0"],
+      exit_code: 1,
+      stderr: "centroider: night.gsc: frame 2, at byte 104, doesn't start with GSC1\n",
+    )
+  })
+}
+
 // Several files
 
 test "several files are named, and a bad one doesn't stop the rest" with scenarios {
@@ -96,5 +109,23 @@ test "a bad file gives exit code 1 wherever it is among good ones" with scenario
     for files in ["cut good", "good cut", "missing good", "good missing"] {
       expect centroider(files).exit_code == 1
     }
+  })
+}
+
+test "standard input can be one of the files, and is still read after bad ones" with scenarios {
+  dark = flat(7, 0.0)
+  input = saved([dark, flat(7, 100.0).with_star(3, 3, 512.0, 200.0)])
+  with_tool(() => {
+    write_file("a.gsc", saved([dark.with_star(3, 3, 200.0, 100.0), dark])[..205])
+    expect run_command("-s 60000 -w 5 a.gsc missing.gsc -", input: input) == printed(
+      [
+        "frame=1 status=ok x=3.000 y=3.000 flux=600 window=5 excluded=0 file=a.gsc",
+        "frame=1 status=faint x=- y=- flux=- window=- excluded=0 file=-",
+        "frame=2 status=ok x=3.000 y=3.000 flux=812 window=5 excluded=0 file=-",
+      ],
+      exit_code: 1,
+      stderr: "centroider: a.gsc: frame 2, at byte 104, is cut short\n"
+        + "centroider: \"missing.gsc\": no such file or folder\n",
+    )
   })
 }

@@ -78,3 +78,21 @@ test "finding bad pixels takes no other option, and measuring still needs its ow
     }
   })
 }
+
+test "good darks give no list beside one of another side, or with --noise 0" with scenarios {
+  dark = flat(3, 100.0).with_pixel(1, 1, 1024.0)
+  with_tool(() => {
+    write_file("a.gsc", saved([dark, dark]))
+    write_file("b.gsc", flat(4, 100.0).saved())
+    expect run_command("--find-bad 16 a.gsc") == printed(["1 1"])
+    expect run_command("--find-bad 16 a.gsc b.gsc") == CommandResult {
+      exit_code: 1,
+      stderr: "centroider: b.gsc: frame 1 has a side of 4, but the first dark's is 3\n",
+    }
+
+    expect run_command("--find-bad 16 --noise 0 a.gsc") == CommandResult {
+      exit_code: 2,
+      stderr: "centroider: --find-bad takes no other option (see --help)\n",
+    }
+  })
+}

@@ -191,3 +191,21 @@ test "a window may leave its box and come back" {
   expect measured(cutout, start_size: 25, near: near).verdict is :ok(_, last)
     and last == window_at(16_000, 16_000, 18)
 }
+
+test "a window that keeps creeping along a trail is unsettled, even with a box" with scenarios {
+  night = saved([20.0, 0.0].map(slope => {
+    var cutout = flat(9, 0.0)
+    for step in 0..7 {
+      cutout = cutout.with_pixel(1 + step, 4, 1024.0 + slope * F64(step))
+    }
+
+    cutout
+  }))
+
+  with_tool(() => {
+    expect run_command("-s 60000 -w 3 --near 2,4,0", input: night) == printed([
+      "frame=1 status=unsettled x=- y=- flux=- window=- excluded=0",
+      "frame=2 status=ok x=2.000 y=4.000 flux=3072 window=3 excluded=0",
+    ])
+  })
+}

@@ -4,7 +4,7 @@ import random
 import server/scenarios { run_command }
 import ../centroid { Measurement, measured }
 import ../main { printed, with_tool }
-import ../samples { Cutout, Sky, flat, sky_with_noise_of_10 }
+import ../samples { Cutout, Sky, flat, saved, sky_with_noise_of_10 }
 import ../search_box { SearchBox }
 
 // The level
@@ -121,6 +121,27 @@ test "a star is saturated if only a later window touches +infinity" {
   star = flat(9, 0.0).with_pixel(4, 4, 100.0).with_pixel(5, 4, 60.0)
   expect measured(star.with_pixel(6, 4, F64.infinity()), start_size: 3).verdict is :saturated
   expect measured(star.with_pixel(2, 4, F64.infinity()), start_size: 3).verdict is :ok(_, _)
+}
+
+test "a +infinity is only counted, unless a window touches it or it has a rim" with scenarios {
+  star = flat(10, 0.0).with_star(3, 3, 200.0, 100.0)
+  night = saved([
+    star.with_pixel(8, 8, F64.infinity()),
+    star.with_pixel(5, 5, F64.infinity()),
+    star.with_pixel(8, 8, F64.infinity()).with_pixel(7, 8, 30_000.0),
+    flat(10, 0.0).with_pixel(8, 8, F64.infinity()),
+    flat(2, F64.infinity()),
+  ])
+
+  with_tool(() => {
+    expect run_command("-s 60000 -w 5", input: night) == printed([
+      "frame=1 status=ok x=3.000 y=3.000 flux=600 window=5 excluded=1",
+      "frame=2 status=saturated x=- y=- flux=- window=- excluded=1",
+      "frame=3 status=saturated x=- y=- flux=- window=- excluded=1",
+      "frame=4 status=faint x=- y=- flux=- window=- excluded=1",
+      "frame=5 status=blank x=- y=- flux=- window=- excluded=4",
+    ])
+  })
 }
 
 // Which status comes first
