@@ -5,6 +5,8 @@
 import half { F16 }
 import ./pixel { Ordinal, is_finite, max_ordinal, ordinal, sign_bit, value_at }
 
+part proofs/background
+
 // In normal noise, this share of the pixels is more than one standard deviation below the median.
 // As many are that far above it.
 pub const percent_beyond_one_sigma = 16
@@ -38,18 +40,6 @@ pub spec fn ranked(pixels: [F16], rank: Int) -> F64 {
   value_at(found)
 }
 
-proof fn ranks_are_unique(pixels: [F16], found: Ordinal, rank: Int) {
-  require has_rank(pixels, found, rank)
-
-  claim identical(ranked(pixels, rank), value_at(found))
-
-  prove every other: Ordinal {
-    if has_rank(pixels, other, rank) { other == found }
-  }
-
-  prove range_list(-max_ordinal, max_ordinal + 1)[found + max_ordinal] == found
-}
-
 // The mean of the two middle pixels, among the finite ones alone.
 pub spec fn median_of(pixels: [F16]) -> F64 {
   (ranked(pixels, (finite_count(pixels) - 1) / 2) + ranked(pixels, finite_count(pixels) / 2)) / 2.0
@@ -64,26 +54,6 @@ pub spec fn noise_of(pixels: [F16]) -> F64 {
 pub spec fn has_floor(pixels: [F16]) -> Bool {
   percentile = ranked(pixels, finite_count(pixels) * 16 / 100)
   percentile == median_of(pixels) or percentile == ranked(pixels, 0)
-}
-
-pub spec fn is_same_sky(first: [F16], second: [F16]) -> Bool {
-  finite_count(first) == finite_count(second)
-    and identical(median_of(first), median_of(second))
-    and identical(noise_of(first), noise_of(second))
-    and has_floor(first) == has_floor(second)
-}
-
-pub proof fn only_finite_pixels_count(first: [F16], second: [F16]) {
-  require first.size == second.size
-  require every index, each in first {
-    each.bits() == second[index].bits() or not (is_finite(each) or is_finite(second[index]))
-  }
-
-  claim is_same_sky(first, second)
-
-  prove finite_count(first) == finite_count(second)
-  prove every limit: Int { finite_up_to(first, limit) == finite_up_to(second, limit) }
-  prove every rank: Int { identical(ranked(first, rank), ranked(second, rank)) }
 }
 
 pub spec fn describes(census: Census, pixels: [F16]) -> Bool {
