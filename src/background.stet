@@ -4,6 +4,7 @@
 // which takes at most 16 passes that only count, and those run in vectors.
 import half { F16 }
 import ./pixel { Ordinal, is_finite, max_ordinal, ordinal, sign_bit, value_at }
+import ./rules { finite_count, finite_up_to, has_floor, has_rank, median_of, noise_of, ranked }
 
 part proofs/background
 
@@ -20,41 +21,6 @@ pub data Census { finite: Size, dimmest: Ordinal, brightest: Ordinal }
 // A sky is floored if its dim side is too flat to show all its noise, as when the camera clips it
 // to 0 or counts in coarse steps.
 pub data Background { median: F64, noise: F64, is_floored: Bool }
-
-pub spec fn finite_count(pixels: [F16]) -> Int { pixels.count(each => is_finite(each)) }
-
-spec fn finite_up_to(pixels: [F16], limit: Int) -> Int {
-  pixels.count(each => is_finite(each) and ordinal(each) <= limit)
-}
-
-// Whether sorting the finite pixels would put `found` at index `rank`.
-spec fn has_rank(pixels: [F16], found: Int, rank: Int) -> Bool {
-  finite_up_to(pixels, found - 1) <= rank < finite_up_to(pixels, found)
-}
-
-// The value that sorting the finite pixels would put at index `rank`, or NaN if there are too few.
-pub spec fn ranked(pixels: [F16], rank: Int) -> F64 {
-  found = range_list(-max_ordinal, max_ordinal + 1)
-      .first_where(each => has_rank(pixels, each, rank))
-    else return F64.nan()
-  value_at(found)
-}
-
-// The mean of the two middle pixels, among the finite ones alone.
-pub spec fn median_of(pixels: [F16]) -> F64 {
-  (ranked(pixels, (finite_count(pixels) - 1) / 2) + ranked(pixels, finite_count(pixels) / 2)) / 2.0
-}
-
-// The median less the 16th percentile.
-pub spec fn noise_of(pixels: [F16]) -> F64 {
-  median_of(pixels) - ranked(pixels, finite_count(pixels) * 16 / 100)
-}
-
-// Whether the 16th percentile is the same as the median or as the dimmest pixel.
-pub spec fn has_floor(pixels: [F16]) -> Bool {
-  percentile = ranked(pixels, finite_count(pixels) * 16 / 100)
-  percentile == median_of(pixels) or percentile == ranked(pixels, 0)
-}
 
 pub spec fn describes(census: Census, pixels: [F16]) -> Bool {
   census.finite == finite_count(pixels)

@@ -1,8 +1,8 @@
 // Judges a floored sky by its bright side, since its dim side is too flat to show all its noise.
-import ./background { Background, has_floor, median_of, percent_beyond_one_sigma }
+import ./background { Background, percent_beyond_one_sigma }
 import ./frames { Coordinate, Frame }
 import ./pixel { is_finite }
-import ./rules
+import ./rules { has_floor, median_of }
 import ./search_box { SearchBox }
 import ./window { Window }
 
@@ -29,10 +29,10 @@ pub fn hides_noise(
     }
   }
 
-  prove bright == window.count_noise_beyond(area, frame, near, level)
+  prove bright == rules.count_noise_beyond(area, frame, near, level)
   if bright == 0 { return false }
   finite = area.count_outside(frame, -F64.infinity(), (_, _) => true)
-  prove finite == window.count_beyond(area, frame, -F64.infinity())
+  prove finite == rules.count_beyond(area, frame, -F64.infinity())
   100 * bright > percent_beyond_one_sigma * finite
 }
 

@@ -1,19 +1,18 @@
 // Measures one frame: finds the star's centroid, or the reason that it can't be trusted.
 import half { F16 }
-import ./background { Background, Census, has_floor, median_of }
+import ./background { Background, Census }
 import ./bright_side { hides_noise }
 import ./frames { Frame }
 import ./overflow
 import ./padding
 import ./pixel { Ordinal, is_finite, ordinal, value_at }
 import ./rules {
-  has_overflowed_pixel, has_room_at, has_saturated_pixel, is_centered, is_cut_off, is_dim,
-  is_inside_window, is_peak, is_window_inside,
+  covers_infinity, covers_padding, has_floor, has_overflowed_pixel, has_room_at,
+  has_saturated_pixel, is_centered, is_cut_off, is_dim, is_inside_window, is_peak, is_window_inside,
+  median_of,
 }
 import ./search_box { SearchBox }
-import ./window {
-  Light, Point, Window, WindowSize, covers_infinity, covers_padding, min_size, pixel_width,
-}
+import ./window { Light, Point, Window, WindowSize, min_size, pixel_width }
 
 part proofs/centroid
 

@@ -1,15 +1,15 @@
 // Measures a frame without the pixels that could be taken for its star.
 import half { F16 }
-import ./background { finite_count, median_of }
+import ./background
 import ./bad_pixels { BadPixels }
 import ./centroid { Measurement, Settings }
-import ./cleaning_rules { is_despiked, is_flagged, is_listed, is_masked, is_removed }
+import ./cleaning_rules { is_despiked, is_listed, is_masked, is_removed }
 import ./frames { Frame }
 import ./pixel { Height, is_finite, ordinal, value_at }
-import ./rules
+import ./rules { covers_infinity, covers_level, is_flagged, median_of }
 import ./search_box { SearchBox }
 import ./spikes
-import ./window { Window, WindowSize, covers_infinity, covers_level, is_alike, light_in }
+import ./window { Window, WindowSize, is_alike, light_in }
 
 part proofs/cleaning
 

@@ -2,12 +2,11 @@
 //
 // Like those in rules.stet, these restate the limits, so that they share no slip with the code.
 import half { F16 }
-import ./background { finite_count, median_of }
 import ./bad_pixels { Place }
 import ./frames { Frame }
 import ./pixel { is_finite }
-import ./rules
-import ./window { Window, covers_infinity, covers_level, is_alike }
+import ./rules { covers_infinity, covers_level, finite_count, is_flagged, median_of }
+import ./window { Window, is_alike }
 
 part proofs/cleaning_rules
 
@@ -29,13 +28,6 @@ pub spec fn is_masked(frame: Frame, places: [Place], level: F16, masked: [F16]) 
         0x7e00
       }
   }
-}
-
-// Whether the frame is blank, or saturated by a finite pixel or a burnt-out core.
-pub spec fn is_flagged(frame: Frame, level: F16) -> Bool {
-  finite_count(frame.pixels) == 0
-    or rules.has_saturated_pixel(frame.pixels, level)
-    or rules.has_burnt_core(frame, median_of(frame.pixels))
 }
 
 // A pixel's value less the median, if it's finite and inside the cutout.

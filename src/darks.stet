@@ -1,9 +1,10 @@
 // Finds a camera's bad pixels from dark frames. A cosmic ray only spoils one, so it's outvoted.
 import half { F16 }
-import ./background { median_of }
+import ./background
 import ./bad_pixels { Place }
 import ./frames { Frame, Side, max_side }
 import ./pixel { Height, height_above, is_finite }
+import ./rules { median_of }
 
 // In how many frames each pixel was bad, row by row. The side is 0 until there's a frame.
 pub type Tally {

@@ -1,11 +1,12 @@
 // Finds hot pixels and cosmic rays, which are sharper than the optics let any star be.
 import half { F16 }
-import ./background { median_of }
+import ./background
 import ./centroid
 import ./cleaning_rules
 import ./frames { Frame }
 import ./overflow
 import ./pixel { Height, height_above, is_finite }
+import ./rules { is_flagged, median_of }
 
 const neighbors = [(-1, -1), (0, -1), (1, -1), (-1, 0), (1, 0), (-1, 1), (0, 1), (1, 1)]
 
@@ -30,7 +31,7 @@ pub fn remove(frame: Frame, level: F16, limit: Height, edit despiked: [F16]) {
 
 // Returns none if the frame is already blank or saturated. Removing its spikes could hide that.
 fn median_unless_flagged(frame: Frame, level: F16) -> F64? {
-  claim (result is none) == cleaning_rules.is_flagged(frame, level)
+  claim (result is none) == is_flagged(frame, level)
   claim if result is some(median) { identical(median, median_of(frame.pixels)) }
 
   census = try background.take_census(frame.pixels)

@@ -6,8 +6,7 @@ import half { F16 }
 import ./frames { Coordinate, Frame, Side, max_side }
 import ./padding { Border, Interior }
 import ./pixel { is_finite, is_overflow }
-import ./rules
-import ./search_box { SearchBox }
+import ./rules { covers, covers_infinity }
 
 part proofs/window
 
@@ -75,35 +74,6 @@ pub fn Window.is_within(self, interior: Interior) -> Bool {
     and @down().is_between(interior.top, interior.bottom)
 }
 
-// A window covers part of a pixel if their centers are nearer than half the sum of their sides.
-// This restates the geometry for the claims, so that they share no slip with the code.
-spec fn covers(area: Window, x: Int, y: Int) -> Bool {
-  (1000 * x - area.center.x).abs() < 500 * (area.size + 1)
-    and (1000 * y - area.center.y).abs() < 500 * (area.size + 1)
-}
-
-pub spec fn covers_infinity(area: Window, frame: Frame) -> Bool {
-  any y in 0..frame.side {
-    any x in 0..frame.side {
-      covers(area, x, y) and frame.pixels[y * frame.side + x].bits() == 0x7c00
-    }
-  }
-}
-
-pub spec fn covers_level(area: Window, frame: Frame, level: F16) -> Bool {
-  any y in 0..frame.side {
-    any x in 0..frame.side {
-      covers(area, x, y) and rules.is_at_level(frame.pixels[y * frame.side + x], level)
-    }
-  }
-}
-
-pub spec fn covers_padding(area: Window, frame: Frame) -> Bool {
-  any y in 0..frame.side {
-    any x in 0..frame.side { covers(area, x, y) and rules.is_padding(frame, x, y) }
-  }
-}
-
 // Whether the window covers any part of a pixel that's +infinity. It may cross the cutout's edge.
 pub fn Window.touches_overflow(self, frame: Frame) -> Bool {
   claim result == covers_infinity(self, frame)
@@ -118,25 +88,6 @@ pub fn Window.touches_overflow(self, frame: Frame) -> Bool {
   }
 
   false
-}
-
-// How many of the finite pixels that the window doesn't touch are at or above `level`.
-pub spec fn count_beyond(area: Window, frame: Frame, level: F64) -> Int {
-  range_list(0, frame.pixels.size).count(index => {
-    not covers(area, index % frame.side, index / frame.side)
-      and is_finite(frame.pixels[index])
-      and F64(frame.pixels[index].to_f32()) >= level
-  })
-}
-
-// How many of those may be a floored sky's noise.
-pub spec fn count_noise_beyond(area: Window, frame: Frame, near: SearchBox?, level: F64) -> Int {
-  range_list(0, frame.pixels.size).count(index => {
-    not covers(area, index % frame.side, index / frame.side)
-      and is_finite(frame.pixels[index])
-      and F64(frame.pixels[index].to_f32()) >= level
-      and rules.may_be_noise(frame, near, index)
-  })
 }
 
 // Counts the finite pixels outside the window that are at or above `level`, and whose column and

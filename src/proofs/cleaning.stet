@@ -123,8 +123,8 @@ proof fn floors_are_alike(hot: Frame, cold: Frame, near: SearchBox?, area: Windo
   }
 
   spec level = median_of(hot.pixels) + noise
-  prove window.count_noise_beyond(area, hot, near, level)
-    == window.count_noise_beyond(area, cold, near, level)
+  prove rules.count_noise_beyond(area, hot, near, level)
+    == rules.count_noise_beyond(area, cold, near, level)
 }
 
 proof fn edges_are_alike(hot: Frame, cold: Frame, area: Window) {
