@@ -29,10 +29,10 @@ pub fn hides_noise(
     }
   }
 
-  prove bright == rules.count_noise_beyond(area, frame, near, level)
+  prove bright == rules.count_beyond(area, frame, near, level)
   if bright == 0 { return false }
   finite = area.count_outside(frame, -F64.infinity(), (_, _) => true)
-  prove finite == rules.count_beyond(area, frame, -F64.infinity())
+  prove finite == rules.count_beyond(area, frame, none, -F64.infinity())
   100 * bright > percent_beyond_one_sigma * finite
 }
 

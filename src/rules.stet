@@ -43,14 +43,16 @@ pub spec fn verdict_from(
   light = light_in(area, frame, median_of(frame.pixels)) else return :faint
   if is_centered(area, light.centroid) {
     if light.flux / (5.0 * F64(area.size)) <= noise { return :faint }
-    floored_limit = F64(area.size) * (5.0 + 0.4 * F64(area.size))
-    if has_floored_noise(frame, near, area, light.flux / floored_limit) { return :faint }
+    if has_floored_noise(frame, near, area, light.flux / floored_limit(area)) { return :faint }
     return :ok(light, area)
   }
 
-  size = max(7 * area.size / 8, max((start_size + 1) / 2, 3))
-  next = Window { center: light.centroid, size }
+  next = next_window(area, light.centroid, start_size)
   verdict_from(frame, near, noise, next, start_size, passes_left - 1)
+}
+
+pub spec fn next_window(area: Window, centroid: Point, start_size: WindowSize) -> Window {
+  Window { center: centroid, size: max(7 * area.size / 8, max((start_size + 1) / 2, 3)) }
 }
 
 pub spec fn is_centered(area: Window, point: Point) -> Bool {
@@ -268,28 +270,23 @@ pub spec fn noise_for(frame: Frame, settings: Settings) -> F64 {
   if own > settings.least_noise { own } else { settings.least_noise }
 }
 
+// On a floored sky, the window's flux has to be more than this many times the bright side's noise.
+pub spec fn floored_limit(area: Window) -> F64 { F64(area.size) * (5.0 + 0.4 * F64(area.size)) }
+
 // Whether the sky has a floor, and over 16% of it outside `area` is `noise` above the median.
 pub spec fn has_floored_noise(frame: Frame, near: SearchBox?, area: Window, noise: F64) -> Bool {
   has_floor(frame.pixels)
-    and 100 * count_noise_beyond(area, frame, near, median_of(frame.pixels) + noise)
-      > 16 * count_beyond(area, frame, -F64.infinity())
+    and 100 * count_beyond(area, frame, near, median_of(frame.pixels) + noise)
+      > 16 * count_beyond(area, frame, none, -F64.infinity())
 }
 
-// How many of the finite pixels that the window doesn't touch are at or above `level`.
-pub spec fn count_beyond(area: Window, frame: Frame, level: F64) -> Int {
+// How many of the finite pixels that the window doesn't touch are at or above `threshold`, and may
+// be noise. With no box, they all may.
+pub spec fn count_beyond(area: Window, frame: Frame, near: SearchBox?, threshold: F64) -> Int {
   range_list(0, frame.pixels.size).count(index => {
     not covers(area, index % frame.side, index / frame.side)
       and is_finite(frame.pixels[index])
-      and F64(frame.pixels[index].to_f32()) >= level
-  })
-}
-
-// How many of those may be a floored sky's noise.
-pub spec fn count_noise_beyond(area: Window, frame: Frame, near: SearchBox?, level: F64) -> Int {
-  range_list(0, frame.pixels.size).count(index => {
-    not covers(area, index % frame.side, index / frame.side)
-      and is_finite(frame.pixels[index])
-      and F64(frame.pixels[index].to_f32()) >= level
+      and F64(frame.pixels[index].to_f32()) >= threshold
       and may_be_noise(frame, near, index)
   })
 }

@@ -122,9 +122,9 @@ proof fn floors_are_alike(hot: Frame, cold: Frame, near: SearchBox?, area: Windo
     rules.may_be_noise(hot, near, index) == rules.may_be_noise(cold, near, index)
   }
 
-  spec level = median_of(hot.pixels) + noise
-  prove rules.count_noise_beyond(area, hot, near, level)
-    == rules.count_noise_beyond(area, cold, near, level)
+  spec threshold = median_of(hot.pixels) + noise
+  prove rules.count_beyond(area, hot, near, threshold)
+    == rules.count_beyond(area, cold, near, threshold)
 }
 
 proof fn edges_are_alike(hot: Frame, cold: Frame, area: Window) {
@@ -155,18 +155,9 @@ proof fn searches_are_alike(
   edges_are_alike(hot, cold, area)
   window.light_is_alike(area, hot, cold, median_of(hot.pixels))
   if passes_left > 0 and light_in(area, hot, median_of(hot.pixels)) is some(light) {
-    floored_limit = F64(area.size) * (5.0 + 0.4 * F64(area.size))
-    floors_are_alike(hot, cold, near, area, light.flux / floored_limit)
-    size = max(7 * area.size / 8, max((start_size + 1) / 2, 3))
-    searches_are_alike(
-      hot,
-      cold,
-      near,
-      noise,
-      Window { center: light.centroid, size },
-      start_size,
-      passes_left - 1,
-    )
+    floors_are_alike(hot, cold, near, area, light.flux / rules.floored_limit(area))
+    next = rules.next_window(area, light.centroid, start_size)
+    searches_are_alike(hot, cold, near, noise, next, start_size, passes_left - 1)
   }
 }
 

@@ -19,15 +19,8 @@ pub proof fn more_noise_only_dims(frame: Frame, settings: Settings, more: Noise)
   if peak_of(frame, settings.near) is some(peak) {
     (low, high) = (noise_for(frame, settings), noise_for(frame, noisier))
     limit_grows(value_at(ordinal(frame.pixels[peak])) - median_of(frame.pixels), low, high)
-    search_ignores_noise(
-      frame,
-      settings.near,
-      low,
-      high,
-      window_on(frame, peak, settings.start_size),
-      settings.start_size,
-      100,
-    )
+    start = window_on(frame, peak, settings.start_size)
+    search_ignores_noise(frame, settings.near, low, high, start, settings.start_size, 100)
   }
 }
 
@@ -50,16 +43,8 @@ proof fn search_ignores_noise(
   if passes_left > 0
       and is_window_inside(area, frame.side)
       and light_in(area, frame, median_of(frame.pixels)) is some(light) {
-    size = max(7 * area.size / 8, max((start_size + 1) / 2, 3))
-    search_ignores_noise(
-      frame,
-      near,
-      less,
-      more,
-      Window { center: light.centroid, size },
-      start_size,
-      passes_left - 1,
-    )
+    next = next_window(area, light.centroid, start_size)
+    search_ignores_noise(frame, near, less, more, next, start_size, passes_left - 1)
   }
 }
 
@@ -112,13 +97,8 @@ proof fn search_ignores_whole_box(
   }
 
   if passes_left > 0 and light_in(area, frame, median_of(frame.pixels)) is some(light) {
-    floored_limit = F64(area.size) * (5.0 + 0.4 * F64(area.size))
-    floor_ignores_whole_box(frame, box, area, light.flux / floored_limit)
-    next = Window {
-      center: light.centroid,
-      size: max(7 * area.size / 8, max((start_size + 1) / 2, 3)),
-    }
-
+    floor_ignores_whole_box(frame, box, area, light.flux / floored_limit(area))
+    next = next_window(area, light.centroid, start_size)
     search_ignores_whole_box(frame, box, noise, next, start_size, passes_left - 1)
   }
 }
