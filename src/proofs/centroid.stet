@@ -2,7 +2,7 @@
 part of centroid
 
 // Giving a noise, or a larger one, only ever changes a verdict to faint.
-pub proof fn more_noise_only_flags(frame: Frame, settings: Settings, more: Noise) {
+pub proof fn more_noise_only_makes_measure_faint(frame: Frame, settings: Settings, more: Noise) {
   require more >= settings.least_noise
 
   spec noisier = Settings { ..settings, least_noise: more }
@@ -10,11 +10,11 @@ pub proof fn more_noise_only_flags(frame: Frame, settings: Settings, more: Noise
     identical(second.verdict, first.verdict) or second.verdict is :faint
   }
 
-  rules.more_noise_only_dims(frame, settings, more)
+  rules.more_noise_only_makes_rules_faint(frame, settings, more)
 }
 
 // A box that covers the whole cutout gives the same measurement as no box.
-pub proof fn whole_box_changes_nothing(frame: Frame, settings: Settings, box: SearchBox) {
+pub proof fn measure_ignores_whole_box(frame: Frame, settings: Settings, box: SearchBox) {
   require settings.near is none, rules.covers_cutout(box, frame.side)
 
   spec boxed = Settings { ..settings, near: box }
@@ -22,5 +22,5 @@ pub proof fn whole_box_changes_nothing(frame: Frame, settings: Settings, box: Se
     identical(second, first)
   }
 
-  rules.whole_box_is_no_box(frame, settings, box)
+  rules.rules_ignore_whole_box(frame, settings, box)
 }

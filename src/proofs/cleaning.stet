@@ -162,7 +162,7 @@ proof fn searches_are_alike(
 }
 
 // This only exists to be proved. It covers the counts as well as the verdict.
-pub fn whole_box_changes_nothing(
+pub fn cleaned_measure_ignores_whole_box(
   frame: Frame,
   settings: Settings,
   filters: Filters,
@@ -180,6 +180,6 @@ pub fn whole_box_changes_nothing(
 
   // The filters never look at the box, so both runs measure the same pixels.
   prove identical(boxed_masked, masked)
-  proof rules.whole_box_is_no_box(Frame { side: frame.side, pixels: left }, settings, box)
+  proof rules.rules_ignore_whole_box(Frame { side: frame.side, pixels: left }, settings, box)
   proof_only(identical(with_box, without_box))
 }

@@ -9,7 +9,7 @@ pub proof fn limit_grows(height: F64, less: F64, more: F64) {
 }
 
 // The rules give the same verdict with more noise, or else faint.
-pub proof fn more_noise_only_dims(frame: Frame, settings: Settings, more: Noise) {
+pub proof fn more_noise_only_makes_rules_faint(frame: Frame, settings: Settings, more: Noise) {
   require more >= settings.least_noise
 
   spec noisier = Settings { ..settings, least_noise: more }
@@ -49,7 +49,7 @@ proof fn search_ignores_noise(
 }
 
 // The rules give the same verdict with a box that covers the cutout as with none.
-pub proof fn whole_box_is_no_box(frame: Frame, settings: Settings, box: SearchBox) {
+pub proof fn rules_ignore_whole_box(frame: Frame, settings: Settings, box: SearchBox) {
   require settings.near is none, covers_cutout(box, frame.side)
 
   spec boxed = Settings { ..settings, near: box }
