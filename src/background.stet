@@ -18,6 +18,7 @@ const block_size = 1 << 15
 // What a frame's finite pixels span.
 pub data Census { finite: Size, dimmest: Ordinal, brightest: Ordinal }
 
+// The background that's subtracted is the median, and the noise is the frame's own.
 // A sky is floored if its dim side is too flat to show all its noise, as when the camera clips it
 // to 0 or counts in coarse steps.
 pub data Background { median: F64, noise: F64, is_floored: Bool }

@@ -7,18 +7,21 @@ import ./pixel { is_finite, is_overflow }
 
 pub data Place { x: Coordinate, y: Coordinate }
 
-fn Place.reach(self) -> Int { max(@x, @y) }
+// A frame has this pixel if its side is more than this.
+fn Place.larger_coordinate(self) -> Int { max(@x, @y) }
 
 // A frame's own pixels come first, whatever its side, so a long list doesn't slow a small frame.
 pub type BadPixels { pub readonly places: List<Place> }
   claim every i in 0..@places.size {
-    every j in 0..i { @places[j].reach() <= @places[i].reach() }
+    every j in 0..i {
+      @places[j].larger_coordinate() <= @places[i].larger_coordinate()
+    }
   }
 
 pub fn BadPixels.of(places: [Place]) -> BadPixels {
   claim every place: Place { result.places.has(place) == places.has(place) }
 
-  BadPixels { places: Set.of(places).into_list().sorted_by(place => place.reach()) }
+  BadPixels { places: Set.of(places).into_list().sorted_by(place => place.larger_coordinate()) }
 }
 
 // Copies the frame to `masked`, with NaN for each listed pixel. One that's at the level becomes
@@ -30,7 +33,7 @@ pub fn BadPixels.mask(self, frame: Frame, level: F16, edit masked: [F16]) {
 
   masked.copy_from(frame.pixels)
   for place in @places {
-    if place.reach() >= frame.side { break }
+    if place.larger_coordinate() >= frame.side { break }
     saved = frame.pixel_at(place.x, place.y)
     is_at_level = is_overflow(saved) or (is_finite(saved) and saved.to_f32() >= level.to_f32())
     masked[place.y * frame.side + place.x] = if is_at_level { pixel.overflow } else { pixel.nan }

@@ -20,8 +20,9 @@ pub fn hides_noise(
   claim result == rules.has_floored_noise(frame, near, area, noise)
 
   if not sky.is_floored { return false }
-  level = sky.median + noise
-  bright = area.count_outside(frame, level, (x, y) => may_be_noise(frame, near, x, y, sky.median))
+  threshold = sky.median + noise
+  bright =
+    area.count_outside(frame, threshold, (x, y) => may_be_noise(frame, near, x, y, sky.median))
   prove every index in 0..frame.pixels.size {
     if is_finite(frame.pixels[index]) {
       may_be_noise(frame, near, index % frame.side, index / frame.side, sky.median)
@@ -29,7 +30,7 @@ pub fn hides_noise(
     }
   }
 
-  prove bright == rules.count_beyond(area, frame, near, level)
+  prove bright == rules.count_beyond(area, frame, near, threshold)
   if bright == 0 { return false }
   finite = area.count_outside(frame, -F64.infinity(), (_, _) => true)
   prove finite == rules.count_beyond(area, frame, none, -F64.infinity())

@@ -82,13 +82,13 @@ pub fn measure(frame: Frame, settings: Settings) -> Measurement {
 
   // No light is taken from a window that's cut off or burnt out, at any pass, so no centroid is
   // found by way of one.
-  claim before Window.light(area, measured, level) {
+  claim before Window.light(area, measured, median) {
     identical(measured, frame)
       and not has_saturated_pixel(frame.pixels, settings.saturation)
       and is_window_inside(area, frame.side)
       and not covers_padding(area, frame)
       and not covers_infinity(area, frame)
-      and identical(level, median_of(frame.pixels))
+      and identical(median, median_of(frame.pixels))
   }
 
   // A pixel at or above the level makes a star saturated, and so does a burnt-out core, wherever
@@ -136,7 +136,7 @@ pub fn measure(frame: Frame, settings: Settings) -> Measurement {
 
   sky = background.estimate(frame.pixels, census)
   prove if rules.has_burnt_core(frame, sky.median) { excluded > 0 }
-  if excluded > 0 and overflow.has_burnt_star(frame, sky.median) {
+  if excluded > 0 and overflow.has_burnt_core(frame, sky.median) {
     return Measurement { verdict: :saturated, excluded }
   }
 

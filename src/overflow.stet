@@ -10,33 +10,32 @@ const overflow_level = 65_520.0
 // Even a star that's one pixel wide at half maximum has this share of its height in the next pixel.
 const min_rim_share = 1.0 / 16.0
 
-pub fn has_burnt_star(frame: Frame, background: F64) -> Bool {
-  claim result == rules.has_burnt_core(frame, background)
+pub fn has_burnt_core(frame: Frame, median: F64) -> Bool {
+  claim result == rules.has_burnt_core(frame, median)
 
   for y in 0..frame.side {
     for x in 0..frame.side {
-      if is_overflow(frame.pixel_at(x, y)) and has_rim(frame, x, y, background) { return true }
+      if is_overflow(frame.pixel_at(x, y)) and has_rim(frame, x, y, median) { return true }
     }
   }
 
   false
 }
 
-fn has_rim(frame: Frame, x: Int, y: Int, background: F64) -> Bool {
+fn has_rim(frame: Frame, x: Int, y: Int, median: F64) -> Bool {
   require 0 <= x < frame.side, 0 <= y < frame.side
 
-  claim result == rules.has_rim_at(frame, x, y, background)
+  claim result == rules.has_rim_at(frame, x, y, median)
 
   for row in max(y - 1, 0)..min(y + 2, frame.side) {
     for column in max(x - 1, 0)..min(x + 2, frame.side) {
-      if is_lit(frame.pixel_at(column, row), background) { return true }
+      if is_lit(frame.pixel_at(column, row), median) { return true }
     }
   }
 
   false
 }
 
-fn is_lit(pixel: F16, background: F64) -> Bool {
-  is_finite(pixel)
-    and F64(pixel.to_f32()) - background >= min_rim_share * (overflow_level - background)
+fn is_lit(pixel: F16, median: F64) -> Bool {
+  is_finite(pixel) and F64(pixel.to_f32()) - median >= min_rim_share * (overflow_level - median)
 }

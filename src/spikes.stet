@@ -37,7 +37,7 @@ fn median_unless_flagged(frame: Frame, level: F16) -> F64? {
   census = try background.take_census(frame.pixels)
   if centroid.reaches(frame.pixels, level) { return none }
   median = background.estimate(frame.pixels, census).median
-  if census.finite < frame.pixels.size and overflow.has_burnt_star(frame, median) { return none }
+  if census.finite < frame.pixels.size and overflow.has_burnt_core(frame, median) { return none }
   median
 }
 

@@ -90,18 +90,18 @@ pub fn Window.touches_overflow(self, frame: Frame) -> Bool {
   false
 }
 
-// Counts the finite pixels outside the window that are at or above `level`, and whose column and
-// row pass `is_wanted`. The window may cross the cutout's edge.
+// Counts the finite pixels outside the window that are at or above `threshold`, and whose column
+// and row pass `is_wanted`. The window may cross the cutout's edge.
 pub fn Window.count_outside(
   self,
   frame: Frame,
-  level: F64,
+  threshold: F64,
   is_wanted: pure fn(Coordinate, Coordinate) -> Bool,
 ) -> Size {
   claim result == range_list(0, frame.pixels.size).count(index => {
     not covers(self, index % frame.side, index / frame.side)
       and is_finite(frame.pixels[index])
-      and F64(frame.pixels[index].to_f32()) >= level
+      and F64(frame.pixels[index].to_f32()) >= threshold
       and is_wanted(index % frame.side, index / frame.side)
   })
 
@@ -109,7 +109,7 @@ pub fn Window.count_outside(
   (top, bottom) = @down().pixels(frame.side)
   var count = 0
   for index, each in frame.pixels {
-    if is_finite(each) and F64(each.to_f32()) >= level {
+    if is_finite(each) and F64(each.to_f32()) >= threshold {
       (x, y) = (index % frame.side, index / frame.side)
       is_inside = left <= x < right and top <= y < bottom
       if not is_inside and is_wanted(x, y) { count += 1 }
@@ -119,12 +119,12 @@ pub fn Window.count_outside(
   count
 }
 
-// Returns none if no pixel in the window is above the background. Those below it take away from the
+// Returns none if no pixel in the window is above the median. Those below it take away from the
 // flux, so that noise cancels, but have no weight in the centroid, which they could push anywhere.
-pub simd fn Window.light(self, frame: Frame, background: F64) -> Light? {
+pub simd fn Window.light(self, frame: Frame, median: F64) -> Light? {
   require @fits(frame.side)
 
-  claim identical(result, light_in(self, frame, background))
+  claim identical(result, light_in(self, frame, median))
 
   (left, right) = @across().pixels(frame.side)
   (top, bottom) = @down().pixels(frame.side)
@@ -133,7 +133,7 @@ pub simd fn Window.light(self, frame: Frame, background: F64) -> Light? {
     // The sums take the columns from left to right, as `light_in` does, so they round alike.
     invariant identical(
       Sums { flux, weight, moment_x, moment_y },
-      window_sums(self, frame, background, first),
+      window_sums(self, frame, median, first),
     )
 
     // Each lane adds up one column. Those past the window's right side are never read back.
@@ -142,7 +142,7 @@ pub simd fn Window.light(self, frame: Frame, background: F64) -> Light? {
       invariant every lane in 0..min(lanes, right - first) {
         identical(
           (fluxes[lane], weights[lane], moments[lane]),
-          column_sums(self, frame, background, first + lane, y),
+          column_sums(self, frame, median, first + lane, y),
         )
       }
 
@@ -150,7 +150,7 @@ pub simd fn Window.light(self, frame: Frame, background: F64) -> Light? {
       row = load_lanes(frame.pixels, y * frame.side + first)
       for lane in 0..lanes {
         value = F64(row[lane].to_f32())
-        excess = if value.is_finite() { (value - background) * height } else { 0.0 }
+        excess = if value.is_finite() { (value - median) * height } else { 0.0 }
         above = if excess > 0.0 { excess } else { 0.0 }
         fluxes[lane] += excess
         weights[lane] += above
@@ -161,7 +161,7 @@ pub simd fn Window.light(self, frame: Frame, background: F64) -> Light? {
     for lane in 0..min(lanes, right - first) {
       invariant identical(
         Sums { flux, weight, moment_x, moment_y },
-        window_sums(self, frame, background, first + lane),
+        window_sums(self, frame, median, first + lane),
       )
 
       (width, offset_x) = @across().cover(first + lane)

@@ -49,17 +49,17 @@ test "a sliver of an overflowed pixel is noticed, even by a window that doesn't 
 
 // The slow and obvious version, which goes over every pixel of the cutout. It returns x and y in
 // pixels, and the flux.
-fn plain_light(cutout: Cutout, window: Window, background: F64) -> (F64, F64, F64)? {
+fn plain_light(cutout: Cutout, window: Window, median: F64) -> (F64, F64, F64)? {
   x = F64(window.center.x) / 1000.0
   y = F64(window.center.y) / 1000.0
-  reach = F64(window.size) / 2.0
+  half_size = F64(window.size) / 2.0
   var flux = 0.0, weight = 0.0, moment_x = 0.0, moment_y = 0.0
   for index, pixel in cutout.pixels {
     (column, row) = (F64(index % cutout.side), F64(index / cutout.side))
-    (left, right) = (max(column - 0.5, x - reach), min(column + 0.5, x + reach))
-    (top, bottom) = (max(row - 0.5, y - reach), min(row + 0.5, y + reach))
+    (left, right) = (max(column - 0.5, x - half_size), min(column + 0.5, x + half_size))
+    (top, bottom) = (max(row - 0.5, y - half_size), min(row + 0.5, y + half_size))
     if right - left < 1e-9 or bottom - top < 1e-9 or not pixel.to_f32().is_finite() { continue }
-    excess = (F64(pixel.to_f32()) - background) * (right - left) * (bottom - top)
+    excess = (F64(pixel.to_f32()) - median) * (right - left) * (bottom - top)
     flux += excess
     weight += max(excess, 0.0)
     moment_x += max(excess, 0.0) * (left + right) / 2.0
@@ -69,9 +69,9 @@ fn plain_light(cutout: Cutout, window: Window, background: F64) -> (F64, F64, F6
   if weight == 0.0 { none } else { (moment_x / weight, moment_y / weight, flux) }
 }
 
-fn expect_plain_light(cutout: Cutout, window: Window, background: F64) {
-  found = window.light(cutout.frame(), background)
-  (x, y, flux) = plain_light(cutout, window, background) else {
+fn expect_plain_light(cutout: Cutout, window: Window, median: F64) {
+  found = window.light(cutout.frame(), median)
+  (x, y, flux) = plain_light(cutout, window, median) else {
     expect found is none
     return
   }
@@ -92,8 +92,8 @@ test "any window on any bit patterns gives what the plain version gives" (seed: 
   window = window_at(first_center + rng.below(room), first_center + rng.below(room), size)
   pixels = List.filled_by(side * side, _ => F16.from_bits(u16(rng.below(0x10000))))
   cutout = Cutout { side, pixels }
-  background = [0.0, 1000.0, 100_000.0][rng.below(3)] * rng.normal()
-  expect_plain_light(cutout, window, background)
+  median = [0.0, 1000.0, 100_000.0][rng.below(3)] * rng.normal()
+  expect_plain_light(cutout, window, median)
 }
 
 test "a wide window gives what the plain version gives" {
