@@ -3,7 +3,7 @@ import half { F16 }
 import io
 import ./cleaning_rules
 import ./frames { Coordinate, Frame, parse_coordinate }
-import ./pixel { is_finite, is_overflow }
+import ./pixel { is_overflow, reaches }
 
 pub data Place { x: Coordinate, y: Coordinate }
 
@@ -35,7 +35,7 @@ pub fn BadPixels.mask(self, frame: Frame, level: F16, edit masked: [F16]) {
   for place in @places {
     if place.larger_coordinate() >= frame.side { break }
     saved = frame.pixel_at(place.x, place.y)
-    is_at_level = is_overflow(saved) or (is_finite(saved) and saved.to_f32() >= level.to_f32())
+    is_at_level = is_overflow(saved) or reaches(saved, level)
     masked[place.y * frame.side + place.x] = if is_at_level { pixel.overflow } else { pixel.nan }
   }
 }

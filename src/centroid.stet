@@ -5,7 +5,7 @@ import ./bright_side { hides_noise }
 import ./frames { Frame }
 import ./overflow
 import ./padding
-import ./pixel { Ordinal, is_finite, ordinal, value_at }
+import ./pixel { height_above, is_finite, ordinal }
 import ./rules {
   covers_infinity, covers_padding, has_floor, has_overflowed_pixel, has_room_at,
   has_saturated_pixel, is_centered, is_cut_off, is_dim, is_inside_window, is_peak, is_window_inside,
@@ -105,8 +105,7 @@ pub fn measure(frame: Frame, settings: Settings) -> Measurement {
   // Whatever noise the frame shows, no speck of the camera's own noise is taken for a star.
   claim every index in 0..frame.pixels.size {
     if is_peak(frame, settings.near, index)
-        and value_at(ordinal(frame.pixels[index])) - median_of(frame.pixels)
-          <= 5.0 * settings.least_noise {
+        and rules.height_in(frame, frame.pixels[index]) <= 5.0 * settings.least_noise {
       result.verdict is :faint | :saturated
     }
   }
@@ -130,7 +129,7 @@ pub fn measure(frame: Frame, settings: Settings) -> Measurement {
     else return Measurement { verdict: :blank, excluded: frame.pixels.size }
   excluded = frame.pixels.size - census.finite
 
-  if reaches(frame.pixels, settings.saturation) {
+  if any_reaches(frame.pixels, settings.saturation) {
     return Measurement { verdict: :saturated, excluded }
   }
 
@@ -144,7 +143,7 @@ pub fn measure(frame: Frame, settings: Settings) -> Measurement {
     else return Measurement { verdict: :lost, excluded }
   center = Point { x: peak % frame.side * pixel_width, y: peak / frame.side * pixel_width }
   start = Window { center, size: settings.start_size }
-  height = value_at(ordinal(frame.pixels[peak])) - sky.median
+  height = height_above(frame.pixels[peak], sky.median)
   noise = if sky.noise > settings.least_noise { sky.noise } else { settings.least_noise }
   is_peak_faint = is_faint(height, noise)
     or hides_noise(frame, sky, settings.near, start, height / min_signal_to_noise)
@@ -168,8 +167,8 @@ pub fn measure(frame: Frame, settings: Settings) -> Measurement {
   Measurement { verdict, excluded }
 }
 
-pub simd fn reaches(pixels: [F16], level: F16) -> Bool {
-  pixels.any(each => is_finite(each) and each.to_f32() >= level.to_f32())
+pub simd fn any_reaches(pixels: [F16], level: F16) -> Bool {
+  pixels.any(each => pixel.reaches(each, level))
 }
 
 fn is_faint(signal: F64, noise: F64) -> Bool { signal <= min_signal_to_noise * noise }

@@ -5,7 +5,7 @@ import ./bad_pixels { BadPixels }
 import ./centroid { Measurement, Settings }
 import ./cleaning_rules { is_despiked, is_listed, is_masked, is_removed }
 import ./frames { Frame }
-import ./pixel { Height, is_finite, ordinal, value_at }
+import ./pixel { Height, is_finite }
 import ./rules { covers_infinity, covers_level, is_flagged, median_of }
 import ./search_box { SearchBox }
 import ./spikes

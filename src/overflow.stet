@@ -1,7 +1,7 @@
 // Tells a star whose core overflowed to +infinity from a stray bad pixel, by the light beside it.
 import half { F16 }
 import ./frames { Frame }
-import ./pixel { is_finite, is_overflow }
+import ./pixel { height_above, is_finite, is_overflow }
 import ./rules
 
 // The least reading that's saved as +infinity.
@@ -37,5 +37,5 @@ fn has_rim(frame: Frame, x: Int, y: Int, median: F64) -> Bool {
 }
 
 fn is_lit(pixel: F16, median: F64) -> Bool {
-  is_finite(pixel) and F64(pixel.to_f32()) - median >= min_rim_share * (overflow_level - median)
+  is_finite(pixel) and height_above(pixel, median) >= min_rim_share * (overflow_level - median)
 }

@@ -22,6 +22,11 @@ pub fn is_finite(pixel: F16) -> Bool { (pixel.bits() & magnitude_mask) < infinit
 // Whether the pixel is +infinity, which is what a reading of 65,520 or more is saved as.
 pub fn is_overflow(pixel: F16) -> Bool { pixel.bits() == infinity_bits }
 
+// Whether the pixel is finite, and at or above the saturation level.
+pub fn reaches(pixel: F16, level: F16) -> Bool {
+  is_finite(pixel) and pixel.to_f32() >= level.to_f32()
+}
+
 // The result is an Ordinal if the pixel is finite. It's an i16 so that loops use narrow lanes.
 pub fn ordinal(pixel: F16) -> i16 {
   magnitude = i16(pixel.bits() & magnitude_mask)

@@ -73,6 +73,10 @@ pub spec fn median_of(pixels: [F16]) -> F64 {
   (ranked(pixels, (finite_count(pixels) - 1) / 2) + ranked(pixels, finite_count(pixels) / 2)) / 2.0
 }
 
+pub spec fn height_in(frame: Frame, pixel: F16) -> F64 {
+  F64(pixel.to_f32()) - median_of(frame.pixels)
+}
+
 // The median less the 16th percentile.
 pub spec fn noise_of(pixels: [F16]) -> F64 {
   median_of(pixels) - ranked(pixels, finite_count(pixels) * 16 / 100)
@@ -258,7 +262,7 @@ pub spec fn are_rows_blank(frame: Frame, first: Int, end: Int) -> Bool {
 pub spec fn is_dim(frame: Frame, index: Int, settings: Settings) -> Bool {
   peak = frame.pixels.get(index) else return false
   if not is_finite(peak) { return false }
-  height = value_at(ordinal(peak)) - median_of(frame.pixels)
+  height = height_in(frame, peak)
   start = window_on(frame, index, settings.start_size)
   height <= 5.0 * noise_for(frame, settings)
     or has_floored_noise(frame, settings.near, start, height / 5.0)

@@ -35,7 +35,7 @@ fn median_unless_flagged(frame: Frame, level: F16) -> F64? {
   claim if result is some(median) { identical(median, median_of(frame.pixels)) }
 
   census = try background.take_census(frame.pixels)
-  if centroid.reaches(frame.pixels, level) { return none }
+  if centroid.any_reaches(frame.pixels, level) { return none }
   median = background.estimate(frame.pixels, census).median
   if census.finite < frame.pixels.size and overflow.has_burnt_core(frame, median) { return none }
   median

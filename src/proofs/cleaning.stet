@@ -101,7 +101,7 @@ proof fn verdicts_are_alike(hot: Frame, cold: Frame, settings: Settings) {
   frames_are_alike(hot, cold, settings)
   if rules.peak_of(hot, settings.near) is some(peak) {
     start = rules.window_on(hot, peak, settings.start_size)
-    height = value_at(ordinal(hot.pixels[peak])) - median_of(hot.pixels)
+    height = rules.height_in(hot, hot.pixels[peak])
     noise = rules.noise_for(hot, settings)
     floors_are_alike(hot, cold, settings.near, start, height / 5.0)
     searches_are_alike(hot, cold, settings.near, noise, start, settings.start_size, 100)

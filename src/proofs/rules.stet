@@ -18,7 +18,7 @@ pub proof fn more_noise_only_makes_rules_faint(frame: Frame, settings: Settings,
 
   if peak_of(frame, settings.near) is some(peak) {
     (low, high) = (noise_for(frame, settings), noise_for(frame, noisier))
-    limit_grows(value_at(ordinal(frame.pixels[peak])) - median_of(frame.pixels), low, high)
+    limit_grows(height_in(frame, frame.pixels[peak]), low, high)
     start = window_on(frame, peak, settings.start_size)
     search_ignores_noise(frame, settings.near, low, high, start, settings.start_size, 100)
   }
@@ -62,7 +62,7 @@ pub proof fn rules_ignore_whole_box(frame: Frame, settings: Settings, box: Searc
   prove peak_of(frame, box) == peak_of(frame, none)
   if peak_of(frame, none) is some(peak) {
     start = window_on(frame, peak, settings.start_size)
-    height = value_at(ordinal(frame.pixels[peak])) - median_of(frame.pixels)
+    height = height_in(frame, frame.pixels[peak])
     noise = noise_for(frame, settings)
     floor_ignores_whole_box(frame, box, start, height / 5.0)
     search_ignores_whole_box(frame, box, noise, start, settings.start_size, 100)
