@@ -1,6 +1,6 @@
 // Finds what a camera's padding leaves of a cutout. Padding is the whole rows and columns that have
 // no finite pixel, running unbroken from an edge.
-import ./frames { Frame, max_side }
+import ./frames { Frame, Side, max_side }
 import ./pixel { is_finite }
 import ./rules { are_columns_blank, is_padding }
 
@@ -9,6 +9,10 @@ pub type Border = Int where 0 <= it <= max_side
 
 // The inner borders of the padding, or the cutout's edges where there's none.
 pub data Interior { left: Border, right: Border, top: Border, bottom: Border }
+
+pub fn Interior.unpadded(side: Side) -> Interior {
+  Interior { left: 0, right: side, top: 0, bottom: side }
+}
 
 const all_padding = Interior { left: 0, right: 0, top: 0, bottom: 0 }
 

@@ -63,11 +63,6 @@ fn Span.position_at(self, offset: F64) -> Position {
   Position.of(position) else panic("a window is only measured inside its cutout")
 }
 
-// A window that touches the cutout's edge still fits.
-pub fn Window.fits(self, side: Side) -> Bool {
-  @across().is_between(0, side) and @down().is_between(0, side)
-}
-
 // Whether it crosses neither the cutout's edge nor its padding, though it may touch them.
 pub fn Window.is_within(self, interior: Interior) -> Bool {
   @across().is_between(interior.left, interior.right)
@@ -122,7 +117,7 @@ pub fn Window.count_outside(
 // Returns none if no pixel in the window is above the median. Those below it take away from the
 // flux, so that noise cancels, but have no weight in the centroid, which they could push anywhere.
 pub simd fn Window.light(self, frame: Frame, median: F64) -> Light? {
-  require @fits(frame.side)
+  require @is_within(Interior.unpadded(frame.side))
 
   claim identical(result, light_in(self, frame, median))
 

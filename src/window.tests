@@ -4,11 +4,19 @@ import ./samples { Cutout, flat, window_at }
 fn lit(x: Int, y: Int, flux: F64) -> Light { Light { centroid: Point { x, y }, flux } }
 
 test "a window may touch each edge, but not cross it" {
-  expect window_at(1000, 1000, 3).fits(3)
-    and window_at(1500, 1500, 4).fits(4)
-    and window_at(7000, 1000, 3).fits(9)
-  step = each(-1, 1)
-  expect not window_at(1000 + step, 1000, 3).fits(3) and not window_at(1000, 1000 + step, 3).fits(3)
+  for (x, y, size, side) in [(1000, 1000, 3, 3), (1500, 1500, 4, 4), (7000, 1000, 3, 9)] {
+    expect window_at(x, y, size).is_within(Interior.unpadded(side))
+  }
+
+  (across, down) = each((-1, 0), (1, 0), (0, -1), (0, 1))
+  expect not window_at(1000 + across, 1000 + down, 3).is_within(Interior.unpadded(3))
+}
+
+test "a window may touch each border of the padding, but not cross it" {
+  interior = Interior { left: 2, right: 5, top: 4, bottom: 7 }
+  expect window_at(3000, 5000, 3).is_within(interior)
+  (across, down) = each((-1, 0), (1, 0), (0, -1), (0, 1))
+  expect not window_at(3000 + across, 5000 + down, 3).is_within(interior)
 }
 
 test "the centroid is the mean position of the light above the background" {

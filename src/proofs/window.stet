@@ -105,7 +105,7 @@ pub proof fn interior_decides(area: Window, frame: Frame, interior: Interior) {
 
   claim area.is_within(interior) == not rules.is_cut_off(area, frame)
 
-  if area.fits(frame.side) {
+  if rules.is_window_inside(area, frame.side) {
     (left, right) = area.across().pixels(frame.side)
     (top, bottom) = area.down().pixels(frame.side)
     prove covers(area, left, top) and covers(area, right - 1, bottom - 1)
