@@ -1,6 +1,7 @@
 // Judges a floored sky by its bright side, since its dim side is too flat to show all its noise.
 import ./background { Background, percent_beyond_one_sigma }
 import ./frames { Coordinate, Frame }
+import ./neighbors
 import ./pixel { is_finite }
 import ./rules { has_floor, median_of }
 import ./search_box { SearchBox }
@@ -21,12 +22,20 @@ pub fn hides_noise(
 
   if not sky.is_floored { return false }
   threshold = sky.median + noise
-  bright =
-    area.count_outside(frame, threshold, (x, y) => may_be_noise(frame, near, x, y, sky.median))
-  prove every index in 0..frame.pixels.size {
-    if is_finite(frame.pixels[index]) {
-      may_be_noise(frame, near, index % frame.side, index / frame.side, sky.median)
-        == rules.may_be_noise(frame, near, index)
+  bright = match near {
+    none => area.count_outside(frame, threshold, (_, _) => true)
+    some(box) => area.count_outside(frame, threshold, (x, y) => {
+      box.has_pixel(x, y) or is_beside_floor(frame, x, y, sky.median)
+    })
+  }
+
+  prove if near is some(box) {
+    every index in 0..frame.pixels.size {
+      if is_finite(frame.pixels[index]) {
+        (x, y) = (index % frame.side, index / frame.side)
+        rules.may_be_noise(frame, near, index)
+          == (box.has_pixel(x, y) or is_beside_floor(frame, x, y, sky.median))
+      }
     }
   }
 
@@ -39,21 +48,8 @@ pub fn hides_noise(
 
 // Noise is scattered among the floor's pixels. A neighbor's light is a solid patch, of which only
 // the rim is beside one.
-fn may_be_noise(frame: Frame, near: SearchBox?, x: Coordinate, y: Coordinate, median: F64) -> Bool {
-  box = near else return true
-  box.has_pixel(x, y) or is_beside_floor(frame, x, y, median)
-}
-
 fn is_beside_floor(frame: Frame, x: Coordinate, y: Coordinate, median: F64) -> Bool {
   claim result == rules.is_beside_floor(frame, x, y, median)
 
-  for row in max(y - 1, 0)..min(y + 2, frame.side) {
-    for column in max(x - 1, 0)..min(x + 2, frame.side) {
-      if column == x and row == y { continue }
-      other = frame.pixel_at(column, row)
-      if is_finite(other) and F64(other.to_f32()) <= median { return true }
-    }
-  }
-
-  false
+  neighbors.has_any(frame, x, y, other => F64(other.to_f32()) <= median)
 }

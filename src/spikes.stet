@@ -4,11 +4,10 @@ import ./background
 import ./centroid
 import ./cleaning_rules
 import ./frames { Frame }
+import ./neighbors
 import ./overflow
 import ./pixel { Height, height_above, is_finite }
 import ./rules { is_flagged, median_of }
-
-const neighbors = [(-1, -1), (0, -1), (1, -1), (-1, 0), (1, 0), (-1, 1), (0, 1), (1, 1)]
 
 // A spike has at least this many dim pixels among the eight around it.
 const min_dim_neighbors = 4
@@ -51,18 +50,6 @@ fn is_spike(frame: Frame, index: Int, median: F64, limit: Height) -> Bool {
   if not (is_finite(frame.pixels[index]) and height > limit) { return false }
 
   (x, y) = (index % frame.side, index / frame.side)
-  var dim = 0
-  for (across, down) in neighbors {
-    dim += Int(is_under(frame, x + across, y + down, median, dim_share * height))
-  }
-
+  dim = neighbors.count(frame, x, y, other => height_above(other, median) < dim_share * height)
   dim >= min_dim_neighbors
-}
-
-// Only a finite pixel inside the cutout counts.
-fn is_under(frame: Frame, x: Int, y: Int, median: F64, height: F64) -> Bool {
-  0 <= x < frame.side
-    and 0 <= y < frame.side
-    and is_finite(frame.pixel_at(x, y))
-    and height_above(frame.pixel_at(x, y), median) < height
 }
