@@ -1,25 +1,18 @@
 // Judges a floored sky by its bright side, since its dim side is too flat to show all its noise.
-import ./background { Background, percent_beyond_one_sigma }
+import ./background { percent_beyond_one_sigma }
 import ./frames { Coordinate, Frame }
 import ./neighbors
 import ./pixel { is_finite }
-import ./rules { has_floor, median_of }
+import ./rules
+import ./screening { Scene }
 import ./search_box { SearchBox }
 import ./window { Window }
 
 // Whether the sky is floored, and its bright side shows this much noise outside the star's window.
-pub fn hides_noise(
-  frame: Frame,
-  sky: Background,
-  near: SearchBox?,
-  area: Window,
-  noise: F64,
-) -> Bool {
-  proved require identical(sky.median, median_of(frame.pixels))
-  proved require sky.is_floored == has_floor(frame.pixels)
+pub fn hides_noise(scene: Scene, near: SearchBox?, area: Window, noise: F64) -> Bool {
+  claim result == rules.has_floored_noise(scene.frame, near, area, noise)
 
-  claim result == rules.has_floored_noise(frame, near, area, noise)
-
+  (frame, sky) = (scene.frame, scene.sky)
   if not sky.is_floored { return false }
   threshold = sky.median + noise
   bright = match near {

@@ -11,8 +11,10 @@ fn patched(specks: Int) -> Cutout {
 const star_box = SearchBox { x: 1, y: 1, reach: 1 }
 
 fn shows_noise(cutout: Cutout, near: SearchBox? = star_box) -> Bool {
-  sky = Background { median: 0.0, noise: 0.0, is_floored: true }
-  hides_noise(cutout.frame(), sky, near, window_at(1000, 1000, 3), 10.0)
+  :passed(scene) = screening.screen(cutout.frame(), pixel.round_down(60_000.0))
+    else panic("no pixel is near the level")
+  expect scene.sky.median == 0.0 and scene.sky.is_floored
+  hides_noise(scene, near, window_at(1000, 1000, 3), 10.0)
 }
 
 test "only a patch's rim counts, but the 16% is of all the finite pixels outside the window" {

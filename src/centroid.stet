@@ -1,16 +1,14 @@
 // Measures one frame: finds the star's centroid, or the reason that it can't be trusted.
 import half { F16 }
-import ./background { Background, Census }
 import ./bright_side { hides_noise }
 import ./frames { Frame }
-import ./overflow
 import ./padding
 import ./pixel { height_above, is_finite, ordinal }
 import ./rules {
-  covers_infinity, covers_padding, has_floor, has_overflowed_pixel, has_room_at,
-  has_saturated_pixel, is_centered, is_cut_off, is_dim, is_inside_window, is_peak, is_window_inside,
-  median_of,
+  covers_infinity, covers_padding, has_overflowed_pixel, has_room_at, has_saturated_pixel,
+  is_centered, is_cut_off, is_dim, is_inside_window, is_peak, is_window_inside, median_of,
 }
+import ./screening { Scene }
 import ./search_box { SearchBox }
 import ./window { Light, Point, Window, WindowSize, min_size, pixel_width }
 
@@ -125,50 +123,42 @@ pub fn measure(frame: Frame, settings: Settings) -> Measurement {
   claim result.excluded == frame.pixels.count(each => not is_finite(each))
   claim (result.verdict is :blank) == (result.excluded == frame.pixels.size)
 
-  census = background.take_census(frame.pixels)
-    else return Measurement { verdict: :blank, excluded: frame.pixels.size }
-  excluded = frame.pixels.size - census.finite
-
-  if any_reaches(frame.pixels, settings.saturation) {
-    return Measurement { verdict: :saturated, excluded }
+  match screening.screen(frame, settings.saturation) {
+    :blank => Measurement { verdict: :blank, excluded: frame.pixels.size }
+    :saturated(excluded) => Measurement { verdict: :saturated, excluded }
+    :passed(scene) => Measurement {
+      verdict: find_star(scene, settings),
+      excluded: scene.excluded(),
+    }
   }
+}
 
-  sky = background.estimate(frame.pixels, census)
-  prove if rules.has_burnt_core(frame, sky.median) { excluded > 0 }
-  if excluded > 0 and overflow.has_burnt_core(frame, sky.median) {
-    return Measurement { verdict: :saturated, excluded }
-  }
-
-  peak = find_peak(frame, census, settings.near)
-    else return Measurement { verdict: :lost, excluded }
+fn find_star(scene: Scene, settings: Settings) -> Verdict {
+  (frame, sky) = (scene.frame, scene.sky)
+  peak = find_peak(scene, settings.near) else return :lost
   center = Point { x: peak % frame.side * pixel_width, y: peak / frame.side * pixel_width }
   start = Window { center, size: settings.start_size }
   height = height_above(frame.pixels[peak], sky.median)
   noise = if sky.noise > settings.least_noise { sky.noise } else { settings.least_noise }
   is_peak_faint = is_faint(height, noise)
-    or hides_noise(frame, sky, settings.near, start, height / min_signal_to_noise)
+    or hides_noise(scene, settings.near, start, height / min_signal_to_noise)
 
   // The rules get this far too, start on the same peak, and judge it alike.
   proof {
-    prove not rules.has_burnt_core(frame, median_of(frame.pixels))
     prove start == rules.window_on(frame, peak, settings.start_size)
     prove is_dim(frame, peak, settings) == is_peak_faint
     rules.limit_grows(height, settings.least_noise, noise)
   }
 
-  if is_peak_faint { return Measurement { verdict: :faint, excluded } }
-  verdict = settle(frame, sky, settings.near, noise, start, has_excluded: excluded > 0)
+  if is_peak_faint { return :faint }
+  verdict = settle(scene, settings.near, noise, start)
 
   // A window that settled outside the box has slid onto something else.
   if verdict is :ok(light, _) and settings.near is some(box) and not box.has(light.centroid) {
-    return Measurement { verdict: :lost, excluded }
+    return :lost
   }
 
-  Measurement { verdict, excluded }
-}
-
-pub simd fn any_reaches(pixels: [F16], level: F16) -> Bool {
-  pixels.any(each => pixel.reaches(each, level))
+  verdict
 }
 
 fn is_faint(signal: F64, noise: F64) -> Bool { signal <= min_signal_to_noise * noise }
@@ -185,13 +175,12 @@ fn noise_to_drown(flux: F64, size: WindowSize) -> F64 {
 }
 
 // Of pixels that tie, this takes the first. It returns none if there's a box with no finite pixel.
-fn find_peak(frame: Frame, census: Census, near: SearchBox?) -> Size? {
-  proved require background.describes(census, frame.pixels)
+fn find_peak(scene: Scene, near: SearchBox?) -> Size? {
+  claim result == rules.peak_of(scene.frame, near)
 
-  claim result == rules.peak_of(frame, near)
-
+  frame = scene.frame
   if near is some(box) { return box.find_peak(frame) }
-  index = find_ordinal(frame.pixels, i16(census.brightest))
+  index = find_ordinal(frame.pixels, i16(scene.census.brightest))
     else panic("the census took its brightest pixel from this frame")
 
   prove range_list(0, frame.pixels.size)[index] == index
@@ -207,50 +196,43 @@ simd fn find_ordinal(pixels: [F16], wanted: i16) -> Size? {
 }
 
 // Centers the window on its centroid and shrinks it, until the centroid stays where it is.
-fn settle(
-  frame: Frame,
-  sky: Background,
-  near: SearchBox?,
-  noise: F64,
-  start: Window,
-  has_excluded: Bool,
-) -> Verdict {
-  proved require identical(sky.median, median_of(frame.pixels))
-  proved require sky.is_floored == has_floor(frame.pixels)
-  proved require if has_overflowed_pixel(frame.pixels) { has_excluded }
-
-  claim identical(result, rules.verdict_from(frame, near, noise, start, start.size, max_passes))
-  claim if not is_window_inside(start, frame.side) { result is :clipped(_) | :saturated }
+fn settle(scene: Scene, near: SearchBox?, noise: F64, start: Window) -> Verdict {
+  claim identical(
+    result,
+    rules.verdict_from(scene.frame, near, noise, start, start.size, max_passes),
+  )
+  claim if not is_window_inside(start, scene.frame.side) { result is :clipped(_) | :saturated }
   claim match result {
     :ok(light, last) => is_inside_window(light.centroid, last)
-      and is_window_inside(last, frame.side)
-      and identical(last.light(frame, sky.median), some(light))
+      and is_window_inside(last, scene.frame.side)
+      and identical(last.light(scene.frame, scene.sky.median), some(light))
       and is_centered(last, light.centroid)
       and start.size <= 2 * last.size
       and last.size <= start.size
-    :clipped(last) => is_cut_off(last, frame)
-    :saturated => has_overflowed_pixel(frame.pixels)
+    :clipped(last) => is_cut_off(last, scene.frame)
+    :saturated => has_overflowed_pixel(scene.frame.pixels)
     :faint | :unsettled => true
     :lost | :blank => false
   }
 
-  interior = padding.find_interior(frame)
+  interior = padding.find_interior(scene.frame)
   var current = start
   for pass in 0..max_passes {
-    invariant if pass == 0 { current == start } else { is_window_inside(start, frame.side) }
+    invariant if pass == 0 { current == start } else { is_window_inside(start, scene.frame.side) }
     invariant start.size <= 2 * current.size and current.size <= start.size
     invariant identical(
-      rules.verdict_from(frame, near, noise, current, start.size, max_passes - pass),
-      rules.verdict_from(frame, near, noise, start, start.size, max_passes),
+      rules.verdict_from(scene.frame, near, noise, current, start.size, max_passes - pass),
+      rules.verdict_from(scene.frame, near, noise, start, start.size, max_passes),
     )
 
-    if has_excluded and current.touches_overflow(frame) { return :saturated }
-    proof window.interior_decides(current, frame, interior)
+    // +infinity is among the excluded pixels, so most frames' windows needn't be searched for it.
+    if scene.excluded() > 0 and current.touches_overflow(scene.frame) { return :saturated }
+    proof window.interior_decides(current, scene.frame, interior)
     if not current.is_within(interior) { return :clipped(current) }
-    light = current.light(frame, sky.median) else return :faint
+    light = current.light(scene.frame, scene.sky.median) else return :faint
     if has_settled(light.centroid, current.center) {
       if is_flux_faint(light.flux, current.size, noise) { return :faint }
-      if hides_noise(frame, sky, near, current, noise_to_drown(light.flux, current.size)) {
+      if hides_noise(scene, near, current, noise_to_drown(light.flux, current.size)) {
         return :faint
       }
 

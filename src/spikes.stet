@@ -1,13 +1,10 @@
 // Finds hot pixels and cosmic rays, which are sharper than the optics let any star be.
 import half { F16 }
-import ./background
-import ./centroid
 import ./cleaning_rules
 import ./frames { Frame }
 import ./neighbors
-import ./overflow
 import ./pixel { Height, height_above, is_finite }
-import ./rules { is_flagged, median_of }
+import ./screening
 
 // A spike has at least this many dim pixels among the eight around it.
 const min_dim_neighbors = 4
@@ -22,22 +19,12 @@ pub fn remove(frame: Frame, level: F16, limit: Height, edit despiked: [F16]) {
   claim cleaning_rules.is_despiked(frame, level, limit, despiked)
 
   despiked.copy_from(frame.pixels)
-  median = median_unless_flagged(frame, level) else return
+
+  // Removing the spikes of a frame that's already blank or saturated could hide that.
+  :passed(scene) = screening.screen(frame, level) else return
   for index in 0..frame.pixels.size {
-    if is_spike(frame, index, median, limit) { despiked[index] = pixel.nan }
+    if is_spike(frame, index, scene.sky.median, limit) { despiked[index] = pixel.nan }
   }
-}
-
-// Returns none if the frame is already blank or saturated. Removing its spikes could hide that.
-fn median_unless_flagged(frame: Frame, level: F16) -> F64? {
-  claim (result is none) == is_flagged(frame, level)
-  claim if result is some(median) { identical(median, median_of(frame.pixels)) }
-
-  census = try background.take_census(frame.pixels)
-  if centroid.any_reaches(frame.pixels, level) { return none }
-  median = background.estimate(frame.pixels, census).median
-  if census.finite < frame.pixels.size and overflow.has_burnt_core(frame, median) { return none }
-  median
 }
 
 fn is_spike(frame: Frame, index: Int, median: F64, limit: Height) -> Bool {
