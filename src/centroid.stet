@@ -1,28 +1,22 @@
 // Measures one frame: finds the star's centroid, or the reason that it can't be trusted.
 import half { F16 }
-import ./bright_side { hides_noise }
+import ./faintness { is_flux_faint, is_peak_faint }
 import ./frames { Frame }
 import ./padding
-import ./pixel { height_above, is_finite, ordinal }
+import ./pixel { is_finite, ordinal }
 import ./rules {
   covers_infinity, covers_padding, has_overflowed_pixel, has_room_at, has_saturated_pixel,
   is_centered, is_cut_off, is_dim, is_inside_window, is_peak, is_window_inside, median_of,
 }
 import ./screening { Scene }
 import ./search_box { SearchBox }
-import ./window { Light, Point, Window, WindowSize, min_size, pixel_width }
+import ./window { Light, Point, Window, WindowSize, min_size }
 
 part proofs/centroid
 
 // The centroid has settled when it's this near its window's center, in thousandths of a pixel.
 const settled_distance = 5
 const max_passes = 100
-
-// A star's peak and its flux each have to be more than this many times their noise.
-const min_signal_to_noise = 5.0
-
-// A sky that's clipped at its median adds this share of its noise to the flux, for each pixel.
-const floored_sky_excess = 0.4
 
 // The noise of one pixel, in the pixels' own units.
 pub type Noise = F64 where it.is_finite() and it >= 0.0, "must be a finite number, 0 or more"
@@ -133,45 +127,18 @@ pub fn measure(frame: Frame, settings: Settings) -> Measurement {
   }
 }
 
+// Starts a window on the peak, and follows the light from there.
 fn find_star(scene: Scene, settings: Settings) -> Verdict {
-  (frame, sky) = (scene.frame, scene.sky)
   peak = find_peak(scene, settings.near) else return :lost
-  center = Point { x: peak % frame.side * pixel_width, y: peak / frame.side * pixel_width }
-  start = Window { center, size: settings.start_size }
-  height = height_above(frame.pixels[peak], sky.median)
-  noise = if sky.noise > settings.least_noise { sky.noise } else { settings.least_noise }
-  is_peak_faint = is_faint(height, noise)
-    or hides_noise(scene, settings.near, start, height / min_signal_to_noise)
-
-  // The rules get this far too, start on the same peak, and judge it alike.
-  proof {
-    prove start == rules.window_on(frame, peak, settings.start_size)
-    prove is_dim(frame, peak, settings) == is_peak_faint
-    rules.limit_grows(height, settings.least_noise, noise)
-  }
-
-  if is_peak_faint { return :faint }
-  verdict = settle(scene, settings.near, noise, start)
-
-  // A window that settled outside the box has slid onto something else.
-  if verdict is :ok(light, _) and settings.near is some(box) and not box.has(light.centroid) {
-    return :lost
-  }
-
-  verdict
+  start = Window.on_pixel(scene.frame, peak, settings.start_size)
+  if is_peak_faint(scene, settings, peak, start) { return :faint }
+  verdict = settle(scene, settings, start)
+  if has_left_box(verdict, settings.near) { :lost } else { verdict }
 }
 
-fn is_faint(signal: F64, noise: F64) -> Bool { signal <= min_signal_to_noise * noise }
-
-// The noise in a sum of size² pixels is `size` times that of one. Dividing keeps a flux that's
-// exactly at the limit faint, where 5.0 * (1.4 * 3.0) would round to just under 21.
-fn is_flux_faint(flux: F64, size: WindowSize, noise: F64) -> Bool {
-  flux / (min_signal_to_noise * F64(size)) <= noise
-}
-
-// Returns the least noise at which a floored sky would make this flux faint.
-fn noise_to_drown(flux: F64, size: WindowSize) -> F64 {
-  flux / (F64(size) * (min_signal_to_noise + floored_sky_excess * F64(size)))
+// A window that settled outside the box has slid onto something else.
+fn has_left_box(verdict: Verdict, near: SearchBox?) -> Bool {
+  verdict is :ok(light, _) and near is some(box) and not box.has(light.centroid)
 }
 
 // Of pixels that tie, this takes the first. It returns none if there's a box with no finite pixel.
@@ -196,11 +163,11 @@ simd fn find_ordinal(pixels: [F16], wanted: i16) -> Size? {
 }
 
 // Centers the window on its centroid and shrinks it, until the centroid stays where it is.
-fn settle(scene: Scene, near: SearchBox?, noise: F64, start: Window) -> Verdict {
-  claim identical(
-    result,
-    rules.verdict_from(scene.frame, near, noise, start, start.size, max_passes),
-  )
+fn settle(scene: Scene, settings: Settings, start: Window) -> Verdict {
+  spec near = settings.near
+  spec noise = rules.noise_for(scene.frame, settings)
+  spec verdict = rules.verdict_from(scene.frame, near, noise, start, start.size, max_passes)
+  claim identical(result, verdict)
   claim if not is_window_inside(start, scene.frame.side) { result is :clipped(_) | :saturated }
   claim match result {
     :ok(light, last) => is_inside_window(light.centroid, last)
@@ -222,7 +189,7 @@ fn settle(scene: Scene, near: SearchBox?, noise: F64, start: Window) -> Verdict 
     invariant start.size <= 2 * current.size and current.size <= start.size
     invariant identical(
       rules.verdict_from(scene.frame, near, noise, current, start.size, max_passes - pass),
-      rules.verdict_from(scene.frame, near, noise, start, start.size, max_passes),
+      verdict,
     )
 
     // +infinity is among the excluded pixels, so most frames' windows needn't be searched for it.
@@ -231,11 +198,7 @@ fn settle(scene: Scene, near: SearchBox?, noise: F64, start: Window) -> Verdict 
     if not current.is_within(interior) { return :clipped(current) }
     light = current.light(scene.frame, scene.sky.median) else return :faint
     if has_settled(light.centroid, current.center) {
-      if is_flux_faint(light.flux, current.size, noise) { return :faint }
-      if hides_noise(scene, near, current, noise_to_drown(light.flux, current.size)) {
-        return :faint
-      }
-
+      if is_flux_faint(scene, settings, light.flux, current) { return :faint }
       return :ok(light, current)
     }
 

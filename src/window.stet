@@ -29,6 +29,14 @@ pub data Light { centroid: Point, flux: F64 }
 // A window's extent along one axis.
 data Span { center: Position, size: WindowSize }
 
+// Returns the window that's centered on the frame's pixel at `index`.
+pub fn Window.on_pixel(frame: Frame, index: Size, size: WindowSize) -> Window {
+  require index < frame.pixels.size
+
+  center = Point { x: index % frame.side * pixel_width, y: index / frame.side * pixel_width }
+  Window { center, size }
+}
+
 fn Window.across(self) -> Span { Span { center: @center.x, size: @size } }
 fn Window.down(self) -> Span { Span { center: @center.y, size: @size } }
 

@@ -1,3 +1,4 @@
+// Which pixels are a floored sky's noise. The limits are tried in tests/, by whole frames.
 import ./samples { Cutout, flat, window_at }
 
 // A sky of 0, with 10 in its last 7 × 7 pixels and in `specks` more of its first row. The patch has
@@ -10,28 +11,29 @@ fn patched(specks: Int) -> Cutout {
 
 const star_box = SearchBox { x: 1, y: 1, reach: 1 }
 
-fn shows_noise(cutout: Cutout, near: SearchBox? = star_box) -> Bool {
+// Whether its bright side shows a noise of 10.
+fn is_noisy(cutout: Cutout, near: SearchBox? = star_box) -> Bool {
   :passed(scene) = screening.screen(cutout.frame(), pixel.round_down(60_000.0))
     else panic("no pixel is near the level")
   expect scene.sky.median == 0.0 and scene.sky.is_floored
-  hides_noise(scene, near, window_at(1000, 1000, 3), 10.0)
+  shows_noise(scene, near, window_at(1000, 1000, 3), 10.0)
 }
 
 test "only a patch's rim counts, but the 16% is of all the finite pixels outside the window" {
-  expect not shows_noise(patched(8)) and shows_noise(patched(9))
+  expect not is_noisy(patched(8)) and is_noisy(patched(9))
 }
 
 test "the floor may be on a side or at a corner, and is finite and no higher than the median" {
-  expect shows_noise(patched(6).with_pixel(11, 11, each(0.0, -1.0)))
+  expect is_noisy(patched(6).with_pixel(11, 11, each(0.0, -1.0)))
   for value in [0.001, F64.nan(), -F64.infinity()] {
-    expect not shows_noise(patched(8).with_pixel(11, 11, value))
+    expect not is_noisy(patched(8).with_pixel(11, 11, value))
   }
 }
 
 test "a pixel in the box always counts, and so does any pixel if there's no box" {
-  expect shows_noise(patched(0), none)
+  expect is_noisy(patched(0), none)
   for (x, y) in [(4, 4), (13, 4), (4, 13), (13, 13)] {
-    expect not shows_noise(patched(8), SearchBox { x, y, reach: 1 })
-    expect shows_noise(patched(8), SearchBox { x, y, reach: 2 })
+    expect not is_noisy(patched(8), SearchBox { x, y, reach: 1 })
+    expect is_noisy(patched(8), SearchBox { x, y, reach: 2 })
   }
 }
