@@ -8,7 +8,7 @@ import ./bad_pixels { BadPixels }
 import ./centroid { Noise, Settings }
 import ./cleaning { Filters, Workspace }
 import ./darks { Tally }
-import ./frames
+import ./frames { Frame }
 import ./pixel { Height }
 import ./report
 import ./search_box { SearchBox }
@@ -46,32 +46,60 @@ const exit_ok = 0
 const exit_bad_file = 1
 const exit_bad_option = 2
 
+const tool_name: Literal = "centroider"
+
+// A file of frames, or standard input if it has no path.
+data Input { path: Path?, name: Str }
+
+fn inputs_from(files: [cli.FileOrDash]) -> List<Input> {
+  claim result.size == max(files.size, 1)
+
+  if files.is_empty() { return [Input { path: none, name: "-" }] }
+  files.map(file => Input { path: file.path(), name: file.text() })
+}
+
+fn refuse(message: LogLine) -> u8 { cli.report(cli.invalid(tool_name, message)) }
+
+fn report_unreadable(exit_code: u8, error: io.Error) -> u8 {
+  io.report(exit_code, "{tool_name}: {error}")
+}
+
+fn report_flaw<T: Shown>(exit_code: u8, file_name: Str, flaw: T) -> u8 {
+  io.report(exit_code, "{tool_name}: {file_name}: {flaw}")
+}
+
+// Passes each frame to `visit`, and returns an exit code. It reports whatever stops it.
+fn read_input(input: Input, visit: fn(Int, Frame) fails darks.OtherSide) -> u8 {
+  frames.each_frame(io.reader_or_stdin(input.path), visit) catch e {
+    return match e {
+      darks.OtherSide(other) => report_flaw(exit_bad_file, input.name, other)
+      frames.Damaged(damage) => report_flaw(exit_bad_file, input.name, damage)
+      io.Error(error) => report_unreadable(exit_bad_file, error)
+    }
+  }
+
+  exit_ok
+}
+
 // Prints a line for each frame, ending in `suffix`, and returns an exit code.
-fn report_file(path: Path?, name: Str, suffix: Str, settings: Settings, filters: Filters?) -> u8 {
+fn report_file(input: Input, suffix: Str, settings: Settings, filters: Filters?) -> u8 {
   // Each frame gets one line, and the exit code is only 0 if the whole file was read.
   claim Console.print.calls.size == frames.hand_over.calls.size
   claim (result == 0) == (frames.each_frame returned _)
 
   // No file is given up on without being tried.
-  claim io.reader_or_stdin(path) called
+  claim io.reader_or_stdin(input.path) called
   claim after io.reader_or_stdin(_) returned _ { frames.each_frame called }
 
   var workspace = Workspace.new()
-  frames.each_frame(io.reader_or_stdin(path), (number, frame) => {
+  read_input(input, (number, frame) => {
     measurement = match filters {
       some(given) => workspace.measure(frame, settings, given)
       none => centroid.measure(frame, settings)
     }
 
     Console.print(report.line(number, measurement) + suffix)
-  }) catch e {
-    return match e {
-      frames.Damaged(damage) => io.report(exit_bad_file, "centroider: {name}: {damage}")
-      io.Error(error) => io.report(exit_bad_file, "centroider: {error}")
-    }
-  }
-
-  exit_ok
+  })
 }
 
 // Prints a line for each frame of every file, and returns an exit code.
@@ -89,9 +117,8 @@ fn report_night(options: Options) -> u8 {
   if options.bad_pixels is some(list) {
     listed = bad_pixels.read(io.reader(list.path())) catch e {
       return match e {
-        bad_pixels.WrongLine(line) =>
-          io.report(exit_bad_option, "centroider: {list.text()}: {line}")
-        io.Error(error) => io.report(exit_bad_option, "centroider: {error}")
+        bad_pixels.WrongLine(line) => report_flaw(exit_bad_option, list.text(), line)
+        io.Error(error) => report_unreadable(exit_bad_option, error)
       }
     }
   }
@@ -102,42 +129,32 @@ fn report_night(options: Options) -> u8 {
     none
   }
 
-  if options.files.is_empty() { return report_file(none, "-", "", settings, filters) }
-
   // One bad file doesn't cost the rest of the night.
   var exit_code: u8 = exit_ok
-  for file in options.files {
-    name = file.text()
-    suffix = if options.files.size > 1 { " file={printf.replace_control_chars(name)}" } else { "" }
-    exit_code = max(exit_code, report_file(file.path(), name, suffix, settings, filters))
+  inputs = inputs_from(options.files)
+  for input in inputs {
+    suffix = if inputs.size > 1 { " file={printf.replace_control_chars(input.name)}" } else { "" }
+    exit_code = max(exit_code, report_file(input, suffix, settings, filters))
   }
 
   exit_code
 }
 
 // Adds a file's frames to the tally, and returns an exit code.
-fn tally_file(path: Path?, name: Str, edit tally: Tally) -> u8 {
+fn tally_file(input: Input, edit tally: Tally) -> u8 {
   // The exit code is only 0 if the whole file was read, and each of its frames was counted.
   claim (result == 0) == (frames.each_frame returned _)
   claim if result == 0 {
     tally.frame_count == old tally.frame_count + frames.hand_over.calls.size
   }
 
-  claim io.reader_or_stdin(path) called
+  claim io.reader_or_stdin(input.path) called
 
-  frames.each_frame(io.reader_or_stdin(path), (number, frame) => {
+  read_input(input, (number, frame) => {
     if not tally.add(frame) {
       fail darks.OtherSide { frame_number: number, side: frame.side, first_side: tally.side }
     }
-  }) catch e {
-    return match e {
-      darks.OtherSide(other) => io.report(exit_bad_file, "centroider: {name}: {other}")
-      frames.Damaged(damage) => io.report(exit_bad_file, "centroider: {name}: {damage}")
-      io.Error(error) => io.report(exit_bad_file, "centroider: {error}")
-    }
-  }
-
-  exit_ok
+  })
 }
 
 // Prints the list of bad pixels, and returns an exit code.
@@ -151,12 +168,9 @@ fn find_bad(files: [cli.FileOrDash], limit: Height) -> u8 {
   claim (result == 0) == every tally_file returned code { code == 0 }
 
   var tally = Tally.new(limit), exit_code: u8 = exit_ok
-  if files.is_empty() { exit_code = tally_file(none, "-", edit tally) }
 
   // Every bad file is named, so that one run shows all that's wrong.
-  for file in files {
-    exit_code = max(exit_code, tally_file(file.path(), file.text(), edit tally))
-  }
+  for input in inputs_from(files) { exit_code = max(exit_code, tally_file(input, edit tally)) }
 
   if exit_code != exit_ok { return exit_code }
 
@@ -164,10 +178,8 @@ fn find_bad(files: [cli.FileOrDash], limit: Height) -> u8 {
   exit_ok
 }
 
-fn refuse(message: LogLine) -> u8 { cli.report(cli.invalid("centroider", message)) }
-
 fn main() -> u8 {
-  options = cli.read<Options>("centroider", reject_repeats: true) catch e { return cli.report(e) }
+  options = cli.read<Options>(tool_name, reject_repeats: true) catch e { return cli.report(e) }
   limit = options.find_bad else return report_night(options)
   if options.saturation is not none
       or options.window is not none
