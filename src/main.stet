@@ -14,6 +14,12 @@ import ./report
 import ./search_box { SearchBox }
 import ./window { WindowSize }
 
+const tool_name: Literal = "centroider"
+
+const exit_ok = 0
+const exit_bad_file = 1
+const exit_bad_option = 2
+
 // A reading of the sensor. As an F32, one that's just under a half float would round up to it.
 type Level = F64 where it.is_finite() and it > 0.0, "must be a finite number above 0"
 
@@ -42,11 +48,24 @@ Options is cli.Cli {
 
 fn Options.is_filtered(self) -> Bool { @bad_pixels is not none or @spikes is not none }
 
-const exit_ok = 0
-const exit_bad_file = 1
-const exit_bad_option = 2
+fn Options.has_any_for_measuring(self) -> Bool {
+  @saturation is not none
+    or @window is not none
+    or @noise is not none
+    or @near is not none
+    or @is_filtered()
+}
 
-const tool_name: Literal = "centroider"
+fn Options.settings(self) -> Settings {
+  level = @saturation else fail cli.invalid(tool_name, "--saturation is needed")
+  start_size = @window else fail cli.invalid(tool_name, "--window is needed")
+  Settings {
+    saturation: pixel.round_down(level),
+    start_size,
+    least_noise: @noise else 0.0,
+    near: @near,
+  }
+}
 
 // A file of frames, or standard input if it has no path.
 data Input { path: Path?, name: Str }
@@ -58,27 +77,36 @@ fn inputs_from(files: [cli.FileOrDash]) -> List<Input> {
   files.map(file => Input { path: file.path(), name: file.text() })
 }
 
-fn refuse(message: LogLine) -> u8 { cli.report(cli.invalid(tool_name, message)) }
+// The error has the file's name.
+fn log_unreadable(error: io.Error) { Log.line("{tool_name}: {error}") }
 
-fn report_unreadable(exit_code: u8, error: io.Error) -> u8 {
-  io.report(exit_code, "{tool_name}: {error}")
-}
+fn log_flaw<T: Shown>(file_name: Str, flaw: T) { Log.line("{tool_name}: {file_name}: {flaw}") }
 
-fn report_flaw<T: Shown>(exit_code: u8, file_name: Str, flaw: T) -> u8 {
-  io.report(exit_code, "{tool_name}: {file_name}: {flaw}")
-}
-
-// Passes each frame to `visit`, and returns an exit code. It reports whatever stops it.
+// Passes each frame to `visit`, logs whatever stops that, and returns an exit code.
 fn read_input(input: Input, visit: fn(Int, Frame) fails darks.OtherSide) -> u8 {
   frames.each_frame(io.reader_or_stdin(input.path), visit) catch e {
-    return match e {
-      darks.OtherSide(other) => report_flaw(exit_bad_file, input.name, other)
-      frames.Damaged(damage) => report_flaw(exit_bad_file, input.name, damage)
-      io.Error(error) => report_unreadable(exit_bad_file, error)
+    match e {
+      darks.OtherSide(other) => log_flaw(input.name, other)
+      frames.Damaged(damage) => log_flaw(input.name, damage)
+      io.Error(error) => log_unreadable(error)
     }
+
+    return exit_bad_file
   }
 
   exit_ok
+}
+
+// Returns none, once it has logged why, if the list is wrong or can't be read.
+fn read_list(list: cli.File) -> BadPixels? {
+  bad_pixels.read(io.reader(list.path())) catch e {
+    match e {
+      bad_pixels.WrongLine(line) => log_flaw(list.text(), line)
+      io.Error(error) => log_unreadable(error)
+    }
+
+    return none
+  }
 }
 
 // Prints a line for each frame, ending in `suffix`, and returns an exit code.
@@ -103,37 +131,11 @@ fn report_file(input: Input, suffix: Str, settings: Settings, filters: Filters?)
 }
 
 // Prints a line for each frame of every file, and returns an exit code.
-fn report_night(options: Options) -> u8 {
-  level = options.saturation else return refuse("--saturation is needed")
-  start_size = options.window else return refuse("--window is needed")
-  settings = Settings {
-    saturation: pixel.round_down(level),
-    start_size,
-    least_noise: options.noise else 0.0,
-    near: options.near,
-  }
-
-  var listed = BadPixels.of([])
-  if options.bad_pixels is some(list) {
-    listed = bad_pixels.read(io.reader(list.path())) catch e {
-      return match e {
-        bad_pixels.WrongLine(line) => report_flaw(exit_bad_option, list.text(), line)
-        io.Error(error) => report_unreadable(exit_bad_option, error)
-      }
-    }
-  }
-
-  filters: Filters? = if options.is_filtered() {
-    Filters { listed, spike_height: options.spikes }
-  } else {
-    none
-  }
-
+fn report_night(files: [cli.FileOrDash], settings: Settings, filters: Filters?) -> u8 {
   // One bad file doesn't cost the rest of the night.
   var exit_code: u8 = exit_ok
-  inputs = inputs_from(options.files)
-  for input in inputs {
-    suffix = if inputs.size > 1 { " file={printf.replace_control_chars(input.name)}" } else { "" }
+  for input in inputs_from(files) {
+    suffix = if files.size > 1 { " file={printf.replace_control_chars(input.name)}" } else { "" }
     exit_code = max(exit_code, report_file(input, suffix, settings, filters))
   }
 
@@ -178,16 +180,26 @@ fn find_bad(files: [cli.FileOrDash], limit: Height) -> u8 {
   exit_ok
 }
 
-fn main() -> u8 {
-  options = cli.read<Options>(tool_name, reject_repeats: true) catch e { return cli.report(e) }
-  limit = options.find_bad else return report_night(options)
-  if options.saturation is not none
-      or options.window is not none
-      or options.noise is not none
-      or options.near is not none
-      or options.is_filtered() {
-    return refuse("--find-bad takes no other option")
+// Returns an exit code, or fails if an option is missing or out of place.
+fn run(options: Options) -> u8 {
+  if options.find_bad is some(limit) {
+    if options.has_any_for_measuring() {
+      fail cli.invalid(tool_name, "--find-bad takes no other option")
+    }
+
+    return find_bad(options.files, limit)
   }
 
-  find_bad(options.files, limit)
+  settings = options.settings()
+  if not options.is_filtered() { return report_night(options.files, settings, none) }
+  listed = match options.bad_pixels {
+    some(list) => read_list(list) else return exit_bad_option
+    none => BadPixels.of([])
+  }
+
+  report_night(options.files, settings, Filters { listed, spike_height: options.spikes })
+}
+
+fn main() -> u8 {
+  run(cli.read<Options>(tool_name, reject_repeats: true)) catch e { cli.report(e) }
 }
