@@ -22,6 +22,11 @@ test "blank lines and comments are skipped" {
   expect places_in(concat(["# at -10 ", [0xb0], "C, in Latin-1\n2 8\n"])) == [(2, 8)]
 }
 
+// README.md gives this as a limit.
+test "a list whose lines end in a bare CR is empty if its first is a comment" {
+  expect places_in("# camera\r2 8\r3 3\r") == []
+}
+
 test "a repeat counts once, and the pixels of smaller frames come first" {
   expect places_in("40 1\n2 8\n1 9\n8 2\n2 8\n3 3\n") == [(3, 3), (2, 8), (8, 2), (1, 9), (40, 1)]
 }

@@ -1,4 +1,4 @@
-// The rules for listed pixels and spikes, as README.md and NOTES.md give them, for the claims.
+// The rules for listed pixels and spikes, as MANUAL.md and NOTES.md give them, for the claims.
 //
 // Like those in rules.stet, these restate the limits, so that they share no slip with the code.
 import half { F16 }

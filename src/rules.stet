@@ -1,4 +1,4 @@
-// The rules for measuring a frame, as README.md and NOTES.md give them, for centroid's claims.
+// The rules for measuring a frame, as README.md, MANUAL.md and NOTES.md give them, for the claims.
 //
 // These restate the geometry and the limits, so that they share no slip with the code. Don't
 // replace a number here by the code's constant. Lengths are in thousandths of a pixel.

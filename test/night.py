@@ -134,7 +134,7 @@ def test_a_large_glow(side):
 
 
 def test_from_darks_to_a_night():
-    """Does the job as README.md says to, with two and ten times the noise of 8 for heights."""
+    """Does the job as MANUAL.md says to, with two and ten times the noise of 8 for heights."""
     # One is stuck above the level, two are side by side, and one is dead.
     defects = [(1, 0, 5000), (8, 8, 1500), (9, 8, 1500), (25, 30, -200)]
     defects += [(28, row, 35) for row in range(SIDE)]  # a warm column

@@ -1,4 +1,4 @@
-// Follows README.md's advice for bad pixels and for neighbors, on a noise of 8.
+// Follows MANUAL.md's advice for bad pixels and for neighbors, on a noise of 8.
 import half { F16 }
 import random
 import ../bad_pixels { BadPixels, Place }
@@ -10,7 +10,7 @@ import ../search_box { SearchBox }
 
 const noise = 8.0
 
-// These are what README.md says to give, so change them together.
+// These are what MANUAL.md says to give, so change them together.
 const dark_count = 10
 const bad_height = 2.0 * noise
 const spike_height = 10.0 * noise
@@ -72,7 +72,7 @@ test "a clean camera has under one good pixel in 100,000 listed" {
   expect count <= 3
 }
 
-// README.md gives this as a limit.
+// MANUAL.md gives this as a limit.
 test "a band of columns that's about as warm as the height can still pass for a star" {
   var rng = random.new(4)
   band = Camera { width: 6, warmth: 20.0 }
@@ -119,7 +119,7 @@ test "a neighbor on the diagonal that's fifty times as bright needs a window of 
   expect missed > 50
 }
 
-// These are README.md's figures, so change them together. Each has how far off 99 centroids in 100
+// These are MANUAL.md's figures, so change them together. Each has how far off 99 centroids in 100
 // may be, and how far any may be.
 const figures = [
   (Pairing { ratio: 1.0, start_size: 9 }, 0.05, 0.1),
@@ -145,7 +145,7 @@ test "each figure for a neighbor holds at every angle, and for a dimmer one too"
   }
 }
 
-// README.md gives this as a limit.
+// MANUAL.md gives this as a limit.
 test "a Moffat neighbor that's fifty times as bright spoils even a window of 5, at every angle" {
   var rng = random.new(7)
   pairing = Pairing { shape: :moffat, ratio: 50.0, start_size: 5 }

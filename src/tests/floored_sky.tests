@@ -181,7 +181,7 @@ test "on those skies, a box whose star has gone gets no centroid" {
   }
 }
 
-// README.md gives this as a limit. The glow is 20 pixels wide at half maximum.
+// MANUAL.md gives this as a limit. The glow is 20 pixels wide at half maximum.
 test "with a box, a broad glow on a clipped sky can pass for a star" {
   glow = clipped_at_zero(Sky { sigma: 8.5, height: 300.0, noise: 8.0 }.cutout(), 200.0)
   near = SearchBox { x: 15, y: 17, reach: 2 }
