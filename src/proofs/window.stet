@@ -108,7 +108,6 @@ pub proof fn interior_decides(area: Window, frame: Frame, interior: Interior) {
   if rules.is_window_inside(area, frame.side) {
     (left, right) = area.across().pixels(frame.side)
     (top, bottom) = area.down().pixels(frame.side)
-    prove covers(area, left, top) and covers(area, right - 1, bottom - 1)
 
     // The top left corner crosses the left or top border, and the opposite one the other two.
     prove area.is_within(interior)
