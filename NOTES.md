@@ -3,7 +3,7 @@ README.md and MANUAL.md give the rules that a user needs, and the terms that are
 
 ## Rules that must always hold
 1. A reported centroid lies inside its final window, and that window lies inside the cutout.
-2. A star with a pixel at or above the saturation level never gets a centroid. An unlisted reading that reached the level and was saved as finite, whether rounded to the nearest or down, makes its frame `saturated`, even if it looks like a spike or is outside the box of `--near`. No star is `ok` if any of its windows touched a pixel at or above the level, listed or not.
+2. A star with a pixel at or above the saturation level is `saturated`, and never gets a centroid. So is any frame in which a reading reached the level and was saved as a finite pixel, whether rounded to the nearest or down, even if it looks like a spike or is outside the box of `--near`. The only exception is a listed pixel, which is then measured as +infinity. Listed or not, no such pixel is touched by any window of a star that's `ok`.
 3. A star whose window would cross the cutout's edge, or into its padding, is `clipped`. No star is `ok` if any of its windows did.
 4. NaN and infinite pixels are counted, and never reach the background median.
 5. Every frame that's measured gets one line, in order, and a damaged file is never passed off as a whole one. `--find-bad` only prints a list when every file was read whole.

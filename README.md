@@ -68,7 +68,7 @@ The compiler proves the rules below for every input. "The level" is the saturati
 - A centroid lies inside its final window, and that window lies inside the cutout. The window is centered on it to 0.005 pixels in x and in y, and is from half to all of its starting size.
 - A frame is `saturated`, and has no centroid, just when it has a finite pixel at or above the level or a burnt-out core, or when a window touches +infinity. The level is the largest finite half float that isn't above the one you gave.
 - A star is `clipped` just when one of its windows crosses the edge or into padding, without touching +infinity. A frame whose peak is `faint` gets no window.
-- The background and the frame's own noise come from the finite pixels alone, and the count of the others is exact.
+- The background is the median of the finite pixels alone, and the count of the others is exact. The noise is that median less the 16th percentile, or `--noise` if that's larger.
 - A frame whose peak is no more than five times `--noise` above the background is `faint` or `saturated`. Giving `--noise`, or raising it, either changes nothing or makes the frame `faint`, and never hides a finite pixel at the level or a burnt-out core.
 - With `--near`, the window starts on the box's peak, and a centroid lies in the box or on its outer edge. A box that covers the whole cutout changes nothing, and with no box, no frame is `lost`.
 - Each frame gets the first status that applies, in the order that [NOTES.md](NOTES.md) gives, and a star that passes every check is `ok`. src/rules.stet states this in full, but for the arithmetic of the centroid and the flux.
