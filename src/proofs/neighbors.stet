@@ -20,6 +20,8 @@ proof fn neighbors_are_one_step_away(
     == any_one_step_away(frame, x, y, is_wanted)
 
   spec eight = around(frame, x, y)
+
+  // Any of the eight that's wanted is one step away.
   prove every row in y - 1..y + 2 {
     every column in x - 1..x + 2 {
       if (column != x or row != y)
@@ -36,6 +38,7 @@ proof fn neighbors_are_one_step_away(
     cases at
   }
 
+  // Any pixel that's one step away is among the eight, which go row by row and skip the middle.
   prove every row in 0..frame.side {
     every column in 0..frame.side {
       if max((column - x).abs(), (row - y).abs()) == 1 {
